@@ -1,0 +1,26 @@
+// Where spots are.
+
+// A town or a district, such as "ikeja". It has one spelling, so "Ikeja" can't become a second one.
+pub type Area = Text
+  where 1 <= it.size <= 64 and it.bytes.all(byte => byte is 'a'..='z' | '0'..='9' | '-'),
+    "must be 1 to 64 lower-case letters, digits or hyphens"
+
+// These ranges are a box around Nigeria.
+pub type Latitude = F64 where 4.0 <= it <= 14.0, "must be in Nigeria, from 4 to 14"
+pub type Longitude = F64 where 2.0 <= it <= 15.0, "must be in Nigeria, from 2 to 15"
+
+pub type Microdegrees = Int where 0 <= it <= 15_000_000
+
+// Whole numbers, so that distances compare exactly.
+pub data Position { north: Microdegrees, east: Microdegrees }
+
+pub fn Position.at(latitude: Latitude, longitude: Longitude) -> Position {
+  Position { north: to_microdegrees(latitude), east: to_microdegrees(longitude) }
+}
+
+pub fn Position.latitude(self) -> F64 { F64(@north) / 1e6 }
+pub fn Position.longitude(self) -> F64 { F64(@east) / 1e6 }
+
+fn to_microdegrees(degrees: F64) -> Microdegrees {
+  (degrees * 1e6).round().to_int(0, 15_000_000) else panic("a coordinate is in Nigeria")
+}

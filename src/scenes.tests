@@ -1,0 +1,28 @@
+// Helpers for tests that run the real server on a simulated network, disk and clock. A scene starts
+// on Monday 2027-03-01, just after 10:00 in Nigeria.
+import json
+import server/scenarios { Reply, TestClient, anonymous, as_user }
+import ./main
+
+pub fn with_server(scene: fn()) {
+  settings = ["OFFICE_NAME=office", "OFFICE_PASSWORD=office password"]
+  scenarios.run(main.main, settings: settings, scene)
+}
+
+pub fn log_in(name: Str) -> TestClient {
+  login = json.object().put("name", name).put("password", "{name} password").finish()
+  as_user(name).with_login(anonymous().post("/login", login))
+}
+
+// Returns a refusal's status and code, as in "409 area_full".
+pub fn refusal(reply: Reply) -> Text { "{reply.status()} {reply.text_at("error")}" }
+
+// Adds a spot that's about `meters` north of one in Lagos, and returns its id.
+pub fn add_spot(office: TestClient, name: Str, meters: Int, area: Str = "ikeja") -> Text {
+  spot = json.object()
+    .put("name", name)
+    .put("area", area)
+    .put("latitude", 6.6 + F64(meters) / 110_600.0)
+    .put("longitude", 3.35)
+  office.post("/spots", spot.finish()).text_at("id")
+}
