@@ -10,11 +10,13 @@ import server/http
 import server/members
 import server/saved_state
 import ./accounts
+import ./promoters
 import ./spots
 import ./state { database, office_role }
 
 fn add_routes(edit router: http.Router<Text>) {
   accounts.add_routes(edit router)
+  promoters.add_routes(edit router)
   spots.add_routes(edit router)
   router.health("/healthz", () => true)
 }

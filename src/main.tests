@@ -2,14 +2,25 @@
 import server/access_test { Customer }
 import server/request_search
 import server/scenarios
-import ./scenes { add_spot, log_in, with_server }
+import ./scenes { add_spot, hire, log_in, with_server }
 
 with scenarios
 
 fn set_up_customer(name: Str) -> Customer {
   office = log_in("office")
   _ = add_spot(office, "{name} market", 0, area: name)
-  Customer { people: [office] }
+  promoter = hire(office, name, area: name)
+  Customer {
+    people: [promoter.client],
+    staff: [office],
+    staff_only: ["/spots/*", "GET POST /promoters", "PATCH PUT /promoters/*"],
+  }
+}
+
+// This fails if one promoter can see or change another's data, or use one of the office's routes.
+test "each route keeps promoters apart" {
+  set_time_limit(5m)
+  access_test.run(with_server, set_up_customer)
 }
 
 // This sends thousands of generated requests, and fails if one breaks a rule in state.stet, causes

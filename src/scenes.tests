@@ -26,3 +26,12 @@ pub fn add_spot(office: TestClient, name: Str, meters: Int, area: Str = "ikeja")
     .put("longitude", 3.35)
   office.post("/spots", spot.finish()).text_at("id")
 }
+
+pub data Hired { id: Text, client: TestClient }
+
+// Adds a promoter, and logs them in.
+pub fn hire(office: TestClient, name: Str, area: Str = "ikeja") -> Hired {
+  promoter = json.object().put("name", name).put("password", "{name} password").put("area", area)
+  id = office.post("/promoters", promoter.finish()).text_at("id")
+  Hired { id, client: log_in(name) }
+}

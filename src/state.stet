@@ -18,7 +18,14 @@ pub SpotIndexes is store.Indexes<Text, Spot> {
   fn add_keys(edit self, _id: Text, spot: Spot) { @area.add(spot.area) }
 }
 
-pub type State { pub spots: store.Table<Text, Spot, store.InMemory, SpotIndexes> = store.Table() }
+// The members' library has a promoter's name and password, under the same id.
+pub data Promoter { area: Area }
+
+pub type State {
+  pub spots: store.Table<Text, Spot, store.InMemory, SpotIndexes> = store.Table(),
+  pub promoters: store.Table<Text, Promoter> = store.Table(),
+}
+
 pub State is store.Tables
 
 pub const database = saved_state.Database<State>.new()
@@ -28,12 +35,11 @@ pub State is saved_state.Stored {
 
   // This runs after every change, whichever route made it. If a rule is broken, nothing is saved.
   fn rules(before: State, after: State, edit tx: Tx) {
-    State { spots } = after  // A new table won't compile until it's listed here.
+    State { spots, promoters } = after  // A new table won't compile until it's listed here.
     is_office = tx.role >= office_role
 
-    tx.guard_rule(
-      "only the office changes spots",
-      is_office or spots.all_changes(before.spots, (_, _, _) => false),
-    )
+    keeps_office_rows = spots.all_changes(before.spots, (_, _, _) => false)
+      and promoters.all_changes(before.promoters, (_, _, _) => false)
+    tx.guard_rule("only the office changes spots and promoters", is_office or keeps_office_rows)
   }
 }

@@ -1,0 +1,51 @@
+import server/scenarios { anonymous }
+import ./scenes { log_in, refusal, with_server }
+
+with scenarios
+
+fn login_status(password: Str) -> Int {
+  anonymous()
+    .post("/login", json.object().put("name", "ada").put("password", password).finish())
+    .status()
+}
+
+test "the office hires promoters, moves one, and lists them in pages" {
+  with_server(() => {
+    office = log_in("office")
+    (ada, _) = (scenes.hire(office, "ada"), scenes.hire(office, "bola"))
+    again = `{"name":"Ada","password":"another password","area":"yaba"}`
+    expect refusal(office.post("/promoters", again)) == "409 taken"
+    expect office.patch("/promoters/{ada.id}", `{"area":"yaba"}`).status() == 200
+
+    first = office.get("/promoters?limit=1")
+    expect first.text_at("items.0.name") == "ada" and first.text_at("items.0.area") == "yaba"
+    second = office.get("/promoters?limit=1&from={first.text_at("next")}")
+    expect second.text_at("items.0.name") == "bola" and second.json_at("next") == "null"
+  })
+}
+
+test "an inactive promoter is shut out until the office lets them back" {
+  with_server(() => {
+    office = log_in("office")
+    ada = scenes.hire(office, "ada")
+    expect office.patch("/promoters/{ada.id}", `{"is_active":false}`).json_at("is_active")
+      == "false"
+    expect ada.client.post("/logout", "").status() == 401
+    expect login_status("ada password") == 403
+    expect office.patch("/promoters/{ada.id}", `{"is_active":true}`).status() == 200
+    expect login_status("ada password") == 200
+  })
+}
+
+test "a promoter changes their password, and the office replaces a forgotten one" {
+  with_server(() => {
+    office = log_in("office")
+    ada = scenes.hire(office, "ada")
+    change = `{"password":"ada password","new_password":"her own password"}`
+    expect ada.client.post("/password", change).status() == 200
+    expect login_status("ada password") == 401 and login_status("her own password") == 200
+
+    expect office.put("/promoters/{ada.id}/password", `{"password":"a third one"}`).status() == 204
+    expect login_status("her own password") == 401 and login_status("a third one") == 200
+  })
+}
