@@ -3,15 +3,29 @@ import error
 import json { Json }
 import server/http { Created, Reply, Request, Response, Staff }
 import server/verbs { Verbs }
+import ./calendar { Cycle, MarketDays }
 import ./geography { Area, Latitude, Longitude, Position }
+import ./paging { Page, Wanted }
 import ./state { database, Spot, SpotName }
 
-pub fn add_routes(edit router: http.Router<Text>) { router.write("POST /spots", add) }
+pub fn add_routes(edit router: http.Router<Text>) {
+  router.write("POST /spots", add)
+  router.read("GET /spots", list)
+  router.write("PATCH /spots/:id", amend)
+}
 
 // A board weighs every spot in its area, so this limits its work.
 const max_spots_per_area = 1_000
 
-data SpotView is Json { id: Text, name: Text, area: Text, latitude: F64, longitude: F64 }
+data SpotView is Json {
+  id: Text,
+  name: Text,
+  area: Text,
+  latitude: F64,
+  longitude: F64,
+  market_days: List<Cycle>,
+  is_open: Bool,
+}
 
 fn view(id: Str, spot: Spot) -> SpotView {
   SpotView {
@@ -20,10 +34,18 @@ fn view(id: Str, spot: Spot) -> SpotView {
     area: spot.area,
     latitude: spot.position.latitude(),
     longitude: spot.position.longitude(),
+    market_days: spot.market_days,
+    is_open: spot.is_open,
   }
 }
 
-data NewSpot is Json { name: SpotName, area: Area, latitude: Latitude, longitude: Longitude }
+data NewSpot is Json {
+  name: SpotName,
+  area: Area,
+  latitude: Latitude,
+  longitude: Longitude,
+  market_days: MarketDays = [],
+}
 
 fn add(office: Staff<Text>, request: Request, new: NewSpot) -> Response {
   database.write(request, office, (state, tx) => {
@@ -33,8 +55,28 @@ fn add(office: Staff<Text>, request: Request, new: NewSpot) -> Response {
 
     id = tx.new_id()
     position = Position.at(new.latitude, new.longitude)
-    spot = Spot { name: new.name, area: new.area, position }
+    spot = Spot { name: new.name, area: new.area, position, market_days: new.market_days }
     state.spots.insert(id, spot)
     Created(view(id, spot)).respond()
+  })
+}
+
+fn list(_: Staff<Text>, request: Request, wanted: Wanted) -> Page<SpotView> {
+  database.read(request, state => {
+    Page.of(state.spots.all().page(wanted.from, wanted.limit, (id, spot) => view(id, spot)))
+  })
+}
+
+// A spot can't be moved, since that could put promoters who are already placed side by side.
+data Amendment is Json { name: SpotName?, market_days: MarketDays?, is_open: Bool? }
+
+fn amend(office: Staff<Text>, request: Request, id: Str, amendment: Amendment) -> Response {
+  database.write(request, office, (state, _) => {
+    var spot = error.found(state.spots.get(id))
+    if amendment.name is some(name) { spot.name = name }
+    if amendment.market_days is some(market_days) { spot.market_days = market_days }
+    if amendment.is_open is some(is_open) { spot.is_open = is_open }
+    state.spots.put(id, spot)
+    http.json_of(200, view(id, spot))
   })
 }

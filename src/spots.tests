@@ -36,3 +36,20 @@ test "a full area takes no more spots, but another area does" {
     expect office.post("/spots", oshodi.replace("ikeja", "yaba")).status() == 201
   })
 }
+
+test "the office sets a spot's market days and closes it, but can't move it" {
+  with_server(() => {
+    office = log_in("office")
+    id = add_spot(office, "Oshodi", 0)
+    cycles = `[{"every_days":4,"from":"2027-03-02"}]`
+    expect office.patch("/spots/{id}", "\{\"market_days\":{cycles}}").status() == 200
+    expect office.patch("/spots/{id}", `{"is_open":false,"name":"Old Oshodi"}`).status() == 200
+    expect office.patch("/spots/{id}", `{"latitude":7}`).status() == 400
+    expect office.patch("/spots/nowhere", `{"is_open":false}`).status() == 404
+
+    listed = office.get("/spots")
+    expect listed.json_at("items.0.market_days") == cycles
+    expect listed.text_at("items.0.name") == "Old Oshodi"
+    expect listed.json_at("items.0.is_open") == "false"
+  })
+}

@@ -2,6 +2,7 @@
 // synced to a log on disk before its response is sent.
 import server/saved_state { Tx }
 import server/store
+import ./calendar { MarketDays }
 import ./geography { Area, Position }
 
 // The members' role that the office has. Promoters have 0.
@@ -10,7 +11,13 @@ pub const office_role = 1
 pub type SpotName = Text
   where not it.is_blank() and it.char_count() <= 120, "must be 1 to 120 characters"
 
-pub data Spot { name: SpotName, area: Area, position: Position }
+pub data Spot {
+  name: SpotName,
+  area: Area,
+  position: Position,
+  market_days: MarketDays = [],
+  is_open: Bool = true,
+}
 
 pub data SpotIndexes { area: store.Index<Text> }
 
