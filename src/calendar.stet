@@ -1,5 +1,27 @@
-// Days as they're kept in Nigeria.
+// Days and shifts, as they're kept in Nigeria.
 import time { Date }
+
+// West Africa Time has no daylight saving.
+const ahead_of_utc = 1h
+
+pub fn date_at(moment: Moment) -> Date { time.date(moment + ahead_of_utc) }
+
+pub table Shift | first_hour: Int {
+  morning       | 8
+  afternoon     | 12
+  evening       | 16
+}
+
+const shift_length = 4h
+
+// One shift of one day. No two slots overlap.
+pub data Slot { date: Date, shift: Shift }
+
+pub fn Slot.starts(self) -> Moment { @date.start_of_day() + 1h * @shift.first_hour - ahead_of_utc }
+pub fn Slot.ends(self) -> Moment { @starts() + shift_length }
+
+// An index key, which sorts in order of time.
+pub fn Slot.key(self) -> (Date, Int) { (@date, @shift.first_hour) }
 
 pub type CycleDays = Int where 2 <= it <= 31
 

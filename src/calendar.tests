@@ -13,3 +13,17 @@ test "a market may meet on several weekdays, and a bus stop on none" {
   expect market_days_to_the_14th(cycles) == [1, 6, 8, 13]
   expect market_days_to_the_14th([]).is_empty()
 }
+
+fn utc(text: Str) -> Moment { time.parse(text) else panic("that's a time") }
+
+test "the day changes at midnight in Nigeria" {
+  expect date_at(utc("2027-03-01T22:59:59Z")) == march(1)
+  expect date_at(utc("2027-03-01T23:00:00Z")) == march(2)
+}
+
+test "shifts run back to back from 08:00 to 20:00" {
+  slots = Shift.all.map(shift => Slot { date: march(1), shift })
+  expect slots[0].starts() == utc("2027-03-01T08:00:00+01:00")
+  expect slots[0].ends() == slots[1].starts() and slots[1].ends() == slots[2].starts()
+  expect slots[2].ends() == utc("2027-03-01T20:00:00+01:00")
+}

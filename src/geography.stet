@@ -24,3 +24,19 @@ pub fn Position.longitude(self) -> F64 { F64(@east) / 1e6 }
 fn to_microdegrees(degrees: F64) -> Microdegrees {
   (degrees * 1e6).round().to_int(0, 15_000_000) else panic("a coordinate is in Nigeria")
 }
+
+const neighbor_meters = 300
+
+// A degree is at least this long everywhere in Nigeria. So distances come out short, by 3% at most,
+// and no pair of neighbors is missed.
+const meters_per_degree_north = 110_500
+const meters_per_degree_east = 107_800
+
+// A position counts as its own neighbor.
+pub fn are_neighbors(a: Position, b: Position) -> Bool {
+  // In micrometers.
+  north = (a.north - b.north).abs() * meters_per_degree_north
+  east = (a.east - b.east).abs() * meters_per_degree_east
+  reach = neighbor_meters * 1_000_000
+  north <= reach and east <= reach and north * north + east * east <= reach * reach
+}

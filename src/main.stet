@@ -10,12 +10,14 @@ import server/http
 import server/members
 import server/saved_state
 import ./accounts
+import ./pitches
 import ./promoters
 import ./spots
 import ./state { database, office_role }
 
 fn add_routes(edit router: http.Router<Text>) {
   accounts.add_routes(edit router)
+  pitches.add_routes(edit router)
   promoters.add_routes(edit router)
   spots.add_routes(edit router)
   router.health("/healthz", () => true)

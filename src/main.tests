@@ -8,8 +8,10 @@ with scenarios
 
 fn set_up_customer(name: Str) -> Customer {
   office = log_in("office")
-  _ = add_spot(office, "{name} market", 0, area: name)
+  meters = 1_000 * office.get("/spots").int_at("items.size")
+  spot = add_spot(office, "{name} market", meters, area: name)
   promoter = hire(office, name, area: name)
+  _ = promoter.claim_pitch(spot, "morning")
   Customer {
     people: [promoter.client],
     staff: [office],

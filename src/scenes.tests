@@ -35,3 +35,7 @@ pub fn hire(office: TestClient, name: Str, area: Str = "ikeja") -> Hired {
   id = office.post("/promoters", promoter.finish()).text_at("id")
   Hired { id, client: log_in(name) }
 }
+
+pub fn Hired.claim_pitch(self, spot_id: Str, shift: Str) -> Reply {
+  @client.post("/pitches", json.object().put("spot_id", spot_id).put("shift", shift).finish())
+}

@@ -1,9 +1,10 @@
 // The stored data, and the rules that it follows. Rows are kept in memory, and each change is
 // synced to a log on disk before its response is sent.
+import time { Date }
 import server/saved_state { Tx }
 import server/store
-import ./calendar { MarketDays }
-import ./geography { Area, Position }
+import ./calendar { MarketDays, Slot }
+import ./geography { Area, Position, are_neighbors }
 
 // The members' role that the office has. Promoters have 0.
 pub const office_role = 1
@@ -28,9 +29,28 @@ pub SpotIndexes is store.Indexes<Text, Spot> {
 // The members' library has a promoter's name and password, under the same id.
 pub data Promoter { area: Area }
 
+// A promoter's claim on a spot for one shift.
+pub data Pitch { promoter_id: Text, spot_id: Text, position: Position, slot: Slot }
+
+pub data PitchIndexes {
+  slot: store.Index<(Date, Int)>,
+  promoter: store.Index<Text>,
+  promoter_slot: store.Index<(Text, Date, Int)>,
+}
+
+pub PitchIndexes is store.Indexes<Text, Pitch> {
+  fn add_keys(edit self, _id: Text, pitch: Pitch) {
+    (date, hour) = pitch.slot.key()
+    @slot.add((date, hour))
+    @promoter.add(pitch.promoter_id)
+    @promoter_slot.add_unique((pitch.promoter_id, date, hour))
+  }
+}
+
 pub type State {
   pub spots: store.Table<Text, Spot, store.InMemory, SpotIndexes> = store.Table(),
   pub promoters: store.Table<Text, Promoter> = store.Table(),
+  pub pitches: store.Table<Text, Pitch, store.InMemory, PitchIndexes> = store.Table(),
 }
 
 pub State is store.Tables
@@ -42,11 +62,48 @@ pub State is saved_state.Stored {
 
   // This runs after every change, whichever route made it. If a rule is broken, nothing is saved.
   fn rules(before: State, after: State, edit tx: Tx) {
-    State { spots, promoters } = after  // A new table won't compile until it's listed here.
+    // A new table won't compile until it's listed here.
+    State { spots, promoters, pitches } = after
     is_office = tx.role >= office_role
 
     keeps_office_rows = spots.all_changes(before.spots, (_, _, _) => false)
       and promoters.all_changes(before.promoters, (_, _, _) => false)
     tx.guard_rule("only the office changes spots and promoters", is_office or keeps_office_rows)
+
+    only_own_pitches = pitches.all_changes(before.pitches, (_, old_pitch, new_pitch) => {
+      [old_pitch?.promoter_id, new_pitch?.promoter_id].all(id => id is none or id == tx.user_id)
+    })
+
+    tx.guard_rule("a promoter changes only their own pitches", is_office or only_own_pitches)
+
+    spots_stay_put = spots.all_changes(before.spots, (_, old_spot, new_spot) => {
+      old_spot is none or old_spot?.position == new_spot?.position
+    })
+
+    tx.guard_rule("a spot is never moved or removed", spots_stay_put)
+
+    placed_apart = pitches.all_changes(before.pitches, (id, old_pitch, new_pitch) => {
+      pitch = new_pitch else return true
+      if old_pitch is some(was) { return pitch.has_terms_of(was) }
+      spots.get(pitch.spot_id)?.position == pitch.position and not after.has_neighbor(id, pitch)
+    })
+
+    tx.guard_rule("a pitch is placed clear of others in its shift, and stays there", placed_apart)
   }
+}
+
+// Whether all that was settled when the pitch was claimed is still the same.
+fn Pitch.has_terms_of(self, was: Pitch) -> Bool {
+  @promoter_id == was.promoter_id
+    and @spot_id == was.spot_id
+    and @position == was.position
+    and @slot == was.slot
+}
+
+fn State.has_neighbor(self, id: Str, pitch: Pitch) -> Bool {
+  for row in @pitches.all_with_key(it => it.slot, pitch.slot.key()) {
+    if row.key() != id and are_neighbors(row.value().position, pitch.position) { return true }
+  }
+
+  false
 }

@@ -1,0 +1,31 @@
+// Who may see and do what. The office's own routes take a `Staff`, and the rest ask here.
+import error
+import ./state { office_role, Pitch, Promoter, State }
+
+// Who is asking: a request's caller, or inside a change, the user that it's made for.
+pub type Viewer { id: Text, role: Int }
+
+pub fn Viewer.new(id: Str, role: Int) -> Viewer { Viewer { id, role } }
+
+fn Viewer.may_see(self, promoter_id: Str) -> Bool { @role >= office_role or @id == promoter_id }
+
+// Another promoter's pitch gets 404, as if it didn't exist.
+pub fn Viewer.pitch(self, state: State, id: Str) -> Pitch {
+  claim if succeeds { @role >= office_role or result.promoter_id == @id }
+
+  pitch = error.found(state.pitches.get(id))
+  if not @may_see(pitch.promoter_id) { fail error.not_found() }
+  pitch
+}
+
+// So does another promoter.
+pub fn Viewer.check_promoter(self, state: State, id: Str) {
+  claim if succeeds { @role >= office_role or id == @id }
+
+  if not @may_see(id) or not state.promoters.has(id) { fail error.not_found() }
+}
+
+pub fn Viewer.as_promoter(self, state: State) -> Promoter {
+  state.promoters.get(@id)
+    else fail error.forbidden("Only a promoter can do that.", code: "not_a_promoter")
+}

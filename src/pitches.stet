@@ -1,0 +1,70 @@
+// The routes for claiming a place and a shift.
+import error
+import json { Json }
+import time { Date }
+import server/http { Created, Reply, Request, Response, SignedIn }
+import server/verbs { Verbs }
+import ./access { Viewer }
+import ./calendar { Shift, Slot }
+import ./paging { Page, Wanted }
+import ./placement { Situation }
+import ./state { database, Pitch, State }
+
+pub fn add_routes(edit router: http.Router<Text>) {
+  router.write("POST /pitches", claim_pitch)
+  router.read("GET /pitches/:id", show)
+  router.read("GET /promoters/:id/pitches", list)
+}
+
+data PitchView is Json {
+  id: Text,
+  promoter_id: Text,
+  spot_id: Text,
+  spot_name: Text,
+  date: Date,
+  shift: Shift,
+}
+
+fn view(state: State, id: Str, pitch: Pitch) -> PitchView {
+  spot = state.spots.get(pitch.spot_id) else panic("a spot is never removed")
+  PitchView {
+    id,
+    promoter_id: pitch.promoter_id,
+    spot_id: pitch.spot_id,
+    spot_name: spot.name,
+    date: pitch.slot.date,
+    shift: pitch.slot.shift,
+  }
+}
+
+data NewPitch is Json { spot_id: Text, shift: Shift }
+
+fn claim_pitch(caller: SignedIn<Text>, request: Request, new: NewPitch) -> Response {
+  database.write(request, caller, (state, tx) => {
+    promoter = Viewer(tx.user_id, tx.role).as_promoter(state)
+    spot = error.found(state.spots.get(new.spot_id))
+    slot = Slot { date: calendar.date_at(tx.now), shift: new.shift }
+    situation = Situation(state, tx.user_id, promoter.area, slot, tx.now)
+    if situation.refusal(spot) is some(refusal) {
+      fail error.conflict(refusal.reason, code: "{refusal}")
+    }
+
+    id = tx.new_id()
+    pitch = Pitch { promoter_id: tx.user_id, spot_id: new.spot_id, position: spot.position, slot }
+    state.pitches.insert(id, pitch)
+    Created(view(state, id, pitch)).respond()
+  })
+}
+
+fn show(caller: SignedIn<Text>, request: Request, id: Str) -> PitchView {
+  database.read(request, state => view(state, id, Viewer(caller.id, caller.role).pitch(state, id)))
+}
+
+// The latest claim comes first.
+fn list(caller: SignedIn<Text>, request: Request, id: Str, wanted: Wanted) -> Page<PitchView> {
+  database.read(request, state => {
+    Viewer(caller.id, caller.role).check_promoter(state, id)
+    rows = state.pitches.all_with_key(it => it.promoter, id).reversed()
+    Page.of(rows.page(wanted.from, wanted.limit, (pitch_id, pitch) => view(state, pitch_id, pitch)))
+  })
+}

@@ -1,0 +1,67 @@
+import tasks
+import server/scenarios { day, wait }
+import ./scenes { add_spot, hire, log_in, refusal, with_server }
+
+with scenarios
+
+test "a promoter claims one spot in each of today's shifts that hasn't ended" {
+  with_server(() => {
+    office = log_in("office")
+    (ada, market, stop) =
+      (hire(office, "ada"), add_spot(office, "Market", 0), add_spot(office, "Stop", 900))
+    claimed = ada.claim_pitch(market, "afternoon")
+    expect claimed.status() == 201 and claimed.text_at("date") == "2027-03-01"
+    expect ada.client.get("/pitches/{claimed.text_at("id")}").body == claimed.body
+    expect refusal(ada.claim_pitch(stop, "afternoon")) == "409 already_placed"
+
+    wait(2h)
+    expect refusal(ada.claim_pitch(stop, "morning")) == "409 shift_over"
+    expect ada.claim_pitch(stop, "evening").status() == 201
+    expect ada.client.get("/promoters/{ada.id}/pitches").text_at("items.0.spot_name") == "Stop"
+  })
+}
+
+test "a spot has to be open and in the promoter's area" {
+  with_server(() => {
+    office = log_in("office")
+    (ada, market) = (hire(office, "ada"), add_spot(office, "Market", 0))
+    far = add_spot(office, "Far", 9_000, area: "yaba")
+    expect office.patch("/spots/{market}", `{"is_open":false}`).status() == 200
+    expect refusal(ada.claim_pitch(market, "evening")) == "409 closed"
+    expect refusal(ada.claim_pitch(far, "evening")) == "409 other_area"
+    expect ada.claim_pitch("nowhere", "evening").status() == 404
+  })
+}
+
+test "a pitch blocks its neighbors in that shift alone, even in another area" {
+  with_server(() => {
+    office = log_in("office")
+    (ada, bola, chi) =
+      (hire(office, "ada"), hire(office, "bola"), hire(office, "chi", area: "yaba"))
+    (market, gate) = (add_spot(office, "Market", 0), add_spot(office, "Gate", 290))
+    over_the_road = add_spot(office, "Over the road", -50, area: "yaba")
+    expect ada.claim_pitch(market, "afternoon").status() == 201
+
+    expect refusal(bola.claim_pitch(market, "afternoon")) == "409 taken"
+    expect refusal(bola.claim_pitch(gate, "afternoon")) == "409 taken"
+    expect refusal(chi.claim_pitch(over_the_road, "afternoon")) == "409 taken"
+    expect bola.claim_pitch(add_spot(office, "Stop", 320), "afternoon").status() == 201
+    expect bola.claim_pitch(gate, "evening").status() == 201
+
+    wait(day)
+    expect chi.claim_pitch(over_the_road, "afternoon").status() == 201
+  })
+}
+
+test "when promoters race for neighboring spots, just one is placed" {
+  with_server(() => {
+    office = log_in("office")
+    promoters = ["ada", "bola", "chi"].map(name => hire(office, name))
+    spots = [0, 100, 200].map(meters => add_spot(office, "Stop", meters))
+    statuses = simulate(only: [], () => {
+      tasks.map_index(3, i => promoters[i].claim_pitch(spots[i], "evening").status())
+    })
+
+    expect statuses.sorted() == [201, 409, 409]
+  })
+}
