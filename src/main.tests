@@ -12,10 +12,12 @@ fn set_up_customer(name: Str) -> Customer {
   spot = add_spot(office, "{name} market", meters, area: name)
   promoter = hire(office, name, area: name)
   _ = promoter.claim_pitch(spot, "morning")
+  _ = promoter.claim_pitch(spot, "evening")
+  _ = office.get("/roster?date=2027-03-01&shift=morning")
   Customer {
     people: [promoter.client],
     staff: [office],
-    staff_only: ["/spots/*", "GET POST /promoters", "PATCH PUT /promoters/*"],
+    staff_only: ["/spots/*", "/roster", "GET POST /promoters", "PATCH PUT /promoters/*"],
   }
 }
 

@@ -2,18 +2,20 @@
 import error
 import json { Json }
 import time { Date }
-import server/http { Created, Reply, Request, Response, SignedIn }
+import server/http { Created, Reply, Request, Response, SignedIn, Staff }
 import server/verbs { Verbs }
 import ./access { Viewer }
 import ./calendar { Shift, Slot }
-import ./paging { Page, Wanted }
+import ./paging { Page, PageSize, Wanted }
 import ./placement { Situation }
 import ./state { database, Pitch, State }
 
 pub fn add_routes(edit router: http.Router<Text>) {
   router.write("POST /pitches", claim_pitch)
   router.read("GET /pitches/:id", show)
+  router.write("DELETE /pitches/:id", cancel)
   router.read("GET /promoters/:id/pitches", list)
+  router.read("GET /roster", roster)
 }
 
 data PitchView is Json {
@@ -60,11 +62,34 @@ fn show(caller: SignedIn<Text>, request: Request, id: Str) -> PitchView {
   database.read(request, state => view(state, id, Viewer(caller.id, caller.role).pitch(state, id)))
 }
 
+// Once a shift has begun, its promoter may be standing there, so the place can't go to another.
+fn cancel(caller: SignedIn<Text>, request: Request, id: Str) -> Response {
+  database.write(request, caller, (state, tx) => {
+    pitch = Viewer(tx.user_id, tx.role).pitch(state, id)
+    if pitch.has_begun(tx.now) {
+      fail error.conflict("That shift has begun.", code: "shift_begun")
+    }
+
+    state.pitches.remove(id)
+    http.empty(204)
+  })
+}
+
 // The latest claim comes first.
 fn list(caller: SignedIn<Text>, request: Request, id: Str, wanted: Wanted) -> Page<PitchView> {
   database.read(request, state => {
     Viewer(caller.id, caller.role).check_promoter(state, id)
     rows = state.pitches.all_with_key(it => it.promoter, id).reversed()
     Page.of(rows.page(wanted.from, wanted.limit, (pitch_id, pitch) => view(state, pitch_id, pitch)))
+  })
+}
+
+data RosterWanted is http.Query { date: Date, shift: Shift, from: Text = "", limit: PageSize = 100 }
+
+fn roster(_: Staff<Text>, request: Request, wanted: RosterWanted) -> Page<PitchView> {
+  slot = Slot { date: wanted.date, shift: wanted.shift }
+  database.read(request, state => {
+    rows = state.pitches.all_with_key(it => it.slot, slot.key())
+    Page.of(rows.page(wanted.from, wanted.limit, (id, pitch) => view(state, id, pitch)))
   })
 }

@@ -65,3 +65,25 @@ test "when promoters race for neighboring spots, just one is placed" {
     expect statuses.sorted() == [201, 409, 409]
   })
 }
+
+test "canceling frees the place, until the shift begins" {
+  with_server(() => {
+    office = log_in("office")
+    (ada, bola) = (hire(office, "ada"), hire(office, "bola"))
+    market = add_spot(office, "Market", 0)
+    first = ada.claim_pitch(market, "afternoon").text_at("id")
+    expect bola.client.delete("/pitches/{first}").status() == 404
+    expect ada.client.delete("/pitches/{first}").status() == 204
+
+    second = bola.claim_pitch(market, "afternoon").text_at("id")
+    evening = bola.claim_pitch(market, "evening").text_at("id")
+    wait(2h)
+    expect refusal(bola.client.delete("/pitches/{second}")) == "409 shift_begun"
+    expect refusal(office.delete("/pitches/{second}")) == "409 shift_begun"
+    expect office.delete("/pitches/{evening}").status() == 204
+
+    placed = office.get("/roster?date=2027-03-01&shift=afternoon")
+    expect placed.int_at("items.size") == 1 and placed.text_at("items.0.promoter_id") == bola.id
+    expect office.get("/roster?date=2027-03-01&shift=evening").int_at("items.size") == 0
+  })
+}

@@ -32,6 +32,8 @@ pub data Promoter { area: Area }
 // A promoter's claim on a spot for one shift.
 pub data Pitch { promoter_id: Text, spot_id: Text, position: Position, slot: Slot }
 
+pub fn Pitch.has_begun(self, now: Moment) -> Bool { now >= @slot.starts() }
+
 pub data PitchIndexes {
   slot: store.Index<(Date, Int)>,
   promoter: store.Index<Text>,
@@ -89,6 +91,13 @@ pub State is saved_state.Stored {
     })
 
     tx.guard_rule("a pitch is placed clear of others in its shift, and stays there", placed_apart)
+
+    canceled_in_time = pitches.all_changes(before.pitches, (_, old_pitch, new_pitch) => {
+      pitch = old_pitch else return true
+      new_pitch is not none or not pitch.has_begun(tx.now)
+    })
+
+    tx.guard_rule("a pitch can be canceled only before its shift", canceled_in_time)
   }
 }
 

@@ -1,0 +1,77 @@
+// These tests break each rule in `State.rules` on purpose. The routes never do, so nothing else
+// would notice if a rule were weakened or removed.
+import ./calendar { Shift }
+
+const monday = Date { year: 2027, month: 3, day: 1 }
+
+fn spot_at(north: Int) -> Spot {
+  Spot { name: "Stop", area: "ikeja", position: Position { north, east: 3_350_000 } }
+}
+
+fn pitch_at(state: State, promoter_id: Str, spot_id: Str, shift: Shift) -> Pitch {
+  spot = state.spots.get(spot_id) else panic("the sample has that spot")
+  Pitch { promoter_id, spot_id, position: spot.position, slot: Slot { date: monday, shift } }
+}
+
+// Ada has the market on Monday morning. The gate is beside it, and the stop is far away.
+fn sample() -> State {
+  var state = State {}
+  state.spots.insert("market", spot_at(6_600_000))
+  state.spots.insert("gate", spot_at(6_601_000))
+  state.spots.insert("stop", spot_at(6_700_000))
+  state.pitches.insert("first", pitch_at(state, "ada", "market", :morning))
+  state
+}
+
+// Returns the rule that this edit breaks, or "" if it's allowed. It's made at 01:00 on Monday,
+// unless it's `later`.
+fn broken_rule(
+  user_id: Str,
+  make_edit: fn(edit State),
+  before: State = sample(),
+  later: Duration = 0s,
+) -> Text {
+  role = if user_id == "office" { office_role } else { 0 }
+  var after = copy before, tx = saved_state.fake_tx(user_id, monday.start_of_day() + later, role)
+  make_edit(edit after)
+  saved_state.run_rules(before, after, edit tx)
+  if tx.broken_rule is some(failure) { "{failure.text()}" } else { "" }
+}
+
+fn place_bola(edit state: State, spot_id: Str, shift: Shift) {
+  state.pitches.insert("second", pitch_at(state, "bola", spot_id, shift))
+}
+
+fn edit_first(edit state: State, make_edit: fn(edit Pitch)) {
+  expect state.pitches.update("first", make_edit)
+}
+
+test "only the office changes spots and promoters, and it can't move a spot" {
+  expect broken_rule("office", state => state.spots.insert("new", spot_at(7_000_000))) == ""
+  expect broken_rule("ada", state => state.spots.insert("new", spot_at(7_000_000)))
+    .contains("office")
+  expect broken_rule("ada", state => state.promoters.put("ada", Promoter { area: "yaba" }))
+    .contains("office")
+  expect broken_rule("office", state => state.spots.put("stop", spot_at(7_000_000)))
+    .contains("moved")
+  expect broken_rule("office", state => state.spots.remove("stop")).contains("moved")
+}
+
+test "a promoter changes only their own pitches" {
+  expect broken_rule("ada", state => place_bola(edit state, "stop", :morning)).contains("own")
+  expect broken_rule("bola", state => state.pitches.remove("first")).contains("own")
+}
+
+test "a pitch is placed clear of others, and stays there" {
+  expect broken_rule("bola", state => place_bola(edit state, "stop", :morning)) == ""
+  expect broken_rule("bola", state => place_bola(edit state, "gate", :evening)) == ""
+  expect broken_rule("bola", state => place_bola(edit state, each("market", "gate"), :morning))
+    .contains("clear")
+  expect broken_rule("ada", state => edit_first(edit state, pitch => pitch.slot.shift = :evening))
+    .contains("stays")
+}
+
+test "a pitch can be canceled only before its shift" {
+  expect broken_rule("ada", state => state.pitches.remove("first")) == ""
+  expect broken_rule("ada", state => state.pitches.remove("first"), later: 7h).contains("canceled")
+}
