@@ -2,7 +2,7 @@
 import server/access_test { Customer }
 import server/request_search
 import server/scenarios
-import ./scenes { add_spot, hire, log_in, with_server }
+import ./scenes { add_spot, hire, log_in, numbers, with_server }
 
 with scenarios
 
@@ -11,7 +11,8 @@ fn set_up_customer(name: Str) -> Customer {
   meters = 1_000 * office.get("/spots").int_at("items.size")
   spot = add_spot(office, "{name} market", meters, area: name)
   promoter = hire(office, name, area: name)
-  _ = promoter.claim_pitch(spot, "morning")
+  pitch = promoter.claim_pitch(spot, "morning").text_at("id")
+  _ = promoter.report(pitch, numbers(meters, meters + 2))
   _ = promoter.claim_pitch(spot, "evening")
   _ = office.get("/roster?date=2027-03-01&shift=morning")
   Customer {

@@ -25,6 +25,8 @@ data PitchView is Json {
   spot_name: Text,
   date: Date,
   shift: Shift,
+  is_reported: Bool,
+  sign_ups: Int,
 }
 
 fn view(state: State, id: Str, pitch: Pitch) -> PitchView {
@@ -36,6 +38,8 @@ fn view(state: State, id: Str, pitch: Pitch) -> PitchView {
     spot_name: spot.name,
     date: pitch.slot.date,
     shift: pitch.slot.shift,
+    is_reported: pitch.is_reported,
+    sign_ups: pitch.sign_ups,
   }
 }
 

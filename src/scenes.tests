@@ -39,3 +39,12 @@ pub fn hire(office: TestClient, name: Str, area: Str = "ikeja") -> Hired {
 pub fn Hired.claim_pitch(self, spot_id: Str, shift: Str) -> Reply {
   @client.post("/pitches", json.object().put("spot_id", spot_id).put("shift", shift).finish())
 }
+
+// Returns a run of phone numbers, from the `first` up to but not including the `end`.
+pub fn numbers(first: Int, end: Int) -> List<Text> {
+  List.filled_by(end - first, i => "0803{(first + i).zero_pad(7)}")
+}
+
+pub fn Hired.report(self, pitch_id: Str, lines: List<Text>) -> Reply {
+  @client.post("/pitches/{pitch_id}/sign-ups", json.object().put("lines", lines).finish())
+}

@@ -5,6 +5,7 @@ import server/saved_state { Tx }
 import server/store
 import ./calendar { MarketDays, Slot }
 import ./geography { Area, Position, are_neighbors }
+import ./phone { Number }
 
 // The members' role that the office has. Promoters have 0.
 pub const office_role = 1
@@ -29,10 +30,21 @@ pub SpotIndexes is store.Indexes<Text, Spot> {
 // The members' library has a promoter's name and password, under the same id.
 pub data Promoter { area: Area }
 
-// A promoter's claim on a spot for one shift.
-pub data Pitch { promoter_id: Text, spot_id: Text, position: Position, slot: Slot }
+pub const max_lines_per_pitch = 1_000
+pub type LineCount = Int where 0 <= it <= max_lines_per_pitch
 
-pub fn Pitch.has_begun(self, now: Moment) -> Bool { now >= @slot.starts() }
+// A promoter's claim on a spot for one shift.
+pub data Pitch {
+  promoter_id: Text,
+  spot_id: Text,
+  position: Position,
+  slot: Slot,
+  is_reported: Bool = false,
+  sign_ups: LineCount = 0,
+}
+
+// A report settles it, in case the clock is set back.
+pub fn Pitch.has_begun(self, now: Moment) -> Bool { @is_reported or now >= @slot.starts() }
 
 pub data PitchIndexes {
   slot: store.Index<(Date, Int)>,
@@ -49,10 +61,20 @@ pub PitchIndexes is store.Indexes<Text, Pitch> {
   }
 }
 
+// A customer's line, which is stored under its number.
+pub data Line { pitch_id: Text, reported_on: Date }
+
+pub data LineIndexes { pitch: store.Index<Text> }
+
+pub LineIndexes is store.Indexes<Number, Line> {
+  fn add_keys(edit self, _number: Number, line: Line) { @pitch.add(line.pitch_id) }
+}
+
 pub type State {
   pub spots: store.Table<Text, Spot, store.InMemory, SpotIndexes> = store.Table(),
   pub promoters: store.Table<Text, Promoter> = store.Table(),
   pub pitches: store.Table<Text, Pitch, store.InMemory, PitchIndexes> = store.Table(),
+  pub lines: store.Table<Number, Line, store.InMemory, LineIndexes> = store.Table(),
 }
 
 pub State is store.Tables
@@ -65,7 +87,7 @@ pub State is saved_state.Stored {
   // This runs after every change, whichever route made it. If a rule is broken, nothing is saved.
   fn rules(before: State, after: State, edit tx: Tx) {
     // A new table won't compile until it's listed here.
-    State { spots, promoters, pitches } = after
+    State { spots, promoters, pitches, lines } = after
     is_office = tx.role >= office_role
 
     keeps_office_rows = spots.all_changes(before.spots, (_, _, _) => false)
@@ -98,6 +120,26 @@ pub State is saved_state.Stored {
     })
 
     tx.guard_rule("a pitch can be canceled only before its shift", canceled_in_time)
+
+    lines_stay = lines.all_changes(before.lines, (_, old_line, new_line) => {
+      was = old_line else return true
+      new_line is some(line)
+        and line.pitch_id == was.pitch_id
+        and line.reported_on == was.reported_on
+    })
+
+    tx.guard_rule("a line stays with the pitch that first reported it", lines_stay)
+
+    sign_ups_add_up = lines.totals_match(
+      before.lines,
+      key: line => line.pitch_id,
+      amount: _ => 1,
+      totals: pitches,
+      totals_before: before.pitches,
+      total: pitch => pitch.sign_ups,
+    )
+
+    tx.guard_rule("a pitch counts each of its lines once", sign_ups_add_up)
   }
 }
 

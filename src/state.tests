@@ -75,3 +75,32 @@ test "a pitch can be canceled only before its shift" {
   expect broken_rule("ada", state => state.pitches.remove("first")) == ""
   expect broken_rule("ada", state => state.pitches.remove("first"), later: 7h).contains("canceled")
 }
+
+const number = 8_031_234_567
+
+// The sample, once Ada has reported a line on Monday.
+fn reported() -> State {
+  var state = sample()
+  state.lines.insert(number, Line { pitch_id: "first", reported_on: monday })
+  edit_first(edit state, pitch => pitch = Pitch { ..pitch, is_reported: true, sign_ups: 1 })
+  state
+}
+
+fn edit_line(edit state: State, make_edit: fn(edit Line)) {
+  expect state.lines.update(number, make_edit)
+}
+
+test "a line stays with its pitch, which counts it once" {
+  expect broken_rule("office", state => state.lines.remove(number), reported())
+    .contains("line stays")
+  expect broken_rule(
+    "office",
+    state => edit_line(edit state, line => line.pitch_id = "second"),
+    reported(),
+  ).contains("line stays")
+  expect broken_rule(
+    "ada",
+    state => edit_first(edit state, pitch => pitch.sign_ups = 2),
+    reported(),
+  ).contains("counts")
+}

@@ -1,0 +1,73 @@
+// The routes by which a promoter reports the lines that they signed up.
+import error
+import json { Json }
+import time { Date }
+import server/http { Request, Response, SignedIn }
+import server/verbs { Verbs }
+import ./access { Viewer }
+import ./calendar
+import ./phone { Number }
+import ./state { database, Line, max_lines_per_pitch, Pitch, State }
+
+pub fn add_routes(edit router: http.Router<Text>) {
+  router.write("POST /pitches/:id/sign-ups", report)
+  router.read("GET /pitches/:id/sign-ups", list)
+}
+
+data Report is Json { lines: List<Text> }
+data Receipt is Json { added: List<Text> = [], already_reported: List<Text> = [] }
+
+// A report adds to any earlier ones. An empty one says that the shift was worked and brought
+// nobody.
+fn report(caller: SignedIn<Text>, request: Request, id: Str, sent: Report) -> Response {
+  numbers = phone.parse_all("lines", sent.lines)
+  database.write(request, caller, (state, tx) => {
+    pitch = Viewer(tx.user_id, tx.role).pitch(state, id)
+    if not pitch.has_begun(tx.now) {
+      fail error.conflict("That shift hasn't begun.", code: "shift_not_begun")
+    }
+
+    state.pitches.put(id, Pitch { ..pitch, is_reported: true })
+    var receipt = Receipt {}
+    for number in numbers {
+      if add_line(edit state, id, number, calendar.date_at(tx.now)) {
+        receipt.added.push(phone.format(number))
+      } else {
+        receipt.already_reported.push(phone.format(number))
+      }
+    }
+
+    http.json_of(200, receipt)
+  })
+}
+
+// A line belongs to the first pitch that reports it. Returns false for any later one.
+fn add_line(edit state: State, pitch_id: Str, number: Number, today: Date) -> Bool {
+  if state.lines.has(number) { return false }
+
+  var pitch = state.pitches.get(pitch_id) else panic("the caller has found the pitch")
+  if pitch.sign_ups == max_lines_per_pitch {
+    fail error.conflict("A pitch can have {max_lines_per_pitch} sign-ups.", code: "too_many_lines")
+  }
+
+  pitch.sign_ups += 1
+  state.pitches.put(pitch_id, pitch)
+  state.lines.insert(number, Line { pitch_id, reported_on: today })
+  true
+}
+
+data LineView is Json { line: Text, reported_on: Date }
+data Lines is Json { items: List<LineView> }
+
+fn list(caller: SignedIn<Text>, request: Request, id: Str) -> Lines {
+  database.read(request, state => {
+    _ = Viewer(caller.id, caller.role).pitch(state, id)
+    rows = state.lines.all_with_key(it => it.pitch, id).to_list()
+    Lines {
+      items: rows.map(((number, line)) => LineView {
+        line: phone.format(number),
+        reported_on: line.reported_on,
+      }),
+    }
+  })
+}
