@@ -12,6 +12,7 @@ import server/saved_state
 import ./accounts
 import ./pitches
 import ./promoters
+import ./results
 import ./sign_ups
 import ./spots
 import ./state { database, office_role }
@@ -20,6 +21,7 @@ fn add_routes(edit router: http.Router<Text>) {
   accounts.add_routes(edit router)
   pitches.add_routes(edit router)
   promoters.add_routes(edit router)
+  results.add_routes(edit router)
   sign_ups.add_routes(edit router)
   spots.add_routes(edit router)
   router.health("/healthz", () => true)

@@ -1,35 +1,62 @@
 // Tests of the whole server, which find each route by themselves.
+import json
 import server/access_test { Customer }
 import server/request_search
-import server/scenarios
-import ./scenes { add_spot, hire, log_in, numbers, with_server }
+import server/scenarios { as_user, day, wait }
+import ./scenes { add_spot, hire, log_in, numbers, post_results, with_server }
 
 with scenarios
 
+// Begins on March 31, with ten lines that are old enough to judge.
+fn with_history(scene: fn()) {
+  with_server(() => {
+    office = log_in("office")
+    veteran = hire(office, "veteran")
+    pitch = veteran.claim_pitch(add_spot(office, "Market", 0), "morning").text_at("id")
+    _ = veteran.report(pitch, numbers(0, 10))
+    wait(30 * day, jumps: 1)
+    scene()
+  })
+}
+
+// Each customer is one promoter, in an area of their own.
 fn set_up_customer(name: Str) -> Customer {
   office = log_in("office")
-  meters = 1_000 * office.get("/spots").int_at("items.size")
-  spot = add_spot(office, "{name} market", meters, area: name)
-  promoter = hire(office, name, area: name)
+  place = office.get("/spots").int_at("items.size")
+  spot = add_spot(office, "{name} market", 1_000 * place, area: name)
+  var promoter = hire(office, name, area: name)
+  change =
+    json.object().put("password", "{name} password").put("new_password", "{name} new password")
+  promoter.client = as_user(name).with_login(promoter.client.post("/password", change.finish()))
   pitch = promoter.claim_pitch(spot, "morning").text_at("id")
-  _ = promoter.report(pitch, numbers(meters, meters + 2))
+  _ = promoter.report(pitch, numbers(100 * place, 100 * place + 2))
   _ = promoter.claim_pitch(spot, "evening")
-  _ = office.get("/roster?date=2027-03-01&shift=morning")
+  _ = post_results(office, "2027-03-31", numbers(place, place + 1), numbers(place + 1, place + 2))
+  _ = office.get("/roster?date=2027-03-31&shift=morning")
   Customer {
     people: [promoter.client],
     staff: [office],
-    staff_only: ["/spots/*", "/roster", "GET POST /promoters", "PATCH PUT /promoters/*"],
+    staff_only: [
+      "/spots/*",
+      "/roster",
+      "/results/*",
+      "GET POST /promoters",
+      "PATCH PUT /promoters/*",
+    ],
   }
 }
 
 // This fails if one promoter can see or change another's data, or use one of the office's routes.
 test "each route keeps promoters apart" {
   set_time_limit(5m)
-  access_test.run(with_server, set_up_customer)
+  access_test.run(with_history, set_up_customer)
 }
 
 // This sends thousands of generated requests, and fails if one breaks a rule in state.stet, causes
 // a panic or gets a 500.
 test "no sequence of requests breaks a rule" (seed: request_search.Seed) {
-  request_search.run(with_server, seed, set_up_customer)
+  request_search.run(with_history, seed, name => {
+    customer = set_up_customer(name)
+    Customer { people: customer.staff + customer.people }
+  })
 }

@@ -27,6 +27,9 @@ data PitchView is Json {
   shift: Shift,
   is_reported: Bool,
   sign_ups: Int,
+  kept: Int,
+  lost: Int,
+  pending: Int,
 }
 
 fn view(state: State, id: Str, pitch: Pitch) -> PitchView {
@@ -40,6 +43,9 @@ fn view(state: State, id: Str, pitch: Pitch) -> PitchView {
     shift: pitch.slot.shift,
     is_reported: pitch.is_reported,
     sign_ups: pitch.sign_ups,
+    kept: pitch.kept,
+    lost: pitch.lost,
+    pending: pitch.pending(),
   }
 }
 

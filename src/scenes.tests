@@ -48,3 +48,13 @@ pub fn numbers(first: Int, end: Int) -> List<Text> {
 pub fn Hired.report(self, pitch_id: Str, lines: List<Text>) -> Reply {
   @client.post("/pitches/{pitch_id}/sign-ups", json.object().put("lines", lines).finish())
 }
+
+pub fn post_results(
+  office: TestClient,
+  checked_on: Str,
+  in_use: List<Text>,
+  lapsed: List<Text>,
+) -> Reply {
+  results = json.object().put("checked_on", checked_on).put("in_use", in_use).put("lapsed", lapsed)
+  office.post("/results", results.finish())
+}

@@ -56,7 +56,7 @@ fn add_line(edit state: State, pitch_id: Str, number: Number, today: Date) -> Bo
   true
 }
 
-data LineView is Json { line: Text, reported_on: Date }
+data LineView is Json { line: Text, reported_on: Date, verdict: Text }
 data Lines is Json { items: List<LineView> }
 
 fn list(caller: SignedIn<Text>, request: Request, id: Str) -> Lines {
@@ -67,6 +67,7 @@ fn list(caller: SignedIn<Text>, request: Request, id: Str) -> Lines {
       items: rows.map(((number, line)) => LineView {
         line: phone.format(number),
         reported_on: line.reported_on,
+        verdict: line.verdict.word(),
       }),
     }
   })

@@ -5,6 +5,7 @@ import server/saved_state { Tx }
 import server/store
 import ./calendar { MarketDays, Slot }
 import ./geography { Area, Position, are_neighbors }
+import ./judging { days_to_judge, Verdict }
 import ./phone { Number }
 
 // The members' role that the office has. Promoters have 0.
@@ -41,10 +42,14 @@ pub data Pitch {
   slot: Slot,
   is_reported: Bool = false,
   sign_ups: LineCount = 0,
+  kept: LineCount = 0,
+  lost: LineCount = 0,
 }
 
 // A report settles it, in case the clock is set back.
 pub fn Pitch.has_begun(self, now: Moment) -> Bool { @is_reported or now >= @slot.starts() }
+
+pub fn Pitch.pending(self) -> Int { @sign_ups - @kept - @lost }
 
 pub data PitchIndexes {
   slot: store.Index<(Date, Int)>,
@@ -62,12 +67,15 @@ pub PitchIndexes is store.Indexes<Text, Pitch> {
 }
 
 // A customer's line, which is stored under its number.
-pub data Line { pitch_id: Text, reported_on: Date }
+pub data Line { pitch_id: Text, reported_on: Date, verdict: Verdict = :pending }
 
-pub data LineIndexes { pitch: store.Index<Text> }
+pub data LineIndexes { pitch: store.Index<Text>, pending_since: store.Index<Date> }
 
 pub LineIndexes is store.Indexes<Number, Line> {
-  fn add_keys(edit self, _number: Number, line: Line) { @pitch.add(line.pitch_id) }
+  fn add_keys(edit self, _number: Number, line: Line) {
+    @pitch.add(line.pitch_id)
+    if line.verdict is :pending { @pending_since.add(line.reported_on) }
+  }
 }
 
 pub type State {
@@ -89,6 +97,7 @@ pub State is saved_state.Stored {
     // A new table won't compile until it's listed here.
     State { spots, promoters, pitches, lines } = after
     is_office = tx.role >= office_role
+    today = calendar.date_at(tx.now)
 
     keeps_office_rows = spots.all_changes(before.spots, (_, _, _) => false)
       and promoters.all_changes(before.promoters, (_, _, _) => false)
@@ -130,17 +139,46 @@ pub State is saved_state.Stored {
 
     tx.guard_rule("a line stays with the pitch that first reported it", lines_stay)
 
-    sign_ups_add_up = lines.totals_match(
-      before.lines,
-      key: line => line.pitch_id,
-      amount: _ => 1,
-      totals: pitches,
-      totals_before: before.pitches,
-      total: pitch => pitch.sign_ups,
+    judged_fairly = lines.all_changes(before.lines, (_, old_line, new_line) => {
+      line = new_line else return true
+      was = old_line else return line.verdict is :pending and line.reported_on == today
+      match line.verdict {
+        _ if line.verdict == was.verdict => true
+        :pending => false
+        :kept(checked_on) | :lost(checked_on) => is_office
+          and was.verdict is not :kept(_)
+          and checked_on <= today
+          and time.days_between(line.reported_on, checked_on) >= days_to_judge
+      }
+    })
+
+    tx.guard_rule(
+      "the office judges a line only when it's old enough, and kept is final",
+      judged_fairly,
     )
 
-    tx.guard_rule("a pitch counts each of its lines once", sign_ups_add_up)
+    counts_add_up = counts_match(before, after, _ => 1, pitch => pitch.sign_ups)
+      and counts_match(before, after, line => line.verdict.kept_count(), pitch => pitch.kept)
+      and counts_match(before, after, line => line.verdict.lost_count(), pitch => pitch.lost)
+    tx.guard_rule("a pitch counts each of its lines once", counts_add_up)
   }
+}
+
+// Whether each pitch's `total` has moved by as much as the `amount` of its lines.
+inline fn counts_match(
+  before: State,
+  after: State,
+  amount: fn(Line) -> Int,
+  total: fn(Pitch) -> Int,
+) -> Bool {
+  after.lines.totals_match(
+    before.lines,
+    key: line => line.pitch_id,
+    amount: amount,
+    totals: after.pitches,
+    totals_before: before.pitches,
+    total: total,
+  )
 }
 
 // Whether all that was settled when the pitch was claimed is still the same.

@@ -104,3 +104,38 @@ test "a line stays with its pitch, which counts it once" {
     reported(),
   ).contains("counts")
 }
+
+fn set_verdict(edit state: State, verdict: Verdict) {
+  edit_line(edit state, line => line.verdict = verdict)
+  edit_first(edit state, pitch => {
+    pitch = Pitch { ..pitch, kept: verdict.kept_count(), lost: verdict.lost_count() }
+  })
+}
+
+const day_29 = Date { year: 2027, month: 3, day: 30 }
+const day_30 = Date { year: 2027, month: 3, day: 31 }
+
+test "the office judges a line only when it's old enough, and kept is final" {
+  month = 30 * 24h
+  expect broken_rule("office", state => set_verdict(edit state, :lost(day_30)), reported(), month)
+    == ""
+  expect broken_rule("office", state => set_verdict(edit state, :lost(day_29)), reported(), month)
+    .contains("judges")
+  expect broken_rule("office", state => set_verdict(edit state, :lost(day_30)), reported())
+    .contains("judges")
+  expect broken_rule("ada", state => set_verdict(edit state, :kept(day_30)), reported(), month)
+    .contains("judges")
+
+  var kept = reported()
+  set_verdict(edit kept, :kept(day_30))
+  expect broken_rule(
+    "office",
+    state => set_verdict(edit state, each(Verdict.pending, Verdict.lost(day_30))),
+    kept,
+    month,
+  ).contains("final")
+  expect broken_rule("office", state => edit_first(edit state, pitch => pitch.kept = 2), kept)
+    .contains("counts")
+  expect broken_rule("office", state => edit_first(edit state, pitch => pitch.lost = 1), reported())
+    .contains("counts")
+}
