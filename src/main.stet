@@ -10,6 +10,7 @@ import server/http
 import server/members
 import server/saved_state
 import ./accounts
+import ./payroll
 import ./pitches
 import ./promoters
 import ./results
@@ -19,6 +20,7 @@ import ./state { database, office_role }
 
 fn add_routes(edit router: http.Router<Text>) {
   accounts.add_routes(edit router)
+  payroll.add_routes(edit router)
   pitches.add_routes(edit router)
   promoters.add_routes(edit router)
   results.add_routes(edit router)

@@ -1,8 +1,7 @@
 // Tests of the whole server, which find each route by themselves.
-import json
 import server/access_test { Customer }
 import server/request_search
-import server/scenarios { as_user, day, wait }
+import server/scenarios { day, wait }
 import ./scenes { add_spot, hire, log_in, numbers, post_results, with_server }
 
 with scenarios
@@ -24,10 +23,7 @@ fn set_up_customer(name: Str) -> Customer {
   office = log_in("office")
   place = office.get("/spots").int_at("items.size")
   spot = add_spot(office, "{name} market", 1_000 * place, area: name)
-  var promoter = hire(office, name, area: name)
-  change =
-    json.object().put("password", "{name} password").put("new_password", "{name} new password")
-  promoter.client = as_user(name).with_login(promoter.client.post("/password", change.finish()))
+  promoter = hire(office, name, area: name)
   pitch = promoter.claim_pitch(spot, "morning").text_at("id")
   _ = promoter.report(pitch, numbers(100 * place, 100 * place + 2))
   _ = promoter.claim_pitch(spot, "evening")
@@ -39,6 +35,7 @@ fn set_up_customer(name: Str) -> Customer {
     staff_only: [
       "/spots/*",
       "/roster",
+      "PUT /terms",
       "/results/*",
       "GET POST /promoters",
       "PATCH PUT /promoters/*",
@@ -53,9 +50,10 @@ test "each route keeps promoters apart" {
 }
 
 // This sends thousands of generated requests, and fails if one breaks a rule in state.stet, causes
-// a panic or gets a 500.
+// a panic or gets a 500. A change of password ends the session that the search would replay it in,
+// so promoters.tests covers that route instead.
 test "no sequence of requests breaks a rule" (seed: request_search.Seed) {
-  request_search.run(with_history, seed, name => {
+  request_search.run(with_history, seed, except: ["POST /password"], name => {
     customer = set_up_customer(name)
     Customer { people: customer.staff + customer.people }
   })

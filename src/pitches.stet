@@ -30,10 +30,17 @@ data PitchView is Json {
   kept: Int,
   lost: Int,
   pending: Int,
+  is_exploratory: Bool,
+  commission_per_line: Int,
+  guarantee: Int?,
+  commission: Int,
+  top_up: Int,
+  earned: Int,
 }
 
 fn view(state: State, id: Str, pitch: Pitch) -> PitchView {
   spot = state.spots.get(pitch.spot_id) else panic("a spot is never removed")
+  pay = pitch.pay()
   PitchView {
     id,
     promoter_id: pitch.promoter_id,
@@ -46,6 +53,12 @@ fn view(state: State, id: Str, pitch: Pitch) -> PitchView {
     kept: pitch.kept,
     lost: pitch.lost,
     pending: pitch.pending(),
+    is_exploratory: pitch.is_exploratory,
+    commission_per_line: pitch.terms.commission_per_line,
+    guarantee: if pitch.is_exploratory { pitch.terms.guarantee } else { none },
+    commission: pay.commission,
+    top_up: pay.top_up,
+    earned: pay.total(),
   }
 }
 
@@ -55,6 +68,8 @@ fn claim_pitch(caller: SignedIn<Text>, request: Request, new: NewPitch) -> Respo
   database.write(request, caller, (state, tx) => {
     promoter = Viewer(tx.user_id, tx.role).as_promoter(state)
     spot = error.found(state.spots.get(new.spot_id))
+    terms =
+      state.terms else fail error.conflict("The office hasn't set its terms.", code: "no_terms")
     slot = Slot { date: calendar.date_at(tx.now), shift: new.shift }
     situation = Situation(state, tx.user_id, promoter.area, slot, tx.now)
     if situation.refusal(spot) is some(refusal) {
@@ -62,7 +77,15 @@ fn claim_pitch(caller: SignedIn<Text>, request: Request, new: NewPitch) -> Respo
     }
 
     id = tx.new_id()
-    pitch = Pitch { promoter_id: tx.user_id, spot_id: new.spot_id, position: spot.position, slot }
+    pitch = Pitch {
+      promoter_id: tx.user_id,
+      spot_id: new.spot_id,
+      position: spot.position,
+      slot,
+      terms,
+      is_exploratory: state.is_untried(new.spot_id),
+    }
+
     state.pitches.insert(id, pitch)
     Created(view(state, id, pitch)).respond()
   })

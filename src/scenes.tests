@@ -4,9 +4,18 @@ import json
 import server/scenarios { Reply, TestClient, anonymous, as_user }
 import ./main
 
-pub fn with_server(scene: fn()) {
+pub fn with_new_server(scene: fn()) {
   settings = ["OFFICE_NAME=office", "OFFICE_PASSWORD=office password"]
   scenarios.run(main.main, settings: settings, scene)
+}
+
+// The office pays ₦200 for a lasting line, and guarantees ₦1,000.
+pub fn with_server(scene: fn()) {
+  with_new_server(() => {
+    terms = `{"commission_per_line":200,"guarantee":1000}`
+    expect log_in("office").put("/terms", terms).status() == 200
+    scene()
+  })
 }
 
 pub fn log_in(name: Str) -> TestClient {

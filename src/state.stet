@@ -6,6 +6,7 @@ import server/store
 import ./calendar { MarketDays, Slot }
 import ./geography { Area, Position, are_neighbors }
 import ./judging { days_to_judge, Verdict }
+import ./pay { Pay, Terms }
 import ./phone { Number }
 
 // The members' role that the office has. Promoters have 0.
@@ -40,6 +41,8 @@ pub data Pitch {
   spot_id: Text,
   position: Position,
   slot: Slot,
+  terms: Terms,
+  is_exploratory: Bool,
   is_reported: Bool = false,
   sign_ups: LineCount = 0,
   kept: LineCount = 0,
@@ -51,7 +54,10 @@ pub fn Pitch.has_begun(self, now: Moment) -> Bool { @is_reported or now >= @slot
 
 pub fn Pitch.pending(self) -> Int { @sign_ups - @kept - @lost }
 
+pub fn Pitch.pay(self) -> Pay { pay.pay_for(@terms, u16(@kept), @is_exploratory) }
+
 pub data PitchIndexes {
+  spot: store.Index<Text>,
   slot: store.Index<(Date, Int)>,
   promoter: store.Index<Text>,
   promoter_slot: store.Index<(Text, Date, Int)>,
@@ -60,6 +66,7 @@ pub data PitchIndexes {
 pub PitchIndexes is store.Indexes<Text, Pitch> {
   fn add_keys(edit self, _id: Text, pitch: Pitch) {
     (date, hour) = pitch.slot.key()
+    @spot.add(pitch.spot_id)
     @slot.add((date, hour))
     @promoter.add(pitch.promoter_id)
     @promoter_slot.add_unique((pitch.promoter_id, date, hour))
@@ -79,6 +86,7 @@ pub LineIndexes is store.Indexes<Number, Line> {
 }
 
 pub type State {
+  pub terms: Terms? = none,
   pub spots: store.Table<Text, Spot, store.InMemory, SpotIndexes> = store.Table(),
   pub promoters: store.Table<Text, Promoter> = store.Table(),
   pub pitches: store.Table<Text, Pitch, store.InMemory, PitchIndexes> = store.Table(),
@@ -86,6 +94,13 @@ pub type State {
 }
 
 pub State is store.Tables
+
+// One shift says little about a place, so it counts as untried until this many have been claimed.
+const trial_shifts = 3
+
+pub fn State.is_untried(self, spot_id: Str) -> Bool {
+  @pitches.count_by(it => it.spot, spot_id) < trial_shifts
+}
 
 pub const database = saved_state.Database<State>.new()
 
@@ -95,13 +110,17 @@ pub State is saved_state.Stored {
   // This runs after every change, whichever route made it. If a rule is broken, nothing is saved.
   fn rules(before: State, after: State, edit tx: Tx) {
     // A new table won't compile until it's listed here.
-    State { spots, promoters, pitches, lines } = after
+    State { terms, spots, promoters, pitches, lines } = after
     is_office = tx.role >= office_role
     today = calendar.date_at(tx.now)
 
-    keeps_office_rows = spots.all_changes(before.spots, (_, _, _) => false)
+    keeps_office_rows = terms == before.terms
+      and spots.all_changes(before.spots, (_, _, _) => false)
       and promoters.all_changes(before.promoters, (_, _, _) => false)
-    tx.guard_rule("only the office changes spots and promoters", is_office or keeps_office_rows)
+    tx.guard_rule(
+      "only the office changes terms, spots and promoters",
+      is_office or keeps_office_rows,
+    )
 
     only_own_pitches = pitches.all_changes(before.pitches, (_, old_pitch, new_pitch) => {
       [old_pitch?.promoter_id, new_pitch?.promoter_id].all(id => id is none or id == tx.user_id)
@@ -117,11 +136,19 @@ pub State is saved_state.Stored {
 
     placed_apart = pitches.all_changes(before.pitches, (id, old_pitch, new_pitch) => {
       pitch = new_pitch else return true
-      if old_pitch is some(was) { return pitch.has_terms_of(was) }
+      if old_pitch is not none { return true }
       spots.get(pitch.spot_id)?.position == pitch.position and not after.has_neighbor(id, pitch)
     })
 
-    tx.guard_rule("a pitch is placed clear of others in its shift, and stays there", placed_apart)
+    tx.guard_rule("a pitch is placed clear of others in its shift", placed_apart)
+
+    keeps_its_terms = pitches.all_changes(before.pitches, (_, old_pitch, new_pitch) => {
+      pitch = new_pitch else return true
+      if old_pitch is some(was) { return pitch.is_same_claim(was) }
+      terms == pitch.terms and pitch.is_exploratory == before.is_untried(pitch.spot_id)
+    })
+
+    tx.guard_rule("a pitch gets the terms on offer, and keeps them and its place", keeps_its_terms)
 
     canceled_in_time = pitches.all_changes(before.pitches, (_, old_pitch, new_pitch) => {
       pitch = old_pitch else return true
@@ -182,11 +209,13 @@ inline fn counts_match(
 }
 
 // Whether all that was settled when the pitch was claimed is still the same.
-fn Pitch.has_terms_of(self, was: Pitch) -> Bool {
+fn Pitch.is_same_claim(self, was: Pitch) -> Bool {
   @promoter_id == was.promoter_id
     and @spot_id == was.spot_id
     and @position == was.position
     and @slot == was.slot
+    and @terms == was.terms
+    and @is_exploratory == was.is_exploratory
 }
 
 fn State.has_neighbor(self, id: Str, pitch: Pitch) -> Bool {

@@ -4,18 +4,27 @@ import ./calendar { Shift }
 
 const monday = Date { year: 2027, month: 3, day: 1 }
 
+const offer = Terms { commission_per_line: 200, guarantee: 1_000 }
+
 fn spot_at(north: Int) -> Spot {
   Spot { name: "Stop", area: "ikeja", position: Position { north, east: 3_350_000 } }
 }
 
 fn pitch_at(state: State, promoter_id: Str, spot_id: Str, shift: Shift) -> Pitch {
   spot = state.spots.get(spot_id) else panic("the sample has that spot")
-  Pitch { promoter_id, spot_id, position: spot.position, slot: Slot { date: monday, shift } }
+  Pitch {
+    promoter_id,
+    spot_id,
+    position: spot.position,
+    slot: Slot { date: monday, shift },
+    terms: offer,
+    is_exploratory: true,
+  }
 }
 
 // Ada has the market on Monday morning. The gate is beside it, and the stop is far away.
 fn sample() -> State {
-  var state = State {}
+  var state = State { terms: offer }
   state.spots.insert("market", spot_at(6_600_000))
   state.spots.insert("gate", spot_at(6_601_000))
   state.spots.insert("stop", spot_at(6_700_000))
@@ -46,7 +55,8 @@ fn edit_first(edit state: State, make_edit: fn(edit Pitch)) {
   expect state.pitches.update("first", make_edit)
 }
 
-test "only the office changes spots and promoters, and it can't move a spot" {
+test "only the office changes terms, spots and promoters, and it can't move a spot" {
+  expect broken_rule("ada", state => state.terms = none).contains("office")
   expect broken_rule("office", state => state.spots.insert("new", spot_at(7_000_000))) == ""
   expect broken_rule("ada", state => state.spots.insert("new", spot_at(7_000_000)))
     .contains("office")
@@ -68,7 +78,7 @@ test "a pitch is placed clear of others, and stays there" {
   expect broken_rule("bola", state => place_bola(edit state, each("market", "gate"), :morning))
     .contains("clear")
   expect broken_rule("ada", state => edit_first(edit state, pitch => pitch.slot.shift = :evening))
-    .contains("stays")
+    .contains("its place")
 }
 
 test "a pitch can be canceled only before its shift" {
@@ -138,4 +148,20 @@ test "the office judges a line only when it's old enough, and kept is final" {
     .contains("counts")
   expect broken_rule("office", state => edit_first(edit state, pitch => pitch.lost = 1), reported())
     .contains("counts")
+}
+
+test "a pitch gets the terms on offer, and keeps them" {
+  expect broken_rule("office", state => edit_first(edit state, pitch => pitch.terms.guarantee = 1))
+    .contains("terms")
+  expect broken_rule(
+    "office",
+    state => edit_first(edit state, pitch => pitch.is_exploratory = false),
+  ).contains("terms")
+
+  fair = pitch_at(sample(), "bola", "stop", :morning)
+  unfair = each(
+    Pitch { ..fair, is_exploratory: false },
+    Pitch { ..fair, terms: Terms { ..offer, guarantee: 1 } },
+  )
+  expect broken_rule("bola", state => state.pitches.insert("second", unfair)).contains("terms")
 }
