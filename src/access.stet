@@ -7,7 +7,9 @@ pub type Viewer { id: Text, role: Int }
 
 pub fn Viewer.new(id: Str, role: Int) -> Viewer { Viewer { id, role } }
 
-fn Viewer.may_see(self, promoter_id: Str) -> Bool { @role >= office_role or @id == promoter_id }
+pub fn Viewer.is_office(self) -> Bool { @role >= office_role }
+
+fn Viewer.may_see(self, promoter_id: Str) -> Bool { @is_office() or @id == promoter_id }
 
 // Another promoter's pitch gets 404, as if it didn't exist.
 pub fn Viewer.pitch(self, state: State, id: Str) -> Pitch {

@@ -72,7 +72,8 @@ fn claim_pitch(caller: SignedIn<Text>, request: Request, new: NewPitch) -> Respo
       state.terms else fail error.conflict("The office hasn't set its terms.", code: "no_terms")
     slot = Slot { date: calendar.date_at(tx.now), shift: new.shift }
     situation = Situation(state, tx.user_id, promoter.area, slot, tx.now)
-    if situation.refusal(spot) is some(refusal) {
+    is_exploratory = state.is_untried(new.spot_id)
+    if situation.refusal(spot, is_exploratory) is some(refusal) {
       fail error.conflict(refusal.reason, code: "{refusal}")
     }
 
@@ -83,7 +84,7 @@ fn claim_pitch(caller: SignedIn<Text>, request: Request, new: NewPitch) -> Respo
       position: spot.position,
       slot,
       terms,
-      is_exploratory: state.is_untried(new.spot_id),
+      is_exploratory,
     }
 
     state.pitches.insert(id, pitch)
@@ -98,9 +99,14 @@ fn show(caller: SignedIn<Text>, request: Request, id: Str) -> PitchView {
 // Once a shift has begun, its promoter may be standing there, so the place can't go to another.
 fn cancel(caller: SignedIn<Text>, request: Request, id: Str) -> Response {
   database.write(request, caller, (state, tx) => {
-    pitch = Viewer(tx.user_id, tx.role).pitch(state, id)
+    viewer = Viewer(tx.user_id, tx.role)
+    pitch = viewer.pitch(state, id)
     if pitch.has_begun(tx.now) {
       fail error.conflict("That shift has begun.", code: "shift_begun")
+    }
+
+    if not viewer.is_office() and placement.is_turn_spent(state, id, pitch) {
+      fail error.conflict("First cancel the pitches claimed after this one.", code: "later_pitch")
     }
 
     state.pitches.remove(id)

@@ -2,7 +2,7 @@
 import error
 import ./calendar { Slot }
 import ./geography { Area, Position, are_neighbors }
-import ./state { Spot, State }
+import ./state { Pitch, Spot, State }
 
 pub table Refusal | reason: error.Sentence {
   shift_over      | "That shift has ended."
@@ -10,6 +10,7 @@ pub table Refusal | reason: error.Sentence {
   other_area      | "That spot isn't in your area."
   closed          | "That spot is closed."
   taken           | "Someone has that spot, or one beside it, in that shift."
+  reserved        | "This shift is reserved for an untried spot."
 }
 
 // What decides where one promoter may go in one slot.
@@ -18,6 +19,7 @@ pub type Situation {
   is_over: Bool,
   is_placed: Bool,
   taken: List<Position>,  // in every area, since neighbors may be on either side of a boundary
+  is_reserved: Bool = false,
 }
 
 pub fn Situation.new(
@@ -28,19 +30,44 @@ pub fn Situation.new(
   now: Moment,
 ) -> Situation {
   pitches = state.pitches.all_with_key(it => it.slot, slot.key()).values()
-  Situation {
+  var situation = Situation {
     area,
     is_over: now >= slot.ends(),
     is_placed: pitches.any(pitch => pitch.promoter_id == promoter_id),
     taken: pitches.map(pitch => pitch.position),
   }
+
+  // With no untried spot to go to, the promoter works as usual, and their turn waits.
+  situation.is_reserved = is_due_to_explore(state, promoter_id)
+    and state.spots.all_with_key(it => it.area, area).to_list().any(((id, spot)) => {
+      state.is_untried(id) and situation.refusal(spot, is_untried: true) is none
+    })
+
+  situation
 }
 
-pub fn Situation.refusal(self, spot: Spot) -> Refusal? {
+// So one shift in five is exploratory. Each promoter has their own turn, so that nobody can wait
+// for a colleague to take it.
+const max_regular_run = 4
+
+fn is_due_to_explore(state: State, promoter_id: Str) -> Bool {
+  latest = state.latest_pitches(promoter_id, max_regular_run)
+  latest.size == max_regular_run and latest.all(((_, pitch)) => not pitch.is_exploratory)
+}
+
+// Whether the promoter has claimed another pitch since this exploratory one. If they could still
+// cancel it, they could claim and cancel their way past every reserved shift.
+pub fn is_turn_spent(state: State, id: Str, pitch: Pitch) -> Bool {
+  pitch.is_exploratory
+    and state.latest_pitches(pitch.promoter_id, 1).any(((latest, _)) => latest != id)
+}
+
+pub fn Situation.refusal(self, spot: Spot, is_untried: Bool) -> Refusal? {
   if @is_over { return :shift_over }
   if @is_placed { return :already_placed }
   if spot.area != @area { return :other_area }
   if not spot.is_open { return :closed }
   if @taken.any(position => are_neighbors(position, spot.position)) { return :taken }
+  if @is_reserved and not is_untried { return :reserved }
   none
 }

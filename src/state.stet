@@ -102,6 +102,11 @@ pub fn State.is_untried(self, spot_id: Str) -> Bool {
   @pitches.count_by(it => it.spot, spot_id) < trial_shifts
 }
 
+// The latest claim comes first.
+pub fn State.latest_pitches(self, promoter_id: Str, count: Int) -> List<(Text, Pitch)> {
+  @pitches.all_with_key(it => it.promoter, promoter_id).reversed().limit(count).to_list()
+}
+
 pub const database = saved_state.Database<State>.new()
 
 pub State is saved_state.Stored {

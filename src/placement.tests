@@ -1,0 +1,64 @@
+import server/scenarios { day, TestClient, wait }
+import ./scenes { add_spot, hire, Hired, log_in, refusal, with_server }
+
+with scenarios
+
+// Ada works the market's three trial shifts and then four regular ones. It's then a new morning.
+fn set_up_regular(office: TestClient) -> (Hired, Text) {
+  (ada, market) = (hire(office, "ada"), add_spot(office, "Market", 0))
+  for _ in 0..7 {
+    expect ada.claim_pitch(market, "morning").status() == 201
+    wait(day)
+  }
+
+  (ada, market)
+}
+
+test "after four regular shifts, the next is reserved for an untried spot" {
+  with_server(() => {
+    office = log_in("office")
+    stop = add_spot(office, "New stop", 900)
+    (ada, market) = set_up_regular(office)
+    expect refusal(ada.claim_pitch(market, "morning")) == "409 reserved"
+    expect hire(office, "bola").claim_pitch(market, "morning").status() == 201
+    expect ada.claim_pitch(stop, "morning").int_at("guarantee") == 1_000
+    expect ada.claim_pitch(market, "afternoon").status() == 201
+  })
+}
+
+test "a turn to explore waits until there's an untried spot to go to" {
+  with_server(() => {
+    office = log_in("office")
+    (ada, market) = set_up_regular(office)
+    _ = add_spot(office, "Elsewhere", 5_000, area: "yaba")
+    _ = office.patch("/spots/{add_spot(office, "Closed", 2_000)}", `{"is_open":false}`)
+    stop = add_spot(office, "New stop", 900)
+    expect hire(office, "bola").claim_pitch(stop, "morning").status() == 201
+
+    expect ada.claim_pitch(market, "morning").status() == 201
+    expect refusal(ada.claim_pitch(market, "afternoon")) == "409 reserved"
+  })
+}
+
+test "a promoter can't dodge their turn by claiming it and then canceling" {
+  with_server(() => {
+    office = log_in("office")
+    (ada, market) = set_up_regular(office)
+    trial = ada.claim_pitch(add_spot(office, "New stop", 900), "evening").text_at("id")
+    regular = ada.claim_pitch(market, "afternoon").text_at("id")
+    expect refusal(ada.client.delete("/pitches/{trial}")) == "409 later_pitch"
+
+    for pitch in [regular, trial] { expect ada.client.delete("/pitches/{pitch}").status() == 204 }
+    expect refusal(ada.claim_pitch(market, "afternoon")) == "409 reserved"
+  })
+}
+
+test "the office can excuse a promoter from their turn" {
+  with_server(() => {
+    office = log_in("office")
+    (ada, market) = set_up_regular(office)
+    trial = ada.claim_pitch(add_spot(office, "New stop", 900), "evening").text_at("id")
+    expect ada.claim_pitch(market, "morning").status() == 201
+    expect office.delete("/pitches/{trial}").status() == 204
+  })
+}
