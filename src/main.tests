@@ -26,7 +26,10 @@ fn set_up_customer(name: Str) -> Customer {
   promoter = hire(office, name, area: name)
   pitch = promoter.claim_pitch(spot, "morning").text_at("id")
   _ = promoter.report(pitch, numbers(100 * place, 100 * place + 2))
-  _ = promoter.claim_pitch(spot, "evening")
+  wait(day, jumps: 1)
+  _ = office.post("/promoters/{promoter.id}/payouts", "")
+  _ = promoter.claim_pitch(spot, "afternoon")
+  _ = promoter.client.delete("/pitches/{promoter.claim_pitch(spot, "evening").text_at("id")}")
   _ = post_results(office, "2027-03-31", numbers(place, place + 1), numbers(place + 1, place + 2))
   _ = office.get("/roster?date=2027-03-31&shift=morning")
   Customer {
@@ -38,6 +41,7 @@ fn set_up_customer(name: Str) -> Customer {
       "PUT /terms",
       "/results/*",
       "GET POST /promoters",
+      "POST /promoters/:id/payouts",
       "PATCH PUT /promoters/*",
     ],
   }

@@ -1,5 +1,6 @@
 // What a shift pays. Every amount is in whole naira.
 
+pub type Naira = Int where it >= 0
 pub type Rate = Int where 1 <= it <= 10_000_000
 
 // The office's current offer. A pitch keeps the one that it was claimed under.

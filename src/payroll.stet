@@ -1,14 +1,19 @@
 // The routes about money.
 import error
 import json { Json }
-import server/http { Request, Response, SignedIn, Staff }
+import server/http { Created, Reply, Request, Response, SignedIn, Staff }
 import server/verbs { Verbs }
+import ./access { Viewer }
+import ./paging { Page, Wanted }
 import ./pay { Rate, Terms }
-import ./state { database }
+import ./state { database, Payment, Payout, Pitch, State }
 
 pub fn add_routes(edit router: http.Router<Text>) {
   router.read("GET /terms", show_terms)
   router.write("PUT /terms", set_terms)
+  router.read("GET /promoters/:id/earnings", show_earnings)
+  router.write("POST /promoters/:id/payouts", pay_out)
+  router.read("GET /promoters/:id/payouts", list_payouts)
 }
 
 data Offer is Json { commission_per_line: Rate, guarantee: Rate }
@@ -26,5 +31,85 @@ fn set_terms(office: Staff<Text>, request: Request, offer: Offer) -> Response {
     }
 
     http.json_of(200, offer)
+  })
+}
+
+// `earned` is `commission` plus `top_up`, and also `paid` plus `due`.
+data Earnings is Json {
+  commission: Int = 0,
+  top_up: Int = 0,
+  earned: Int = 0,
+  paid: Int = 0,
+  due: Int = 0,
+  pending_lines: Int = 0,
+}
+
+// The totals of all of a promoter's shifts that have ended.
+fn show_earnings(caller: SignedIn<Text>, request: Request, id: Str) -> Earnings {
+  now = Clock.now()
+  database.read(request, state => {
+    Viewer(caller.id, caller.role).check_promoter(state, id)
+    var earnings = Earnings {}
+    for pitch in state.pitches.all_with_key(it => it.promoter, id).values() {
+      if now < pitch.slot.ends() { continue }
+      pay = pitch.pay()
+      earnings.commission += pay.commission
+      earnings.top_up += pay.top_up
+      earnings.earned += pay.total()
+      earnings.paid += pitch.paid
+      earnings.due += pitch.due(now)
+      earnings.pending_lines += pitch.pending()
+    }
+
+    earnings
+  })
+}
+
+data PayoutView is Json { id: Text, made_at: Moment, amount: Int, payments: List<Payment> }
+
+fn view(id: Str, payout: Payout) -> PayoutView {
+  PayoutView { id, made_at: payout.made_at, amount: payout.amount, payments: payout.payments }
+}
+
+// Records that the office pays all that's due. Sending the money is up to the office.
+fn pay_out(office: Staff<Text>, request: Request, id: Str) -> Response {
+  database.write(request, office, (state, tx) => {
+    _ = error.found(state.promoters.get(id))
+    payout = settle(edit state, id, tx.now)
+    if payout.amount == 0 { fail error.conflict("Nothing is due.", code: "nothing_due") }
+
+    payout_id = tx.new_id()
+    state.payouts.insert(payout_id, payout)
+    Created(view(payout_id, payout)).respond()
+  })
+}
+
+// Marks what's due to a promoter as paid, and returns the payout that covers it.
+fn settle(edit state: State, promoter_id: Str, now: Moment) -> Payout {
+  var payout = Payout { promoter_id, made_at: now, amount: 0, payments: [] }
+  for pitch_id in state.pitches.all_with_key(it => it.promoter, promoter_id).keys() {
+    pitch = state.pitches.get(pitch_id) else panic("the index has just listed it")
+    amount = pitch.due(now)
+    if amount == 0 { continue }
+
+    state.pitches.put(pitch_id, Pitch { ..pitch, paid: pitch.paid + amount })
+    payout.payments.push(Payment { pitch_id, amount })
+    payout.amount += amount
+  }
+
+  payout
+}
+
+// The latest comes first.
+fn list_payouts(
+  caller: SignedIn<Text>,
+  request: Request,
+  id: Str,
+  wanted: Wanted,
+) -> Page<PayoutView> {
+  database.read(request, state => {
+    Viewer(caller.id, caller.role).check_promoter(state, id)
+    rows = state.payouts.all_with_key(it => it.promoter, id).reversed()
+    Page.of(rows.page(wanted.from, wanted.limit, (payout_id, payout) => view(payout_id, payout)))
   })
 }

@@ -1,4 +1,5 @@
-import server/scenarios { day, TestClient, wait }
+import tasks
+import server/scenarios { day, move_clock, TestClient, wait }
 import ./scenes {
   add_spot, hire, log_in, numbers, post_results, refusal, with_new_server, with_server,
 }
@@ -48,5 +49,77 @@ test "a spot's first three shifts are topped up, on the terms that they were cla
     expect pay_of(later, trials[1]) == (2_000, 0, 2_000)
     expect pay_of(later, trials[2]) == (0, 1_000, 1_000)
     expect pay_of(later, regular) == (400, 0, 400)
+  })
+}
+
+test "a guarantee is paid when its shift ends, and commission only adds what's over it" {
+  with_server(() => {
+    office = log_in("office")
+    ada = hire(office, "ada")
+    payouts = "/promoters/{ada.id}/payouts"
+    pitch = ada.claim_pitch(add_spot(office, "Market", 0), "morning").text_at("id")
+    _ = ada.report(pitch, numbers(0, 10))
+    expect refusal(office.post(payouts, "")) == "409 nothing_due"
+
+    wait(2h)
+    expect ada.client.post(payouts, "").status() == 403
+    expect office.post(payouts, "").int_at("amount") == 1_000
+
+    wait(30 * day)
+    later = log_in("office")
+    _ = post_results(later, "2027-03-31", numbers(0, 4), [])
+    expect refusal(later.post(payouts, "")) == "409 nothing_due"
+    _ = post_results(later, "2027-03-31", numbers(0, 7), numbers(7, 9))
+    expect log_in("ada").get("/promoters/{ada.id}/earnings").body
+      == `{"commission":1400,"top_up":0,"earned":1400,"paid":1000,"due":400,"pending_lines":1}`
+
+    // Someone who has left is still paid.
+    _ = later.patch("/promoters/{ada.id}", `{"is_active":false}`)
+    expect later.post(payouts, "").int_at("payments.0.amount") == 400
+    listed = later.get(payouts)
+    expect listed.int_at("items.0.amount") == 400 and listed.int_at("items.1.amount") == 1_000
+  })
+}
+
+test "two payouts at once pay an unreported trial once, and it can't then be canceled" {
+  with_server(() => {
+    office = log_in("office")
+    ada = hire(office, "ada")
+    pitch = ada.claim_pitch(add_spot(office, "Market", 0), "afternoon").text_at("id")
+    wait(6h)
+    statuses = simulate(only: [], () => {
+      tasks.map_index(2, _ => office.post("/promoters/{ada.id}/payouts", "").status())
+    })
+
+    expect statuses.sorted() == [201, 409]
+    expect office.get("/pitches/{pitch}").int_at("paid") == 1_000
+    move_clock(-6h)
+    expect refusal(office.delete("/pitches/{pitch}")) == "409 shift_begun"
+  })
+}
+
+// This runs many times, each with a crash, a power loss or a disk fault at a different step.
+test "whatever fails, retried results and payouts pay each line once" {
+  with_server(() => {
+    ada = hire(log_in("office"), "ada")
+    pitch = ada.claim_pitch(add_spot(log_in("office"), "Market", 0), "morning").text_at("id")
+    _ = ada.report(pitch, numbers(0, 8))
+    wait(30 * day, jumps: 1)
+    office = log_in("office")
+    payouts = "/promoters/{ada.id}/payouts"
+    first_try = simulate(() => {
+      _ = post_results(office, "2027-03-31", numbers(0, 7), numbers(7, 8))
+      office.post(payouts, "")
+    })
+
+    if first_try.end is :status(201) {
+      expect office.get(payouts).contains(first_try.text_at("id"))
+    }
+
+    expect post_results(office, "2027-03-31", numbers(0, 7), numbers(7, 8)).status() == 200
+    _ = office.post(payouts, "")
+    listed = office.get(payouts)
+    amounts = List.filled_by(listed.int_at("items.size"), i => listed.int_at("items.{i}.amount"))
+    expect amounts.sum() == 1_400
   })
 }

@@ -36,6 +36,7 @@ data PitchView is Json {
   commission: Int,
   top_up: Int,
   earned: Int,
+  paid: Int,
 }
 
 fn view(state: State, id: Str, pitch: Pitch) -> PitchView {
@@ -59,6 +60,7 @@ fn view(state: State, id: Str, pitch: Pitch) -> PitchView {
     commission: pay.commission,
     top_up: pay.top_up,
     earned: pay.total(),
+    paid: pitch.paid,
   }
 }
 

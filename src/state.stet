@@ -6,7 +6,7 @@ import server/store
 import ./calendar { MarketDays, Slot }
 import ./geography { Area, Position, are_neighbors }
 import ./judging { days_to_judge, Verdict }
-import ./pay { Pay, Terms }
+import ./pay { Naira, Pay, Terms }
 import ./phone { Number }
 
 // The members' role that the office has. Promoters have 0.
@@ -47,14 +47,22 @@ pub data Pitch {
   sign_ups: LineCount = 0,
   kept: LineCount = 0,
   lost: LineCount = 0,
+  paid: Naira = 0,
 }
 
-// A report settles it, in case the clock is set back.
-pub fn Pitch.has_begun(self, now: Moment) -> Bool { @is_reported or now >= @slot.starts() }
+// A report or a payment settles it, in case the clock is set back.
+pub fn Pitch.has_begun(self, now: Moment) -> Bool {
+  @is_reported or @paid > 0 or now >= @slot.starts()
+}
 
 pub fn Pitch.pending(self) -> Int { @sign_ups - @kept - @lost }
 
 pub fn Pitch.pay(self) -> Pay { pay.pay_for(@terms, u16(@kept), @is_exploratory) }
+
+// What a payout would include now. A guarantee falls due when its shift ends.
+pub fn Pitch.due(self, now: Moment) -> Int {
+  if now >= @slot.ends() { @pay().total() - @paid } else { 0 }
+}
 
 pub data PitchIndexes {
   spot: store.Index<Text>,
@@ -85,12 +93,24 @@ pub LineIndexes is store.Indexes<Number, Line> {
   }
 }
 
+// What a payout paid for one pitch.
+pub data Payment { pitch_id: Text, amount: Naira }
+
+pub data Payout { promoter_id: Text, made_at: Moment, amount: Naira, payments: List<Payment> }
+
+pub data PayoutIndexes { promoter: store.Index<Text> }
+
+pub PayoutIndexes is store.Indexes<Text, Payout> {
+  fn add_keys(edit self, _id: Text, payout: Payout) { @promoter.add(payout.promoter_id) }
+}
+
 pub type State {
   pub terms: Terms? = none,
   pub spots: store.Table<Text, Spot, store.InMemory, SpotIndexes> = store.Table(),
   pub promoters: store.Table<Text, Promoter> = store.Table(),
   pub pitches: store.Table<Text, Pitch, store.InMemory, PitchIndexes> = store.Table(),
   pub lines: store.Table<Number, Line, store.InMemory, LineIndexes> = store.Table(),
+  pub payouts: store.Table<Text, Payout, store.InMemory, PayoutIndexes> = store.Table(),
 }
 
 pub State is store.Tables
@@ -115,15 +135,16 @@ pub State is saved_state.Stored {
   // This runs after every change, whichever route made it. If a rule is broken, nothing is saved.
   fn rules(before: State, after: State, edit tx: Tx) {
     // A new table won't compile until it's listed here.
-    State { terms, spots, promoters, pitches, lines } = after
+    State { terms, spots, promoters, pitches, lines, payouts } = after
     is_office = tx.role >= office_role
     today = calendar.date_at(tx.now)
 
     keeps_office_rows = terms == before.terms
       and spots.all_changes(before.spots, (_, _, _) => false)
       and promoters.all_changes(before.promoters, (_, _, _) => false)
+      and payouts.all_changes(before.payouts, (_, _, _) => false)
     tx.guard_rule(
-      "only the office changes terms, spots and promoters",
+      "only the office changes terms, spots, promoters and payouts",
       is_office or keeps_office_rows,
     )
 
@@ -193,6 +214,19 @@ pub State is saved_state.Stored {
       and counts_match(before, after, line => line.verdict.kept_count(), pitch => pitch.kept)
       and counts_match(before, after, line => line.verdict.lost_count(), pitch => pitch.lost)
     tx.guard_rule("a pitch counts each of its lines once", counts_add_up)
+
+    paid_fairly = pitches.all_changes(before.pitches, (_, old_pitch, new_pitch) => {
+      pitch = new_pitch else return true
+      paid_before = old_pitch?.paid else 0
+      pitch.paid == paid_before or paid_before < pitch.paid == pitch.pay().total()
+    })
+
+    tx.guard_rule("a payment brings a pitch up to just what it has earned", paid_fairly)
+
+    payouts_add_up = payouts.all_old_rows(before.payouts, _ => false)
+      and payouts.total_change(before.payouts, payout => payout.amount)
+        == pitches.total_change(before.pitches, pitch => pitch.paid)
+    tx.guard_rule("payouts are final, and add up to what pitches were paid", payouts_add_up)
   }
 }
 

@@ -165,3 +165,25 @@ test "a pitch gets the terms on offer, and keeps them" {
   )
   expect broken_rule("bola", state => state.pitches.insert("second", unfair)).contains("terms")
 }
+
+fn pay_first(edit state: State, paid: Naira, amount: Naira) {
+  edit_first(edit state, pitch => pitch.paid = paid)
+  payout = Payout { promoter_id: "ada", made_at: Moment.epoch(), amount, payments: [] }
+  state.payouts.insert("payout {state.payouts.size()}", payout)
+}
+
+test "the office pays just what's earned, and a payout is final" {
+  expect broken_rule("office", state => pay_first(edit state, 1_000, 1_000)) == ""
+  expect broken_rule("ada", state => pay_first(edit state, 1_000, 1_000)).contains("office")
+  wrong = each(999, 1_001)
+  expect broken_rule("office", state => pay_first(edit state, wrong, wrong)).contains("earned")
+
+  var paid = sample()
+  pay_first(edit paid, 1_000, 1_000)
+  expect broken_rule("office", state => pay_first(edit state, 1_000, 1_000), paid)
+    .contains("add up")
+  expect broken_rule("office", state => pay_first(edit state, 0, 0), paid).contains("earned")
+  expect broken_rule("office", state => {
+    _ = state.payouts.update("payout 0", payout => payout.promoter_id = "bola")
+  }, paid).contains("final")
+}
