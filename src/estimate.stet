@@ -1,0 +1,157 @@
+// What a spot is worth, worked out from its past shifts.
+//
+// A spot has a crowd of people who might sign up. Each shift uses up a share of those who are left,
+// and the crowd then grows back. A shift's sign-ups are taken to be a Poisson draw around
+//
+//     the spot's rate when fresh × the share that's left × its boost, if it's a market day
+//
+// We try every combination of wear, recovery time and boost from the lists below, and average
+// their answers by how well each explains the reports. Sign-ups are known the same day, so wear
+// shows weeks before results do. The share of lines that last is estimated separately.
+
+const wear_per_shift = [0.02, 0.1, 0.2, 0.35, 0.5]
+
+// The days of rest that bring back nine tenths of what was used up.
+const recovery_days = [2.0, 4.0, 7.0, 14.0, 28.0, 56.0]
+
+const market_boosts = [1.0, 1.5, 2.0, 3.0, 5.0]
+
+// How much evidence the area's averages count as, beside a spot's own.
+const prior_sign_ups = 2.0
+const prior_judged_lines = 10.0
+
+// A shift at a spot. One with no `sign_ups` wears the spot, but says nothing about its worth.
+pub data Visit { starts: Moment, is_market_day: Bool, sign_ups: u16?, kept: u16 = 0, lost: u16 = 0 }
+
+// What to expect of a spot that has no history.
+pub data Prior { sign_ups: F64, retention: F64 }
+
+// Returns an area's averages, which begin at ten sign-ups a shift, half of which last.
+pub fn Prior.of(histories: [List<Visit>]) -> Prior {
+  var shifts = 1, sign_ups = 10, kept = 1, lost = 1
+  for visits in histories {
+    for visit in visits {
+      kept += visit.kept
+      lost += visit.lost
+      if visit.sign_ups is some(count) {
+        shifts += 1
+        sign_ups += count
+      }
+    }
+  }
+
+  Prior { sign_ups: F64(sign_ups) / F64(shifts), retention: F64(kept) / F64(kept + lost) }
+}
+
+pub data Estimate {
+  expected_customers: F64,  // lasting customers from the shift that was asked about
+  worth: F64,               // the same, were the spot fresh and the day an ordinary one
+  retention: F64,           // the share of lines that last
+  freshness: F64,           // the share of the crowd that's left for that shift
+  recovery_days: F64,
+  market_boost: F64,
+}
+
+// Estimates a shift that begins at `starts`, from the visits before it, oldest first.
+pub fn estimate(visits: [Visit], prior: Prior, starts: Moment, is_market_day: Bool) -> Estimate {
+  var fits = List<Fit>()
+  for days in recovery_days {
+    for wear in wear_per_shift {
+      replayed = replay(visits, wear, days, starts)
+      for boost in market_boosts { fits.push(replayed.fit(prior, days, boost, is_market_day)) }
+    }
+  }
+
+  weights = weights_of(fits)
+  retention = retention_of(visits, prior)
+  Estimate {
+    expected_customers: retention * average(fits, weights, fit => fit.expected_sign_ups),
+    worth: retention * average(fits, weights, fit => fit.fresh_sign_ups),
+    retention,
+    freshness: average(fits, weights, fit => fit.freshness),
+    // The candidates double, so a plain average would lean toward the longest.
+    recovery_days: average(fits, weights, fit => fit.recovery_days.ln()).exp(),
+    market_boost: average(fits, weights, fit => fit.boost),
+  }
+}
+
+// Only lines that have a verdict count, so a pending one is neither kept nor lost.
+fn retention_of(visits: [Visit], prior: Prior) -> F64 {
+  kept = visits.sum(visit => Int(visit.kept))
+  lost = visits.sum(visit => Int(visit.lost))
+  (F64(kept) + prior.retention * prior_judged_lines) / (F64(kept + lost) + prior_judged_lines)
+}
+
+// A spot's history under one guess at its wear and recovery time. An exposure is the sum of the
+// reported shifts' freshness.
+type Replay {
+  freshness: F64 = 1.0,
+  ordinary_exposure: F64 = 0.0,
+  market_exposure: F64 = 0.0,
+  sign_ups: F64 = 0.0,
+  market_sign_ups: F64 = 0.0,
+  log_freshness: F64 = 0.0,  // summed over every sign-up
+}
+
+fn replay(visits: [Visit], wear: F64, days: F64, until: Moment) -> Replay {
+  recovery_per_second = F64(10).ln() / (days * 86_400.0)
+  var replayed = Replay {}
+  for at, visit in visits {
+    if visit.sign_ups is some(count) { replayed.observe(F64(count), visit.is_market_day) }
+
+    rest = (visits.get(at + 1)?.starts else until) - visit.starts
+    used_up = 1.0 - replayed.freshness * (1.0 - wear)
+    replayed.freshness = 1.0 - used_up * (-rest.float_seconds() * recovery_per_second).exp()
+  }
+
+  replayed
+}
+
+fn Replay.observe(edit self, sign_ups: F64, is_market_day: Bool) {
+  @sign_ups += sign_ups
+  @log_freshness += sign_ups * @freshness.ln()
+  if is_market_day {
+    @market_sign_ups += sign_ups
+    @market_exposure += @freshness
+  } else {
+    @ordinary_exposure += @freshness
+  }
+}
+
+// What one combination predicts, and how well it explains the reports.
+data Fit {
+  log_likelihood: F64,
+  fresh_sign_ups: F64,
+  expected_sign_ups: F64,
+  freshness: F64,
+  recovery_days: F64,
+  boost: F64,
+}
+
+// The rate when fresh has a gamma prior, so it needn't be searched for. Terms that are the same for
+// every combination are left out of the likelihood.
+fn Replay.fit(self, prior: Prior, days: F64, boost: F64, is_market_day: Bool) -> Fit {
+  shape = prior_sign_ups + @sign_ups
+  exposure = prior_sign_ups / prior.sign_ups + @ordinary_exposure + boost * @market_exposure
+  fresh_sign_ups = shape / exposure
+  Fit {
+    log_likelihood: @log_freshness + @market_sign_ups * boost.ln() - shape * exposure.ln(),
+    fresh_sign_ups,
+    expected_sign_ups: fresh_sign_ups * @freshness * (if is_market_day { boost } else { 1.0 }),
+    freshness: @freshness,
+    recovery_days: days,
+    boost,
+  }
+}
+
+// Each is relative to the best fit, so that they can't all round to zero.
+fn weights_of(fits: [Fit]) -> List<F64> {
+  best = fits.max_by(fit => fit.log_likelihood) else panic("there's always a candidate")
+  fits.map(fit => (fit.log_likelihood - best.log_likelihood).exp())
+}
+
+fn average(fits: [Fit], weights: [F64], value: fn(Fit) -> F64) -> F64 {
+  var total = 0.0
+  for at, fit in fits { total += weights[at] * value(fit) }
+  total / weights.sum()
+}

@@ -1,0 +1,106 @@
+const usual = Prior { sign_ups: 10.0, retention: 0.5 }
+
+fn on_day(day: Int) -> Moment { Moment.epoch() + 24h * day }
+
+fn visit(day: Int, sign_ups: u16?, is_market_day: Bool = false) -> Visit {
+  Visit { starts: on_day(day), is_market_day, sign_ups }
+}
+
+// Six rounds of a week's work and then a longer and longer rest, at a spot that brings 40 when
+// fresh. Each shift takes a quarter of the crowd, and a share of the gap closes every night.
+fn worked_in_bursts(regained_nightly: F64) -> List<Visit> {
+  var visits = List<Visit>(), crowd = 40.0, day = 0
+  for rest in [1, 2, 4, 8, 12, 20] {
+    for day_of_round in 0..7 + rest {
+      if day_of_round < 7 {
+        visits.push(visit(day, u16(crowd.round().to_int_clamped(0, 40))))
+        crowd *= 0.75
+      }
+
+      crowd += (40.0 - crowd) * regained_nightly
+      day += 1
+    }
+  }
+
+  visits
+}
+
+test "a spot with no history is fresh, and worth its area's average" {
+  shown = estimate([], usual, on_day(0), false)
+  expect (shown.worth - 5.0).abs() < 1e-9 and (shown.freshness - 1.0).abs() < 1e-9
+}
+
+test "it finds a spot's worth and recovery time, for a quick spot and a slow one" {
+  (nightly, true_days) = each((0.4, 4.5), (0.2, 10.3), (0.08, 27.6))
+  shown = estimate(worked_in_bursts(nightly), usual, on_day(200), false)
+  expect 17.0 < shown.worth < 23.0
+  expect true_days / 1.5 < shown.recovery_days < true_days * 1.5
+}
+
+test "a spot that's worked daily fades, and rest brings it back" {
+  visits = worked_in_bursts(0.08)
+  last_day = 68
+  expect visits.last()?.starts == on_day(last_day)
+  [tired, resting, rested] = [1, 10, 60].map(
+    days => estimate(visits, usual, on_day(last_day + days), false)
+  ) else panic("there are three")
+  expect tired.expected_customers < 0.4 * tired.worth
+  expect tired.expected_customers < resting.expected_customers < rested.expected_customers
+  expect rested.freshness > 0.95
+}
+
+test "market days are expected to be busy, and don't inflate ordinary ones" {
+  visits =
+    List.filled_by(40, i => if i % 4 == 0 { visit(10 * i, 30, true) } else { visit(10 * i, 10) })
+  expect 14.0 < estimate(visits, usual, on_day(500), true).expected_customers < 16.5
+  expect 4.5 < estimate(visits, usual, on_day(500), false).expected_customers < 5.5
+}
+
+test "fewer lines that last beat more that lapse" {
+  loyal = List.filled_by(5, i => Visit { ..visit(10 * i, 10), kept: 9, lost: 1 })
+  fickle = List.filled_by(5, i => Visit { ..visit(10 * i, 30), kept: 3, lost: 27 })
+  expect estimate(loyal, usual, on_day(90), false).worth
+    > 2.0 * estimate(fickle, usual, on_day(90), false).worth
+}
+
+test "an unreported shift wears a spot, but doesn't count as a bad day" {
+  shown = estimate([visit(0, none)], usual, on_day(1), false)
+  expect shown.freshness < 0.9 and (shown.worth - 5.0).abs() < 1e-9
+  expect estimate([visit(0, 0)], usual, on_day(1), false).worth < 1.0
+}
+
+type Count = u16 where it <= 1_000
+data Step { rest_in_shifts: u8, is_market_day: Bool, kept: Count, lost: Count, pending: Count }
+
+fn history(steps: [Step], has_pending: Bool) -> List<Visit> {
+  var starts = Moment.epoch(), visits = List<Visit>()
+  for step in steps {
+    starts = starts + 4h * (1 + Int(step.rest_in_shifts))
+    sign_ups = step.kept + step.lost + (if has_pending { step.pending } else { 0 })
+    visits.push(Visit {
+      starts,
+      is_market_day: step.is_market_day,
+      sign_ups,
+      kept: step.kept,
+      lost: step.lost,
+    })
+  }
+
+  visits
+}
+
+fn estimate_next(visits: List<Visit>) -> Estimate {
+  estimate(visits, Prior.of([visits]), (visits.last()?.starts else Moment.epoch()) + 4h, true)
+}
+
+test "pending lines never move a spot's retention" (steps: List<Step>) {
+  expect estimate_next(history(steps, true)).retention
+    == estimate_next(history(steps, false)).retention
+}
+
+test "any history gives sensible numbers" (steps: List<Step>) {
+  shown = estimate_next(history(steps, true))
+  expect 0.0 < shown.retention < 1.0 and 0.0 < shown.freshness < 1.000_001
+  expect 0.0 < shown.worth < 1e6 and 0.0 < shown.expected_customers < 1e6
+  expect 1.99 < shown.recovery_days < 56.01 and 0.99 < shown.market_boost < 5.01
+}
