@@ -52,6 +52,20 @@ pub data Estimate {
   market_boost: F64,
 }
 
+// To two places, for showing.
+pub fn Estimate.rounded(self) -> Estimate {
+  Estimate {
+    expected_customers: to_hundredths(@expected_customers),
+    worth: to_hundredths(@worth),
+    retention: to_hundredths(@retention),
+    freshness: to_hundredths(@freshness),
+    recovery_days: to_hundredths(@recovery_days),
+    market_boost: to_hundredths(@market_boost),
+  }
+}
+
+fn to_hundredths(value: F64) -> F64 { (value * 100.0).round() / 100.0 }
+
 // Estimates a shift that begins at `starts`, from the visits before it, oldest first.
 pub fn estimate(visits: [Visit], prior: Prior, starts: Moment, is_market_day: Bool) -> Estimate {
   var fits = List<Fit>()

@@ -10,6 +10,7 @@ import server/http
 import server/members
 import server/saved_state
 import ./accounts
+import ./board
 import ./payroll
 import ./pitches
 import ./promoters
@@ -20,6 +21,7 @@ import ./state { database, office_role }
 
 fn add_routes(edit router: http.Router<Text>) {
   accounts.add_routes(edit router)
+  board.add_routes(edit router)
   payroll.add_routes(edit router)
   pitches.add_routes(edit router)
   promoters.add_routes(edit router)

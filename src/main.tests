@@ -31,6 +31,8 @@ fn set_up_customer(name: Str) -> Customer {
   _ = promoter.claim_pitch(spot, "afternoon")
   _ = promoter.client.delete("/pitches/{promoter.claim_pitch(spot, "evening").text_at("id")}")
   _ = post_results(office, "2027-03-31", numbers(place, place + 1), numbers(place + 1, place + 2))
+  _ = promoter.client.get("/board?shift=evening")
+  _ = office.get("/estimates?area={name}&shift=evening")
   _ = office.get("/roster?date=2027-03-31&shift=morning")
   Customer {
     people: [promoter.client],
@@ -38,6 +40,7 @@ fn set_up_customer(name: Str) -> Customer {
     staff_only: [
       "/spots/*",
       "/roster",
+      "/estimates",
       "PUT /terms",
       "/results/*",
       "GET POST /promoters",

@@ -19,7 +19,7 @@ pub type Situation {
   is_over: Bool,
   is_placed: Bool,
   taken: List<Position>,  // in every area, since neighbors may be on either side of a boundary
-  is_reserved: Bool = false,
+  pub readonly is_reserved: Bool = false,
 }
 
 pub fn Situation.new(

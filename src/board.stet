@@ -1,0 +1,133 @@
+// The routes that rank spots: a promoter's board, and the office's view of a whole area.
+import json { Json }
+import time { Date }
+import server/http { Request, SignedIn, Staff }
+import server/verbs { Verbs }
+import ./access { Viewer }
+import ./calendar { is_market_day, Shift, Slot }
+import ./estimate { Estimate, Prior, Visit }
+import ./geography { Area }
+import ./placement { Situation }
+import ./state { database, Spot, State }
+
+pub fn add_routes(edit router: http.Router<Text>) {
+  router.read("GET /board", show_board)
+  router.read("GET /estimates", show_estimates)
+}
+
+data Listing is Json {
+  spot_id: Text,
+  name: Text,
+  latitude: F64,
+  longitude: F64,
+  is_untried: Bool,
+  is_market_day: Bool,
+  estimate: Estimate,
+}
+
+data Board is Json { date: Date, shift: Shift, is_reserved: Bool, spots: List<Listing> }
+data BoardWanted is http.Query { shift: Shift }
+
+// The spots that the caller could claim now.
+fn show_board(caller: SignedIn<Text>, request: Request, wanted: BoardWanted) -> Board {
+  now = Clock.now()
+  slot = Slot { date: calendar.date_at(now), shift: wanted.shift }
+  database.read(request, state => {
+    area = Viewer(caller.id, caller.role).as_promoter(state).area
+    situation = Situation(state, caller.id, area, slot, now)
+    spots = rank(
+      state,
+      area,
+      slot,
+      now,
+      (id, spot) => situation.refusal(spot, state.is_untried(id)) is none,
+    )
+    Board { date: slot.date, shift: slot.shift, is_reserved: situation.is_reserved, spots }
+  })
+}
+
+data Estimates is Json { date: Date, shift: Shift, spots: List<Listing> }
+data EstimatesWanted is http.Query { area: Area, shift: Shift }
+
+// Every spot in an area, including those that are taken or closed.
+fn show_estimates(_: Staff<Text>, request: Request, wanted: EstimatesWanted) -> Estimates {
+  now = Clock.now()
+  slot = Slot { date: calendar.date_at(now), shift: wanted.shift }
+  spots = database.read(request, state => rank(state, wanted.area, slot, now, (_, _) => true))
+  Estimates { date: slot.date, shift: slot.shift, spots }
+}
+
+// The spot that's expected to bring the most lasting customers comes first.
+fn rank(
+  state: State,
+  area: Str,
+  slot: Slot,
+  now: Moment,
+  is_listed: fn(Str, Spot) -> Bool,
+) -> List<Listing> {
+  spots = state.spots.all_with_key(it => it.area, area).to_list()
+  histories = spots.map(((id, spot)) => history(state, id, spot, slot, now))
+  prior = Prior.of(histories)
+
+  var listings = List<Listing>()
+  for at, (id, spot) in spots {
+    if not is_listed(id, spot) { continue }
+    has_market = is_market_day(spot.market_days, slot.date)
+    listings.push(Listing {
+      spot_id: id,
+      name: spot.name,
+      latitude: spot.position.latitude(),
+      longitude: spot.position.longitude(),
+      is_untried: state.is_untried(id),
+      is_market_day: has_market,
+      estimate: estimate.estimate(histories[at], prior, slot.starts(), has_market),
+    })
+  }
+
+  listings.sort_by(listing => -listing.estimate.expected_customers)
+  for edit listing in listings { listing.estimate = listing.estimate.rounded() }
+  listings
+}
+
+// Places change, so only a spot's latest shifts are evidence. That's over three months of them even
+// at three a day, which leaves time for results to arrive.
+const remembered_shifts = 300
+
+// This many before those are kept for their wear alone. Without them, a spot that has been worn out
+// for years would seem to have been fresh when its history was cut.
+const warm_up_shifts = 60
+
+// Returns a spot's shifts before this slot, oldest first. One that's claimed for earlier today
+// counts as wear, even if it hasn't been worked yet.
+fn history(state: State, spot_id: Str, spot: Spot, slot: Slot, now: Moment) -> List<Visit> {
+  var visits = List<Visit>()
+  latest = state.pitches.all_with_key(it => it.spot, spot_id).reversed()
+  for row in latest.limit(remembered_shifts + warm_up_shifts) {
+    pitch = row.value()
+    starts = pitch.slot.starts()
+    if starts >= slot.starts() { continue }
+
+    // Until a shift has ended, its report may be only part of the count.
+    is_evidence = pitch.is_reported and now >= pitch.slot.ends() and visits.size < remembered_shifts
+    var visit = Visit {
+      starts,
+      is_market_day: is_market_day(spot.market_days, pitch.slot.date),
+      sign_ups: none,
+    }
+
+    if is_evidence {
+      visit = Visit {
+        ..visit,
+        sign_ups: u16(pitch.sign_ups),
+        kept: u16(pitch.kept),
+        lost: u16(pitch.lost),
+      }
+    }
+
+    visits.push(visit)
+  }
+
+  visits.reverse()
+  visits.sort_by(visit => visit.starts)  // A day's shifts may be claimed in any order.
+  visits
+}
