@@ -34,6 +34,8 @@ const meters_per_degree_east = 107_800
 
 // A position counts as its own neighbor.
 pub fn are_neighbors(a: Position, b: Position) -> Bool {
+  claim if a == b { result }
+
   // In micrometers.
   north = (a.north - b.north).abs() * meters_per_degree_north
   east = (a.east - b.east).abs() * meters_per_degree_east

@@ -88,6 +88,8 @@ fn pay_out(office: Staff<Text>, request: Request, id: Str) -> Response {
 fn settle(edit state: State, promoter_id: Str, now: Moment) -> Payout {
   var payout = Payout { promoter_id, made_at: now, amount: 0, payments: [] }
   for pitch_id in state.pitches.all_with_key(it => it.promoter, promoter_id).keys() {
+    invariant state.pitches.sum_change((old state).pitches, pitch => pitch.paid) == payout.amount
+
     pitch = state.pitches.get(pitch_id) else panic("the index has just listed it")
     amount = pitch.due(now)
     if amount == 0 { continue }

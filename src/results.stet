@@ -8,7 +8,7 @@ import ./calendar
 import ./judging { days_to_judge }
 import ./paging { Page, Wanted }
 import ./phone { Number }
-import ./state { database, Line, State }
+import ./state { database, Line, Pitch, State }
 
 pub fn add_routes(edit router: http.Router<Text>) {
   router.read("GET /results/due", list_due)
@@ -56,17 +56,38 @@ fn post(office: Staff<Text>, request: Request, results: Results) -> Response {
       fail error.bad_request("That check is dated in the future.", code: "future_check")
     }
 
-    var receipt = Receipt {}
-    for number in in_use {
-      record(edit state, edit receipt, number, results.checked_on, true)
-    }
-
-    for number in lapsed {
-      record(edit state, edit receipt, number, results.checked_on, false)
-    }
-
-    http.json_of(200, receipt)
+    http.json_of(200, record_all(edit state, in_use, lapsed, results.checked_on))
   })
+}
+
+fn record_all(
+  edit state: State,
+  in_use: Set<Number>,
+  lapsed: Set<Number>,
+  checked_on: Date,
+) -> Receipt {
+  var receipt = Receipt {}
+  for number in in_use.union(lapsed) {
+    invariant every other: Number {
+      is_checked((old state).lines.row(other), state.lines.row(other), checked_on)
+    }
+
+    record(edit state, edit receipt, number, checked_on, in_use.has(number))
+  }
+
+  receipt
+}
+
+// All that a check may do to a line.
+spec fn is_checked(was: Line?, now: Line?, checked_on: Date) -> Bool {
+  earlier = was else return now is none
+  line = now else return false
+  line.pitch_id == earlier.pitch_id
+    and line.reported_on == earlier.reported_on
+    and (line.verdict == earlier.verdict
+      or (earlier.verdict is not :kept(_)
+        and (line.verdict == :kept(checked_on) or line.verdict == :lost(checked_on))
+        and time.days_between(line.reported_on, checked_on) >= days_to_judge))
 }
 
 fn record(
@@ -88,9 +109,9 @@ fn record(
     :lost(_) => receipt.lost += 1
   }
 
-  var pitch = state.pitches.get(line.pitch_id) else panic("a pitch with lines is never removed")
-  pitch.kept += verdict.kept_count() - line.verdict.kept_count()
-  pitch.lost += verdict.lost_count() - line.verdict.lost_count()
-  state.pitches.put(line.pitch_id, pitch)
+  pitch = state.pitches.get(line.pitch_id) else panic("a pitch with lines is never removed")
+  kept = pitch.kept + verdict.kept_count() - line.verdict.kept_count()
+  lost = pitch.lost + verdict.lost_count() - line.verdict.lost_count()
+  state.pitches.put(line.pitch_id, Pitch { ..pitch, kept, lost })
   state.lines.put(number, Line { ..line, verdict })
 }

@@ -28,17 +28,28 @@ fn report(caller: SignedIn<Text>, request: Request, id: Str, sent: Report) -> Re
     }
 
     state.pitches.put(id, Pitch { ..pitch, is_reported: true })
-    var receipt = Receipt {}
-    for number in numbers {
-      if add_line(edit state, id, number, calendar.date_at(tx.now)) {
-        receipt.added.push(phone.format(number))
-      } else {
-        receipt.already_reported.push(phone.format(number))
+    http.json_of(200, add_lines(edit state, id, numbers, calendar.date_at(tx.now)))
+  })
+}
+
+fn add_lines(edit state: State, pitch_id: Str, numbers: Set<Number>, today: Date) -> Receipt {
+  var receipt = Receipt {}
+  for number in numbers {
+    invariant every other: Number {
+      match ((old state).lines.row(other), state.lines.row(other)) {
+        (none, some(line)) => line.verdict is :pending and line.reported_on == today
+        (was, now) => was == now
       }
     }
 
-    http.json_of(200, receipt)
-  })
+    if add_line(edit state, pitch_id, number, today) {
+      receipt.added.push(phone.format(number))
+    } else {
+      receipt.already_reported.push(phone.format(number))
+    }
+  }
+
+  receipt
 }
 
 // A line belongs to the first pitch that reports it. Returns false for any later one.

@@ -144,7 +144,7 @@ test "the office judges a line only when it's old enough, and kept is final" {
     kept,
     month,
   ).contains("final")
-  expect broken_rule("office", state => edit_first(edit state, pitch => pitch.kept = 2), kept)
+  expect broken_rule("office", state => edit_first(edit state, pitch => pitch.kept = 0), kept)
     .contains("counts")
   expect broken_rule("office", state => edit_first(edit state, pitch => pitch.lost = 1), reported())
     .contains("counts")
