@@ -86,8 +86,22 @@ fn pay_out(office: Staff<Text>, request: Request, id: Str) -> Response {
 
 // Marks what's due to a promoter as paid, and returns the payout that covers it.
 fn settle(edit state: State, promoter_id: Str, now: Moment) -> Payout {
+  // No shift of theirs that has ended is left short.
+  claim every id: Text {
+    if state.pitches.row(id) is some(pitch) and pitch.promoter_id == promoter_id {
+      is_paid_up(pitch, now)
+    }
+  }
+
   var payout = Payout { promoter_id, made_at: now, amount: 0, payments: [] }
-  for pitch_id in state.pitches.all_with_key(it => it.promoter, promoter_id).keys() {
+  pitch_ids = state.pitches.all_with_key(it => it.promoter, promoter_id).keys()
+  for done, pitch_id in pitch_ids {
+    invariant every id: Text {
+      if state.pitches.row(id) is some(row) and row.promoter_id == promoter_id {
+        is_paid_up(row, now) or pitch_ids[done..].has(id)
+      }
+    }
+
     invariant state.pitches.sum_change((old state).pitches, pitch => pitch.paid) == payout.amount
 
     pitch = state.pitches.get(pitch_id) else panic("the index has just listed it")
@@ -100,6 +114,12 @@ fn settle(edit state: State, promoter_id: Str, now: Moment) -> Payout {
   }
 
   payout
+}
+
+spec fn is_paid_up(pitch: Pitch, now: Moment) -> Bool {
+  guarantee = if pitch.is_exploratory { pitch.terms.guarantee } else { 0 }
+  now < pitch.slot.ends()
+    or (pitch.paid >= guarantee and pitch.paid >= pitch.kept * pitch.terms.commission_per_line)
 }
 
 // The latest comes first.
