@@ -71,3 +71,20 @@ test "a line that's added to an old pitch gets its own 30 days" {
     expect late.int_at("too_recent.size") == 1 and late.int_at("lost") == 0
   })
 }
+
+test "the largest batch is judged in one request" {
+  with_server(() => {
+    office = log_in("office")
+    for at in 0..10 {
+      promoter = hire(office, "promoter{at}")
+      pitch = promoter.claim_pitch(add_spot(office, "Stop", 1_000 * at), "morning").text_at("id")
+      expect promoter.report(pitch, numbers(1_000 * at, 1_000 * (at + 1))).status() == 200
+    }
+
+    wait(30 * day, jumps: 1)
+    later = log_in("office")
+    expect post_results(later, "2027-03-31", numbers(0, 5_001), []).status() == 400
+    receipt = post_results(later, "2027-03-31", numbers(0, 5_000), numbers(5_000, 10_000))
+    expect receipt.int_at("kept") == 5_000 and receipt.int_at("lost") == 5_000
+  })
+}
