@@ -3,10 +3,16 @@
 ## Open questions about the spec
 - **When is a sign-up old enough to judge?** The spec says only "weeks". We use 30 days.
 - **Which spots are neighbors?** We use those within 300 m of each other.
+- **What's untried, and how many shifts are reserved?** We use a spot's first three shifts, and one
+  in five of each promoter's.
 - **Is a line lost if the office doesn't mention it?** We say no, since a partial list would then
-  wipe out good lines. The office lists the lapsed lines as well as those in use.
+  wipe out good lines. The office has to list the lapsed lines too, or retention looks too good.
+- **Does a sign-up earn commission even if it doesn't last?** We say no.
 - **Does an exploratory shift pay its guarantee if the promoter reports nothing?** The spec says
   "always", so it does. The service can't tell whether they turned up.
+- **Who checks that a reported line is really a new customer?** We leave that to the office, whose
+  due list gives each shift's date. The first to report a number keeps it for good, even if it was
+  mistyped or the network later gives it to someone else.
 
 ## Rules that must always hold
 1. I'm never placed at the same spot as another promoter, or at a neighboring one, during the same
@@ -16,3 +22,25 @@
 4. My exploratory shift always pays at least the amount that was guaranteed when I claimed it.
 5. What I've earned is never taken back.
 6. No other promoter can see or change my shifts, my customers' numbers or my pay.
+
+## Other rules
+- Nobody can claim a pitch until the office has set its terms.
+- A promoter has one pitch in a shift at most, and can claim it until that shift ends.
+- The board lists only what the caller could claim, so it's empty for a shift that has ended or that
+  they're already placed in.
+- Neighbors count across areas. Distances err on the safe side, so spots up to 310 m apart may count.
+- A pitch can be canceled until its shift begins. A promoter can cancel an exploratory one only while
+  it's their latest claim, but the office isn't held to that.
+- A spot can't be moved or put in another area. Close it and add another.
+- Closing a spot, or moving or shutting out a promoter, leaves their pitches standing. A promoter who
+  is shut out is still paid.
+- Reports are taken from the start of the shift, with no deadline, and each adds to the earlier ones.
+- A line that's already been reported is listed as `already_reported`, and the rest of the report is
+  saved. So a promoter can learn that a number is taken, though not by whom.
+- One malformed number refuses a whole report or batch of results, as does a line in both lists.
+- A check that's too early leaves a line pending, even if it found the line in use.
+- A kept line stays kept. A lost one becomes kept if the office later posts it as in use.
+- Earnings cover the shifts that have ended. A payout is a record, and moves no money.
+- An unreported shift wears its spot, but isn't taken as a shift with no sign-ups. An empty report is.
+- Estimates use a spot's latest 300 shifts and its current market days. They don't tell mornings from
+  evenings, or one promoter from another.

@@ -1,4 +1,118 @@
 # Corners
 
-A pitch board for street promoters, as an HTTP service. SPEC.md has the brief, and NOTES.md has the
-rules.
+A pitch board for a Nigerian mobile network's street promoters, as a JSON service that stores its
+own data. It ranks markets and bus stops by the lasting customers that a shift there should bring,
+keeps promoters apart, reserves some shifts for untried places, and works out their pay.
+
+## Running it
+
+    stet build
+    OFFICE_NAME=office OFFICE_PASSWORD='a long password' tmp/main
+
+Those two settings make the office's account, the first time that the name is used. It listens on
+`HOST` and `PORT` (127.0.0.1:8080), and saves in `DATA` (data/).
+
+The office sets its terms, and adds a promoter and a spot:
+
+    call() { curl -s "127.0.0.1:8080$2" -H "Authorization: Bearer $1" "${@:3}"; }
+    field() { grep -o "\"$1\":\"[^\"]*" | head -1 | cut -d'"' -f4; }
+    log_in() { curl -s 127.0.0.1:8080/login --json "$1" | field token; }
+
+    office=$(log_in '{"name":"office","password":"a long password"}')
+    call $office /terms -X PUT --json '{"commission_per_line":200,"guarantee":3000}'
+    call $office /promoters --json '{"name":"ada","password":"her long password","area":"ikeja"}'
+    call $office /spots --json '{"name":"Oshodi","area":"ikeja","latitude":6.5555,
+      "longitude":3.3436,"market_days":[{"every_days":4,"from":"2027-01-01"}]}'
+
+Between 08:00 and noon in Nigeria, she takes the best spot and reports a sign-up:
+
+    ada=$(log_in '{"name":"ada","password":"her long password"}')
+    spot=$(call $ada '/board?shift=morning' | field spot_id)
+    pitch=$(call $ada /pitches --json '{"spot_id":"'$spot'","shift":"morning"}' | field id)
+    call $ada /pitches/$pitch/sign-ups --json '{"lines":["0803 123 4567"]}'
+
+The office posts results. This check is too early, so the line is listed as `too_recent`:
+
+    call $office /results --json '{"checked_on":"'$(date -u +%F)'","lapsed":["+2348031234567"]}'
+
+## How it works
+
+- **Pitches.** A pitch is one promoter at one spot for a shift: `morning` (08–12), `afternoon`
+  (12–16) or `evening` (16–20), Nigerian time. Promoters claim today's shifts in their own area.
+  Spots within 300 m are neighbors.
+- **Results.** A line can be judged 30 days after it's reported. It's `pending` until the office
+  posts it as in use (`kept`) or lapsed (`lost`).
+- **Exploring.** A spot is untried for its first three shifts, which are exploratory. After four
+  regular shifts in a row, a promoter's next is reserved for an untried spot, if one is free.
+- **Pay** is in whole naira, on the terms of the time of the claim. Each kept line earns commission,
+  and an exploratory shift is topped up to the guarantee. That's due when the shift ends, and later
+  commission adds only what's over it.
+- **Market days** are cycles from a known date: every 7 days for a weekly market, or 4, 5 or 8 for
+  a traditional one.
+
+Each spot on the board has an `estimate`, which leans on its area's averages until it has a history
+of its own. src/estimate.stet describes the model.
+
+| Field | Meaning |
+|-|-|
+| `expected_customers` | Lasting customers from this shift. The board is sorted by it |
+| `worth` | The same, if the spot were rested and it weren't a market day |
+| `retention` | The share of its judged lines that last |
+| `freshness` | How much of its crowd is left for this shift, from 0 to 1 |
+| `recovery_days` | The rest that brings back nine tenths of what's been used up |
+| `market_boost` | How many times busier a market day is |
+
+## Routes
+
+| Route | Who | Takes |
+|-|-|-|
+| `POST /login` | anyone | `name`, `password` |
+| `GET /healthz` | anyone | |
+| `POST /logout`, `GET /terms` | signed in | |
+| `POST /password` | signed in | `password`, `new_password` |
+| `GET /board` | a promoter | `?shift=` |
+| `POST /pitches` | a promoter | `spot_id`, `shift` |
+| `GET`, `DELETE /pitches/:id` | its promoter or the office | |
+| `GET`, `POST /pitches/:id/sign-ups` | its promoter or the office | `lines`, up to 1,000 a pitch |
+| `GET /promoters/:id/pitches`, `/earnings`, `/payouts` | that promoter or the office | |
+| `PUT /terms` | office | `commission_per_line`, `guarantee` |
+| `GET`, `POST /promoters` | office | `name`, `password`, `area` |
+| `PATCH /promoters/:id` | office | `area`, `is_active` |
+| `PUT /promoters/:id/password` | office | `password` |
+| `GET`, `POST /spots` | office | `name`, `area`, `latitude`, `longitude`, `market_days`; up to 1,000 an area |
+| `PATCH /spots/:id` | office | `name`, `market_days`, `is_open` |
+| `GET /estimates` | office | `?area=&shift=` |
+| `GET /roster` | office | `?date=&shift=` |
+| `GET /results/due` | office | |
+| `POST /results` | office | `checked_on`, `in_use`, `lapsed`; up to 5,000 in each |
+| `POST /promoters/:id/payouts` | office | Nothing. It records that all that's due is paid |
+
+A long list has `items` and `next`, and takes `?from=` (the last `next`) and `?limit=`. A refusal has
+an `error` code and a `message`. A write that repeats an `Idempotency-Key` header isn't done twice.
+
+All rows stay in memory. With 380,000 pitches and 1.1 million lines, we measured 420 MB, and a board
+took 16 ms for 50 spots and 230 ms for 1,000.
+
+## What's proved, and what's tested
+
+Proved for every route, taking the store and sign-in on trust:
+- No two pitches in one shift are at the same or neighboring spots. That the neighbor test matches
+  300 m on the ground is only tested.
+- No line is marked lost by a check dated under 30 days after its report, or in the future, and a
+  pitch counts as lost only the lines that are marked so. That the estimates ignore pending lines is
+  only tested.
+- A stored line stays with the pitch that first reported it, which counts it once. That different
+  spellings of a number become the same line is only tested.
+- A pitch earns commission for just its kept lines, and an exploratory one earns at least the
+  guarantee that it was claimed under. Its pay never falls while it stands, and it can be canceled
+  only before its shift.
+- No pitch is paid more than it has earned. Payouts never change, and in total they equal what
+  pitches were paid. Which promoter a payout is filed under is only tested.
+- A promoter can't change another's pitches, or give a line a verdict.
+
+It's also proved that working out a payout leaves none of that promoter's ended shifts short of its
+commission or its guarantee.
+
+The rest is only tested: who may read what, that valid requests are accepted, the shifts' hours,
+which spots are untried, reserved shifts, the figures in replies, and surviving races, crashes and
+disk faults. The estimates are tested on made-up histories and seasons, and not on real data.

@@ -1,5 +1,5 @@
 // A pitch board for street promoters. NOTES.md lists what must never happen, and `State.rules` in
-// state.stet refuses any change that would let it.
+// state_rules.stet refuses any change that would let it.
 
 import cores
 import settings
