@@ -8,7 +8,7 @@ import ./calendar { is_market_day, Shift, Slot }
 import ./estimate { Estimate, Prior, Visit }
 import ./geography { Area }
 import ./placement { Situation }
-import ./state { database, Spot, State }
+import ./state { database, Pitch, Spot, State }
 
 pub fn add_routes(edit router: http.Router<Text>) {
   router.read("GET /board", show_board)
@@ -100,6 +100,18 @@ const warm_up_shifts = 60
 // Returns a spot's shifts before this slot, oldest first. One that's claimed for earlier today
 // counts as wear, even if it hasn't been worked yet.
 fn history(state: State, spot_id: Str, spot: Spot, slot: Slot, now: Moment) -> List<Visit> {
+  // Each visit is a true account of an earlier shift at this spot.
+  claim every visit in result {
+    any id: Text {
+      state.pitches.row(id) is some(pitch)
+        and pitch.spot_id == spot_id
+        and pitch.slot.starts() < slot.starts()
+        and is_account_of(visit, pitch, spot, now)
+    }
+  }
+
+  claim every at in 1..result.size { result[at - 1].starts <= result[at].starts }
+
   var visits = List<Visit>()
   latest = state.pitches.all_with_key(it => it.spot, spot_id).reversed()
   for row in latest.limit(remembered_shifts + warm_up_shifts) {
@@ -130,4 +142,20 @@ fn history(state: State, spot_id: Str, spot: Spot, slot: Slot, now: Moment) -> L
   visits.reverse()
   visits.sort_by(visit => visit.starts)  // A day's shifts may be claimed in any order.
   visits
+}
+
+// A visit either has no counts, or just those of a shift that's over and reported. So the only
+// lines that it calls lost are those that the office has posted as lapsed.
+spec fn is_account_of(visit: Visit, pitch: Pitch, spot: Spot, now: Moment) -> Bool {
+  visit.starts == pitch.slot.starts()
+    and visit.is_market_day == is_market_day(spot.market_days, pitch.slot.date)
+    and if visit.sign_ups is some(sign_ups) {
+      pitch.is_reported
+        and now >= pitch.slot.ends()
+        and sign_ups == pitch.sign_ups
+        and visit.kept == pitch.kept
+        and visit.lost == pitch.lost
+    } else {
+      visit.kept == 0 and visit.lost == 0
+    }
 }

@@ -68,28 +68,86 @@ test "a reserved shift's board has only untried spots" with scenarios {
   })
 }
 
-fn morning_of(day_number: Int) -> Slot {
-  Slot { date: Date.from_day_number(day_number), shift: :morning }
+fn slot_on(day_number: Int, shift: Shift = :morning) -> Slot {
+  Slot { date: Date.from_day_number(day_number), shift }
+}
+
+// Its market meets on days 0, 4, 8 and so on.
+fn stop() -> Spot {
+  Spot {
+    name: "Stop",
+    area: "ikeja",
+    position: geography.Position.at(6.6, 3.35),
+    market_days: [calendar.Cycle { every_days: 4, from: Date.from_day_number(0) }],
+  }
+}
+
+// A pitch at the stop. With no `sign_ups`, it hasn't been reported.
+fn pitch_in(slot: Slot, sign_ups: Int?, kept: Int = 0, lost: Int = 0) -> Pitch {
+  Pitch {
+    promoter_id: "ada",
+    spot_id: "stop",
+    position: stop().position,
+    slot,
+    terms: Terms { commission_per_line: 1, guarantee: 1 },
+    is_exploratory: false,
+    is_reported: sign_ups is not none,
+    sign_ups: sign_ups else 0,
+    kept,
+    lost,
+  }
+}
+
+// The stop's history, once these pitches have been claimed in this order.
+fn history_after(pitches: [Pitch], slot: Slot, now: Moment = slot_on(999).starts()) -> List<Visit> {
+  var state = State {}
+  for at, pitch in pitches { state.pitches.insert(at.zero_pad(3), pitch) }
+  history(state, "stop", stop(), slot, now)
 }
 
 test "a long history is cut, and a shift under way isn't evidence yet" {
-  spot = Spot { name: "Stop", area: "ikeja", position: geography.Position.at(6.6, 3.35) }
-  var state = State {}
-  for day_number in 0..500 {
-    state.pitches.insert(day_number.zero_pad(3), Pitch {
-      promoter_id: "ada",
-      spot_id: "stop",
-      position: spot.position,
-      slot: morning_of(day_number),
-      terms: Terms { commission_per_line: 1, guarantee: 1 },
-      is_exploratory: false,
-      is_reported: true,
-      sign_ups: 5,
-    })
-  }
-
-  visits = history(state, "stop", spot, morning_of(500), morning_of(499).starts())
-  expect visits.size == 360 and visits[0].starts == morning_of(140).starts()
+  pitches = List.filled_by(500, day_number => pitch_in(slot_on(day_number), 5))
+  visits = history_after(pitches, slot_on(500), now: slot_on(499).starts())
+  expect visits.size == 360 and visits[0].starts == slot_on(140).starts()
   expect visits[59].sign_ups is none and visits[60].sign_ups == 5
   expect visits[358].sign_ups == 5 and visits[359].sign_ups is none
+}
+
+test "a partly judged pitch's pending lines aren't lost" {
+  (kept, lost) = (each(0, 3), each(0, 2))
+  expect history_after([pitch_in(slot_on(1), 10, kept, lost)], slot_on(50)) == [
+    Visit {
+      starts: slot_on(1).starts(),
+      is_market_day: false,
+      sign_ups: 10,
+      kept: u16(kept),
+      lost: u16(lost),
+    },
+  ]
+}
+
+test "an empty report is evidence from the end of its shift, and a missing one never is" {
+  pitches = [pitch_in(slot_on(1), none), pitch_in(slot_on(2), 0)]
+  ends = slot_on(2).ends()
+  expect history_after(pitches, slot_on(3), ends).map(visit => visit.sign_ups) == [none, 0]
+  expect history_after(pitches, slot_on(3), ends - 1ms).all(visit => visit.sign_ups is none)
+}
+
+test "a past shift has the market day of its own date" {
+  pitches = [3, 4, 5].map(day_number => pitch_in(slot_on(day_number), 5))
+  expect history_after(pitches, slot_on(each(8, 9))).map(visit => visit.is_market_day)
+    == [false, true, false]
+}
+
+test "a history has the earlier shifts in order of time, however they were claimed" {
+  slots = [
+    slot_on(1, :evening),
+    slot_on(1),
+    slot_on(1, :afternoon),
+    slot_on(2, :evening),
+    slot_on(2),
+    slot_on(2, :afternoon),
+  ]
+  visits = history_after(slots.map(slot => pitch_in(slot, none)), slot_on(2, :afternoon))
+  expect visits.map(visit => visit.starts) == [1, 2, 0, 4].map(at => slots[at].starts())
 }
