@@ -28,9 +28,20 @@ pub data Prior { sign_ups: F64, retention: F64 }
 
 // Returns an area's averages, which begin at ten sign-ups a shift, half of which last.
 pub fn Prior.of(histories: [List<Visit>]) -> Prior {
+  // Retention is the share of judged lines that were kept.
+  spec all_kept = 1 + histories.sum(visits => kept_in(visits))
+  spec all_lost = 1 + histories.sum(visits => lost_in(visits))
+  claim identical(result.retention, F64(all_kept) / F64(all_kept + all_lost))
+
   var shifts = 1, sign_ups = 10, kept = 1, lost = 1
-  for visits in histories {
-    for visit in visits {
+  for done, visits in histories {
+    invariant kept == 1 + histories[..done].sum(past => kept_in(past))
+    invariant lost == 1 + histories[..done].sum(past => lost_in(past))
+
+    for at, visit in visits {
+      invariant kept == 1 + histories[..done].sum(past => kept_in(past)) + kept_in(visits[..at])
+      invariant lost == 1 + histories[..done].sum(past => lost_in(past)) + lost_in(visits[..at])
+
       kept += visit.kept
       lost += visit.lost
       if visit.sign_ups is some(count) {
@@ -68,6 +79,13 @@ fn to_hundredths(value: F64) -> F64 { (value * 100.0).round() / 100.0 }
 
 // Estimates a shift that begins at `starts`, from the visits before it, oldest first.
 pub fn estimate(visits: [Visit], prior: Prior, starts: Moment, is_market_day: Bool) -> Estimate {
+  // Retention is the share of judged lines that were kept, leaning on the area's.
+  claim identical(
+    result.retention,
+    (F64(kept_in(visits)) + prior.retention * prior_judged_lines)
+      / (F64(kept_in(visits) + lost_in(visits)) + prior_judged_lines),
+  )
+
   var fits = List<Fit>()
   for days in recovery_days {
     for wear in wear_per_shift {
@@ -168,4 +186,35 @@ fn average(fits: [Fit], weights: [F64], value: fn(Fit) -> F64) -> F64 {
   var total = 0.0
   for at, fit in fits { total += weights[at] * value(fit) }
   total / weights.sum()
+}
+
+// ## A sign-up that has no verdict never counts as lost
+
+spec fn kept_in(visits: [Visit]) -> Int { visits.sum(visit => Int(visit.kept)) }
+spec fn lost_in(visits: [Visit]) -> Int { visits.sum(visit => Int(visit.lost)) }
+
+spec fn have_same_verdicts(a: [Visit], b: [Visit]) -> Bool {
+  a.size == b.size
+    and every at in 0..a.size { a[at].kept == b[at].kept and a[at].lost == b[at].lost }
+}
+
+// However many lines are pending, a spot's retention is the same.
+pub proof fn retention_ignores_pending(
+  a: [Visit],
+  b: [Visit],
+  prior: Prior,
+  starts: Moment,
+  is_market_day: Bool,
+) {
+  require have_same_verdicts(a, b)
+  claim identical(
+    estimate(a, prior, starts, is_market_day).retention,
+    estimate(b, prior, starts, is_market_day).retention,
+  )
+}
+
+// So is its area's.
+pub proof fn prior_ignores_pending(a: [List<Visit>], b: [List<Visit>]) {
+  require a.size == b.size, every at in 0..a.size { have_same_verdicts(a[at], b[at]) }
+  claim identical(Prior.of(a).retention, Prior.of(b).retention)
 }

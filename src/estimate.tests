@@ -71,6 +71,40 @@ test "an unreported shift wears a spot, but doesn't count as a bad day" {
   expect estimate([visit(0, 0)], usual, on_day(1), false).worth < 1.0
 }
 
+test "an area's averages count its reported shifts and its judged lines" {
+  expect Prior.of([]) == usual
+  histories: List<List<Visit>> = [
+    [Visit { ..visit(0, 30), kept: 10, lost: 2 }, visit(1, none)],
+    [visit(0, 0), Visit { ..visit(1, 20), kept: 1, lost: 1 }],
+  ]
+  expect Prior.of(histories) == Prior { sign_ups: 15.0, retention: 0.75 }
+}
+
+test "a spot's retention counts its area's as ten judged lines" {
+  visits = [Visit { ..visit(0, 100), kept: 25, lost: 5 }]
+  expect estimate(visits, usual, on_day(50), false).retention == 0.75
+}
+
+test "each figure is rounded to two places, and keeps its name" {
+  exact = Estimate {
+    expected_customers: 1.234,
+    worth: 2.346,
+    retention: 0.339,
+    freshness: 0.451,
+    recovery_days: 7.006,
+    market_boost: 1.5,
+  }
+
+  expect exact.rounded() == Estimate {
+    expected_customers: 1.23,
+    worth: 2.35,
+    retention: 0.34,
+    freshness: 0.45,
+    recovery_days: 7.01,
+    market_boost: 1.5,
+  }
+}
+
 type Count = u16 where it <= 1_000
 data Step { rest_in_shifts: u8, is_market_day: Bool, kept: Count, lost: Count, pending: Count }
 
