@@ -65,12 +65,16 @@ fn rank(
   now: Moment,
   is_listed: fn(Str, Spot) -> Bool,
 ) -> List<Listing> {
+  claim every listing in result { is_true_listing(listing, state, area, slot) }
+
   spots = state.spots.all_with_key(it => it.area, area).to_list()
   histories = spots.map(((id, spot)) => history(state, id, spot, slot, now))
   prior = Prior.of(histories)
 
   var listings = List<Listing>()
   for at, (id, spot) in spots {
+    invariant every listing in listings { is_true_listing(listing, state, area, slot) }
+
     if not is_listed(id, spot) { continue }
     has_market = is_market_day(spot.market_days, slot.date)
     listings.push(Listing {
@@ -85,8 +89,21 @@ fn rank(
   }
 
   listings.sort_by(listing => -listing.estimate.expected_customers)
-  for edit listing in listings { listing.estimate = listing.estimate.rounded() }
+  for edit listing in listings {
+    invariant every other in listings { is_true_listing(other, state, area, slot) }
+
+    listing.estimate = listing.estimate.rounded()
+  }
+
   listings
+}
+
+// It's of a spot in this area, and is marked as that spot is.
+spec fn is_true_listing(listing: Listing, state: State, area: Str, slot: Slot) -> Bool {
+  state.spots.row(listing.spot_id) is some(spot)
+    and spot.area == area
+    and listing.is_untried == state.is_untried(listing.spot_id)
+    and listing.is_market_day == is_market_day(spot.market_days, slot.date)
 }
 
 // Places change, so only a spot's latest shifts are evidence. That's over three months of them even

@@ -1,10 +1,15 @@
 import server/scenarios { day, Reply, wait }
 import ./pay { Terms }
-import ./scenes { add_spot, hire, log_in, numbers, post_results, refusal, with_server }
+import ./scenes { add_spot, hire, Hired, log_in, numbers, post_results, refusal, with_server }
 import ./state { Pitch }
 
 fn names_on(board: Reply) -> List<Text> {
   List.filled_by(board.int_at("spots.size"), i => board.text_at("spots.{i}.name"))
+}
+
+// Returns a field of the first two spots, as JSON.
+fn both(board: Reply, field: Str) -> (Text, Text) {
+  (board.json_at("spots.0.{field}"), board.json_at("spots.1.{field}"))
 }
 
 test "the board lists only what can be claimed, with today's market first" with scenarios {
@@ -65,6 +70,42 @@ test "a reserved shift's board has only untried spots" with scenarios {
 
     board = ada.client.get("/board?shift=morning")
     expect board.json_at("is_reserved") == "true" and names_on(board) == ["New stop"]
+  })
+}
+
+test "the board marks untried spots and market days, and shows each figure under its name"
+    with scenarios {
+  with_server(() => {
+    office = log_in("office")
+    ada = hire(office, "ada")
+    (market, _) = (add_spot(office, "Market", 0), add_spot(office, "Stop", 1_106))
+    _ = office.patch("/spots/{market}", `{"market_days":[{"every_days":5,"from":"2027-03-31"}]}`)
+    pitch = ada.claim_pitch(market, "morning").text_at("id")
+    _ = ada.report(pitch, numbers(0, 30))
+
+    // The pitch is then partly judged, with 8 lines kept, 2 lost and 20 pending.
+    wait(30 * day)
+    _ = post_results(log_in("office"), "2027-03-31", numbers(0, 8), numbers(8, 10))
+    later = Hired { ..ada, client: log_in("ada") }
+    for shift in ["morning", "afternoon"] { _ = later.claim_pitch(market, shift) }
+
+    board = later.client.get("/board?shift=evening")
+    expect board.text_at("date") == "2027-03-31" and board.text_at("shift") == "evening"
+    expect names_on(board) == ["Market", "Stop"]
+    expect board.json_at("spots")
+      == log_in("office").get("/estimates?area=ikeja&shift=evening").json_at("spots")
+    expect both(board, "latitude") == ("6.6", "6.61")
+      and both(board, "longitude") == ("3.35", "3.35")
+    expect both(board, "is_untried") == ("false", "true")
+    expect both(board, "is_market_day") == ("true", "false")
+
+    // The area's retention is 9 in 12, and the market's is (8 + 7.5) in 20.
+    expect both(board, "estimate.retention") == ("0.78", "0.75")
+
+    // The stop has no history, so it's fresh, and worth 0.75 of the area's 20 sign-ups a shift.
+    expect board.json_at("spots.1.estimate.freshness") == "1"
+    expect board.json_at("spots.1.estimate.worth") == "15"
+      and board.json_at("spots.1.estimate.expected_customers") == "15"
   })
 }
 
