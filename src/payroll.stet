@@ -34,7 +34,6 @@ fn set_terms(office: Staff<Text>, request: Request, offer: Offer) -> Response {
   })
 }
 
-// `earned` is `commission` plus `top_up`, and also `paid` plus `due`.
 data Earnings is Json {
   commission: Int = 0,
   top_up: Int = 0,
@@ -44,25 +43,48 @@ data Earnings is Json {
   pending_lines: Int = 0,
 }
 
-// The totals of all of a promoter's shifts that have ended.
 fn show_earnings(caller: SignedIn<Text>, request: Request, id: Str) -> Earnings {
   now = Clock.now()
   database.read(request, state => {
     Viewer(caller.id, caller.role).check_promoter(state, id)
-    var earnings = Earnings {}
-    for pitch in state.pitches.all_with_key(it => it.promoter, id).values() {
-      if now < pitch.slot.ends() { continue }
-      pay = pitch.pay()
-      earnings.commission += pay.commission
-      earnings.top_up += pay.top_up
-      earnings.earned += pay.total()
-      earnings.paid += pitch.paid
-      earnings.due += pitch.due(now)
-      earnings.pending_lines += pitch.pending()
-    }
-
-    earnings
+    Earnings.of(state.pitches.all_with_key(it => it.promoter, id).values(), now)
   })
+}
+
+// The totals of the shifts that have ended.
+fn Earnings.of(pitches: [Pitch], now: Moment) -> Earnings {
+  claim result.earned == result.commission + result.top_up
+  claim result.earned == result.paid + result.due
+  claim result.earned == ended_total(pitches, now, pitch => full_pay(pitch))
+  claim result.commission
+    == ended_total(pitches, now, pitch => pitch.kept * pitch.terms.commission_per_line)
+  claim result.paid == ended_total(pitches, now, pitch => pitch.paid)
+  claim result.pending_lines
+    == ended_total(pitches, now, pitch => pitch.sign_ups - pitch.kept - pitch.lost)
+
+  var earnings = Earnings {}
+  for pitch in pitches {
+    if now < pitch.slot.ends() { continue }
+    pay = pitch.pay()
+    earnings.commission += pay.commission
+    earnings.top_up += pay.top_up
+    earnings.earned += pay.total()
+    earnings.paid += pitch.paid
+    earnings.due += pitch.due(now)
+    earnings.pending_lines += pitch.pending()
+  }
+
+  earnings
+}
+
+spec fn ended_total(pitches: [Pitch], now: Moment, amount: fn(Pitch) -> Int) -> Int {
+  pitches.sum(pitch => if now >= pitch.slot.ends() { amount(pitch) } else { 0 })
+}
+
+// What a pitch has earned, without asking the code that works it out.
+spec fn full_pay(pitch: Pitch) -> Int {
+  guarantee = if pitch.is_exploratory { pitch.terms.guarantee } else { 0 }
+  max(pitch.kept * pitch.terms.commission_per_line, guarantee)
 }
 
 data PayoutView is Json { id: Text, made_at: Moment, amount: Int, payments: List<Payment> }

@@ -81,6 +81,30 @@ test "a guarantee is paid when its shift ends, and commission only adds what's o
   })
 }
 
+test "earnings cover a promoter's own shifts, each from when it ends" {
+  with_server(() => {
+    office = log_in("office")
+    (ada, bola) = (hire(office, "ada"), hire(office, "bola"))
+    (market, stop) = (add_spot(office, "Market", 0), add_spot(office, "Stop", 900))
+    earnings = "/promoters/{ada.id}/earnings"
+    _ = ada.report(ada.claim_pitch(market, "morning").text_at("id"), numbers(0, 5))
+    _ = bola.report(bola.claim_pitch(stop, "morning").text_at("id"), numbers(5, 9))
+    _ = ada.claim_pitch(market, "afternoon")
+    expect ada.client.get(earnings).body
+      == `{"commission":0,"top_up":0,"earned":0,"paid":0,"due":0,"pending_lines":0}`
+
+    wait(2h)
+    expect ada.client.get(earnings).body
+      == `{"commission":0,"top_up":1000,"earned":1000,"paid":0,"due":1000,"pending_lines":5}`
+    expect office.post("/promoters/{ada.id}/payouts", "").int_at("amount") == 1_000
+
+    wait(30 * day)
+    _ = post_results(log_in("office"), "2027-03-31", numbers(0, 2), numbers(2, 3))
+    expect log_in("ada").get(earnings).body
+      == `{"commission":400,"top_up":1600,"earned":2000,"paid":1000,"due":1000,"pending_lines":2}`
+  })
+}
+
 test "two payouts at once pay an unreported trial once, and it can't then be canceled" {
   with_server(() => {
     office = log_in("office")
