@@ -115,6 +115,9 @@ fn settle(edit state: State, promoter_id: Str, now: Moment) -> Payout {
     }
   }
 
+  // The payout lists what it adds up.
+  claim result.payments.sum(payment => payment.amount) == result.amount
+
   var payout = Payout { promoter_id, made_at: now, amount: 0, payments: [] }
   pitch_ids = state.pitches.all_with_key(it => it.promoter, promoter_id).keys()
   for done, pitch_id in pitch_ids {
@@ -139,9 +142,7 @@ fn settle(edit state: State, promoter_id: Str, now: Moment) -> Payout {
 }
 
 spec fn is_paid_up(pitch: Pitch, now: Moment) -> Bool {
-  guarantee = if pitch.is_exploratory { pitch.terms.guarantee } else { 0 }
-  now < pitch.slot.ends()
-    or (pitch.paid >= guarantee and pitch.paid >= pitch.kept * pitch.terms.commission_per_line)
+  now < pitch.slot.ends() or pitch.paid >= full_pay(pitch)
 }
 
 // The latest comes first.

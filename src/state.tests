@@ -166,24 +166,36 @@ test "a pitch gets the terms on offer, and keeps them" {
   expect broken_rule("bola", state => state.pitches.insert("second", unfair)).contains("terms")
 }
 
-fn pay_first(edit state: State, paid: Naira, amount: Naira) {
+fn pay_first(edit state: State, paid: Naira, amount: Naira, promoter_id: Str = "ada") {
   edit_first(edit state, pitch => pitch.paid = paid)
-  payout = Payout { promoter_id: "ada", made_at: Moment.epoch(), amount, payments: [] }
+  payout = Payout { promoter_id, made_at: Moment.epoch(), amount, payments: [] }
   state.payouts.insert("payout {state.payouts.size()}", payout)
 }
 
+// When Ada's shift ends.
+const noon = 11h
+
 test "the office pays just what's earned, and a payout is final" {
-  expect broken_rule("office", state => pay_first(edit state, 1_000, 1_000)) == ""
-  expect broken_rule("ada", state => pay_first(edit state, 1_000, 1_000)).contains("office")
+  expect broken_rule("office", state => pay_first(edit state, 1_000, 1_000), later: noon) == ""
+  expect broken_rule("ada", state => pay_first(edit state, 1_000, 1_000), later: noon)
+    .contains("office")
   wrong = each(999, 1_001)
-  expect broken_rule("office", state => pay_first(edit state, wrong, wrong)).contains("earned")
+  expect broken_rule("office", state => pay_first(edit state, wrong, wrong), later: noon)
+    .contains("earned")
 
   var paid = sample()
   pay_first(edit paid, 1_000, 1_000)
-  expect broken_rule("office", state => pay_first(edit state, 1_000, 1_000), paid)
+  expect broken_rule("office", state => pay_first(edit state, 1_000, 1_000), paid, noon)
     .contains("add up")
-  expect broken_rule("office", state => pay_first(edit state, 0, 0), paid).contains("earned")
+  expect broken_rule("office", state => pay_first(edit state, 0, 0), paid, noon).contains("earned")
   expect broken_rule("office", state => {
     _ = state.payouts.update("payout 0", payout => payout.promoter_id = "bola")
-  }, paid).contains("final")
+  }, paid, noon).contains("final")
+}
+
+test "a pitch is paid after its shift, and to its own promoter" {
+  expect broken_rule("office", state => pay_first(edit state, 1_000, 1_000), later: noon - 1ms)
+    .contains("ended")
+  expect broken_rule("office", state => pay_first(edit state, 1_000, 1_000, "bola"), later: noon)
+    .contains("whose pitches")
 }

@@ -119,12 +119,37 @@ pub State is saved_state.Stored {
       tx.keeps_rule("a payment brings a pitch up to just what it has earned", paid_fairly)
     proved require kept_paid_fairly
 
+    paid_after_shift = pitches.all_changes(before.pitches, (_, was, now) => {
+      pitch = now else return true
+      pitch.paid == (was?.paid else 0) or tx.now >= pitch.slot.ends()
+    })
+
+    kept_paid_after_shift =
+      tx.keeps_rule("a pitch is paid only once its shift has ended", paid_after_shift)
+    proved require kept_paid_after_shift
+
     payouts_add_up = payouts.all_old_rows(before.payouts, _ => false)
       and payouts.total_change(before.payouts, payout => payout.amount)
         == pitches.total_change(before.pitches, pitch => pitch.paid)
     kept_payouts =
       tx.keeps_rule("payouts are final, and add up to what pitches were paid", payouts_add_up)
     proved require kept_payouts
+
+    // A change may pay just one promoter, so the totals above also match for each of them.
+    filed_fairly = payouts.all_new_values(
+      before.payouts,
+      payout => payout.promoter_id,
+      id => {
+        pitches.all_changes(before.pitches, (_, was, now) => {
+          pitch = now else return true
+          pitch.paid == (was?.paid else 0) or pitch.promoter_id == id
+        })
+      },
+    )
+
+    kept_filed_fairly =
+      tx.keeps_rule("a payout goes to the promoter whose pitches it pays for", filed_fairly)
+    proved require kept_filed_fairly
 
     // The rules above are about one change. This is about everything that's stored.
     if not tx.skips_proof {
