@@ -72,6 +72,25 @@ test "a line that's added to an old pitch gets its own 30 days" {
   })
 }
 
+test "a late report falls due by its own date, and is listed with its shift's" {
+  with_server(() => {
+    pitch = report_four()
+    wait(5 * day)
+    _ = log_in("ada").post("/pitches/{pitch}/sign-ups", `{"lines":["07011111111"]}`)
+    wait(29 * day)
+    office = log_in("office")
+    expect office.get("/results/due").int_at("items.size") == 4
+
+    wait(day)
+    first = office.get("/results/due?limit=4")
+    expect first.text_at("items.0.line") == "+2348030000000"
+    expect office.get("/results/due?from={first.text_at("next")}").body
+      == `{"items":[{"line":"+2347011111111","signed_up_on":"2027-03-01"}],"next":null}`
+    expect office.get("/pitches/{pitch}/sign-ups").json_at("items.0")
+      == `{"line":"+2347011111111","reported_on":"2027-03-06","verdict":"pending"}`
+  })
+}
+
 test "the largest batch is judged in one request" {
   with_server(() => {
     office = log_in("office")
