@@ -14,11 +14,33 @@ pub table Shift | first_hour: Int {
 
 const shift_length = 4h
 
-// One shift of one day. No two slots overlap.
+// One shift of one day.
 pub data Slot { date: Date, shift: Shift }
 
 pub fn Slot.starts(self) -> Moment { @date.start_of_day() + 1h * @shift.first_hour - ahead_of_utc }
 pub fn Slot.ends(self) -> Moment { @starts() + shift_length }
+
+// The stored rules keep promoters apart within a slot, which is only enough if no two overlap.
+pub proof fn slots_never_overlap(a: Slot, b: Slot) {
+  claim a == b or a.ends() <= b.starts() or b.ends() <= a.starts()
+}
+
+// The claims about pay and history rely on when a shift begins and ends. These hours are in UTC.
+pub proof fn shifts_keep_their_hours(slot: Slot) {
+  claim slot.starts() - slot.date.start_of_day() == match slot.shift {
+    :morning => 7h
+    :afternoon => 11h
+    :evening => 15h
+  }
+
+  claim slot.ends() - slot.starts() == 4h
+}
+
+// Those about a line's age rely on the date.
+pub proof fn days_begin_at_midnight(date: Date, moment: Moment) {
+  require date.start_of_day() - 1h <= moment < date.start_of_day() + 23h
+  claim date_at(moment) == date
+}
 
 // An index key, which sorts in order of time.
 pub fn Slot.key(self) -> (Date, Int) { (@date, @shift.first_hour) }

@@ -36,9 +36,20 @@ const meters_per_degree_east = 107_800
 pub fn are_neighbors(a: Position, b: Position) -> Bool {
   claim if a == b { result }
 
+  // Nowhere in Nigeria is a degree shorter than the first two lengths, or longer than the others.
+  claim if is_within(300, a, b, 110_570, 107_890) { result }
+  claim if result { is_within(310, a, b, 111_200, 111_200) }
+
   // In micrometers.
   north = (a.north - b.north).abs() * meters_per_degree_north
   east = (a.east - b.east).abs() * meters_per_degree_east
   reach = neighbor_meters * 1_000_000
   north <= reach and east <= reach and north * north + east * east <= reach * reach
+}
+
+// On a flat map, where a degree north and a degree east are these many meters.
+spec fn is_within(meters: Int, a: Position, b: Position, per_north: Int, per_east: Int) -> Bool {
+  (north, east) = (a.north - b.north, a.east - b.east)
+  per_north * per_north * north * north + per_east * per_east * east * east
+    <= meters * meters * 1_000_000_000_000
 }
