@@ -26,8 +26,8 @@
 ## Other rules
 - Nobody can claim a pitch until the office has set its terms.
 - A promoter has one pitch in a shift at most, and can claim it until that shift ends.
-- The board lists only what the caller could claim, so it's empty for a shift that has ended or that
-  they're already placed in.
+- The board lists only what the caller could claim, so it's empty until there are terms, and for a
+  shift that has ended or that they're already placed in.
 - Neighbors count across areas. Distances err on the safe side, so spots up to 310 m apart may count.
 - A pitch can be canceled until its shift begins. A promoter can cancel an exploratory one only while
   it's their latest claim, but the office isn't held to that.

@@ -1,6 +1,8 @@
 import server/scenarios { day, Reply, wait }
 import ./pay { Terms }
-import ./scenes { add_spot, hire, Hired, log_in, numbers, post_results, refusal, with_server }
+import ./scenes {
+  add_spot, hire, Hired, log_in, numbers, post_results, refusal, with_new_server, with_server,
+}
 import ./state { Pitch }
 
 fn names_on(board: Reply) -> List<Text> {
@@ -34,6 +36,16 @@ test "the board lists only what can be claimed, with today's market first" with 
     expect names_on(ada.client.get("/board?shift=afternoon")) == ["Market", "Kiosk", "Park", "Stop"]
     wait(day)
     expect names_on(ada.client.get("/board?shift=morning")) == ["Kiosk", "Park", "Market", "Stop"]
+  })
+}
+
+test "the board is empty until the office has set its terms" with scenarios {
+  with_new_server(() => {
+    office = log_in("office")
+    (ada, _) = (hire(office, "ada"), add_spot(office, "Market", 0))
+    expect names_on(ada.client.get("/board?shift=morning")).is_empty()
+    _ = office.put("/terms", `{"commission_per_line":50,"guarantee":500}`)
+    expect names_on(ada.client.get("/board?shift=morning")) == ["Market"]
   })
 }
 

@@ -70,8 +70,6 @@ fn claim_pitch(caller: SignedIn<Text>, request: Request, new: NewPitch) -> Respo
   database.write(request, caller, (state, tx) => {
     promoter = Viewer(tx.user_id, tx.role).as_promoter(state)
     spot = error.found(state.spots.get(new.spot_id))
-    terms =
-      state.terms else fail error.conflict("The office hasn't set its terms.", code: "no_terms")
     slot = Slot { date: calendar.date_at(tx.now), shift: new.shift }
     situation = Situation(state, tx.user_id, promoter.area, slot, tx.now)
     is_exploratory = state.is_untried(new.spot_id)
@@ -79,6 +77,7 @@ fn claim_pitch(caller: SignedIn<Text>, request: Request, new: NewPitch) -> Respo
       fail error.conflict(refusal.reason, code: "{refusal}")
     }
 
+    terms = state.terms else panic("a claim is refused until there are terms")
     id = tx.new_id()
     pitch = Pitch {
       promoter_id: tx.user_id,

@@ -5,6 +5,7 @@ import ./geography { Area, Position, are_neighbors }
 import ./state { Pitch, Spot, State }
 
 pub table Refusal | reason: error.Sentence {
+  no_terms        | "The office hasn't set its terms."
   shift_over      | "That shift has ended."
   already_placed  | "You already have a pitch in that shift."
   other_area      | "That spot isn't in your area."
@@ -16,6 +17,7 @@ pub table Refusal | reason: error.Sentence {
 // What decides where one promoter may go in one slot.
 pub type Situation {
   area: Area,
+  has_terms: Bool,
   is_over: Bool,
   is_placed: Bool,
   taken: List<Position>,  // in every area, since neighbors may be on either side of a boundary
@@ -32,6 +34,7 @@ pub fn Situation.new(
   pitches = state.pitches.all_with_key(it => it.slot, slot.key()).values()
   var situation = Situation {
     area,
+    has_terms: state.terms is not none,
     is_over: now >= slot.ends(),
     is_placed: pitches.any(pitch => pitch.promoter_id == promoter_id),
     taken: pitches.map(pitch => pitch.position),
@@ -63,6 +66,7 @@ pub fn is_turn_spent(state: State, id: Str, pitch: Pitch) -> Bool {
 }
 
 pub fn Situation.refusal(self, spot: Spot, is_untried: Bool) -> Refusal? {
+  if not @has_terms { return :no_terms }
   if @is_over { return :shift_over }
   if @is_placed { return :already_placed }
   if spot.area != @area { return :other_area }
