@@ -75,3 +75,31 @@ pub fn Situation.refusal(self, spot: Spot, is_untried: Bool) -> Refusal? {
   if @is_reserved and not is_untried { return :reserved }
   none
 }
+
+// A promoter who has no pitch in a shift is never turned away from an open spot in their area that
+// nobody's near, unless there's an untried one that they could have.
+pub proof fn free_spot_is_offered(
+  state: State,
+  promoter_id: Str,
+  slot: Slot,
+  now: Moment,
+  spot: Spot,
+  is_untried: Bool,
+) {
+  require state.terms is not none, now < slot.ends(), spot.is_open
+  require every id: Text {
+    if state.pitches.row(id) is some(pitch) and pitch.slot == slot {
+      pitch.promoter_id != promoter_id and not are_neighbors(pitch.position, spot.position)
+    }
+  }
+
+  spec situation = Situation.new(state, promoter_id, spot.area, slot, now)
+  claim situation.refusal(spot, is_untried) is none or (situation.is_reserved and not is_untried)
+  claim if situation.is_reserved {
+    any id: Text {
+      state.spots.row(id) is some(other)
+        and state.is_untried(id)
+        and situation.refusal(other, true) is none
+    }
+  }
+}
