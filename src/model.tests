@@ -4,7 +4,7 @@ import json { Json }
 import random
 import time { Date }
 import server/scenarios { kill, Reply, start, TestClient, wait }
-import ./scenes { add_spot, hire, Hired, log_in, refusal, with_server }
+import ./scenes { add_spot, hire, Hired, log_in, numbers, post_results, refusal, with_server }
 
 with scenarios
 
@@ -23,7 +23,12 @@ data Work {
   is_exploratory: Bool,
   rate: Int,
   guarantee: Int,
+  is_reported: Bool = false,
+  paid: Int = 0,
 }
+
+// `number` is a position in the run that `numbers` makes.
+data SignUp { number: Int, work_id: Text, day: Int, verdict: Text = "pending" }
 
 type Model {
   office: TestClient,
@@ -33,6 +38,8 @@ type Model {
   rate: Int = 200,
   guarantee: Int = 1_000,
   work: List<Work> = [],  // in the order that it was claimed
+  sign_ups: List<SignUp> = [],
+  next_number: Int = 0,
 }
 
 const shifts = ["morning", "afternoon", "evening"]
@@ -93,6 +100,22 @@ fn Model.refusal(self, person: Int, place: Int, shift: Int) -> Text? {
 }
 
 fn Model.place_numbers(self) -> List<Int> { List.filled_by(@places.size, place => place) }
+
+fn Model.has_ended(self, work: Work) -> Bool { @hour >= first_hour(work.day, work.shift) + 4 }
+
+fn Model.count(self, work: Work, verdict: Str) -> Int {
+  @sign_ups.count(sign_up => sign_up.work_id == work.id and sign_up.verdict == verdict)
+}
+
+fn Model.lines_of(self, work: Work) -> Int {
+  @sign_ups.count(sign_up => sign_up.work_id == work.id)
+}
+
+fn Model.commission(self, work: Work) -> Int { work.rate * @count(work, "kept") }
+
+fn Model.earned(self, work: Work) -> Int {
+  max(@commission(work), if work.is_exploratory { work.guarantee } else { 0 })
+}
 
 // ## Steps, each taken on both the server and the model
 
@@ -174,6 +197,80 @@ fn Model.cancel(edit self, at: Int, is_by_office: Bool) {
   }
 }
 
+// The first few lines may have been reported before.
+fn Model.report(edit self, at: Int, repeats: Int, new: Int) {
+  work = @work[at]
+  (first, end) = (max(0, @next_number - repeats), @next_number + new)
+  reply = @people[work.person].hired.report(work.id, numbers(first, end))
+  if @hour < first_hour(work.day, work.shift) {
+    expect refusal(reply) == "409 shift_not_begun"
+    return
+  }
+
+  expect reply.json_at("already_reported") == json.encode(stored_numbers(first, @next_number))
+  expect reply.json_at("added") == json.encode(stored_numbers(@next_number, end))
+  for number in @next_number..end {
+    @sign_ups.push(SignUp { number, work_id: work.id, day: @today() })
+  }
+
+  @next_number = end
+  @work[at].is_reported = true
+}
+
+fn stored_numbers(first: Int, end: Int) -> List<Text> {
+  numbers(first, end).map(number => "+234{number[1..]}")
+}
+
+// The office mentions some of the lines, including ones that are too recent or already judged.
+fn Model.post_check(edit self, edit rng: random.Rng, day: Int) {
+  var in_use = List<Text>(), lapsed = List<Text>()
+  var kept = 0, lost = 0, too_recent = 0
+  for edit sign_up in @sign_ups {
+    if rng.below(2) == 0 { continue }
+    is_in_use = rng.below(2) == 0
+    edit list = if is_in_use { in_use } else { lapsed }
+    list.append(numbers(sign_up.number, sign_up.number + 1))
+    if day - sign_up.day < 30 {
+      if sign_up.verdict == "pending" { too_recent += 1 }
+    } else if is_in_use and sign_up.verdict != "kept" {
+      sign_up.verdict = "kept"
+      kept += 1
+    } else if sign_up.verdict == "pending" {
+      sign_up.verdict = "lost"
+      lost += 1
+    }
+  }
+
+  reply = post_results(@office, "{date_of(day)}", in_use, lapsed)
+  expect reply.int_at("kept") == kept and reply.int_at("lost") == lost
+  expect reply.int_at("too_recent.size") == too_recent
+  expect reply.int_at("already_judged") == in_use.size + lapsed.size - kept - lost - too_recent
+}
+
+data Payment is Json { pitch_id: Text, amount: Int }
+
+fn Model.pay_out(edit self, person: Int) {
+  var payments = List<Payment>()
+  for at in 0..@work.size {
+    work = @work[at]
+    amount = @earned(work) - work.paid
+    if work.person != person or not @has_ended(work) or amount == 0 { continue }
+    payments.push(Payment { pitch_id: work.id, amount })
+    @work[at].paid += amount
+  }
+
+  path = "/promoters/{@people[person].hired.id}/payouts"
+  reply = @office.post(path, "")
+  if payments.is_empty() {
+    expect refusal(reply) == "409 nothing_due"
+    return
+  }
+
+  expect reply.json_at("payments") == json.encode(payments)
+  expect reply.int_at("amount") == payments.sum(payment => payment.amount)
+  expect @people[person].hired.client.get(path).json_at("items.0") == reply.body
+}
+
 // ## What the server should then show
 
 fn column(reply: Reply, list: Str, field: Str) -> List<Text> {
@@ -194,11 +291,78 @@ fn Model.check_roster(self, shift: Int) {
   expect column(roster, "items", "id") == placed.map(work => work.id)
 }
 
+fn Model.check_pitch(self, work: Work) {
+  person = @people[work.person].hired
+  var expected = json.object()
+    .put("id", work.id)
+    .put("promoter_id", person.id)
+    .put("spot_id", @places[work.place].id)
+    .put("spot_name", @places[work.place].name)
+    .put("date", "{date_of(work.day)}")
+    .put("shift", shifts[work.shift])
+    .put("is_reported", work.is_reported)
+    .put("sign_ups", @lines_of(work))
+    .put("kept", @count(work, "kept"))
+    .put("lost", @count(work, "lost"))
+    .put("pending", @count(work, "pending"))
+    .put("is_exploratory", work.is_exploratory)
+    .put("commission_per_line", work.rate)
+  if work.is_exploratory { expected = expected.put("guarantee", work.guarantee) }
+  expected = expected
+    .put("commission", @commission(work))
+    .put("top_up", @earned(work) - @commission(work))
+    .put("earned", @earned(work))
+    .put("paid", work.paid)
+  expect person.client.get("/pitches/{work.id}").body == expected.finish()
+
+  listed = person.client.get("/pitches/{work.id}/sign-ups")
+  lines = @sign_ups.filter(sign_up => sign_up.work_id == work.id)
+  expect column(listed, "items", "verdict") == lines.map(line => line.verdict)
+  expect column(listed, "items", "reported_on") == lines.map(line => "{date_of(line.day)}")
+}
+
+fn Model.check_earnings(self, person: Int) {
+  hired = @people[person].hired
+  own = @work.filter(work => work.person == person)
+  listed = hired.client.get("/promoters/{hired.id}/pitches?limit=1000")
+  expect column(listed, "items", "id") == own.map(work => work.id).reversed()
+
+  ended = own.filter(work => @has_ended(work))
+  (commission, earned, paid) = (
+    ended.sum(work => @commission(work)),
+    ended.sum(work => @earned(work)),
+    ended.sum(work => work.paid),
+  )
+  expected = json.object()
+    .put("commission", commission)
+    .put("top_up", earned - commission)
+    .put("earned", earned)
+    .put("paid", paid)
+    .put("due", earned - paid)
+    .put("pending_lines", ended.sum(work => @count(work, "pending")))
+  expect hired.client.get("/promoters/{hired.id}/earnings").body == expected.finish()
+}
+
+data DueLine is Json { line: Text, signed_up_on: Date }
+
+fn Model.check_due_list(self) {
+  due = @sign_ups.filter(sign_up => sign_up.verdict == "pending" and @today() - sign_up.day >= 30)
+  expected = due.map(sign_up => {
+    work = @work.first_where(work => work.id == sign_up.work_id) else panic("it was reported")
+    DueLine {
+      line: stored_numbers(sign_up.number, sign_up.number + 1)[0],
+      signed_up_on: date_of(work.day),
+    }
+  })
+
+  expect @office.get("/results/due?limit=1000").json_at("items") == json.encode(expected)
+}
+
 // Claims are the commonest step, so that spots are used up and turns to explore come around.
 fn Model.take_random_step(edit self, edit rng: random.Rng) {
   (person, place, shift) = (rng.below(3), rng.below(@places.size), rng.below(3))
-  recent = @work.size - 1 - rng.below(4)
-  match rng.below(40) {
+  at = if rng.below(4) == 0 { rng.below(@work.size + 1) - 1 } else { @work.size - 1 - rng.below(4) }
+  match rng.below(60) {
     0 => @set_open(place, rng.below(3) > 0)
     1 => @move_person(person, if rng.below(4) == 0 { "yaba" } else { "ikeja" })
     2 => @set_terms(100 + rng.below(900), 1 + rng.below(1_500))
@@ -207,14 +371,21 @@ fn Model.take_random_step(edit self, edit rng: random.Rng) {
       kill()
       start([])
     }
-    5..=6 => @pass_time(1 + rng.below(4))
-    7..=10 => @pass_time(24 - @hour % 24 + rng.below(10))
-    11..=14 => if recent >= 0 { @cancel(recent, is_by_office: rng.below(3) == 0) }
+    5..=7 => @pass_time(1 + rng.below(4))
+    8..=12 => @pass_time(24 - @hour % 24 + rng.below(12))
+    13 => @pass_time(24 * (1 + rng.below(20)))
+    14..=17 => if at >= 0 { @cancel(at, is_by_office: rng.below(3) == 0) }
+    18..=27 => if at >= 0 { @report(at, repeats: rng.below(3), new: rng.below(7)) }
+    28..=30 => @post_check(edit rng, @today() - rng.below(3))
+    31..=33 => @pay_out(person)
     else => @claim_pitch(person, place, shift)
   }
 
   @check_board(person, shift)
   @check_roster(shift)
+  @check_earnings(person)
+  @check_due_list()
+  if @work.get(at) is some(work) { @check_pitch(work) }
 }
 
 test "the server agrees with a plain model" {
@@ -222,6 +393,7 @@ test "the server agrees with a plain model" {
   var rng = random.new(u64(each(1..=8)))
   with_server(() => {
     var model = Model()
-    for _ in 0..300 { model.take_random_step(edit rng) }
+    for _ in 0..400 { model.take_random_step(edit rng) }
+    for work in model.work { model.check_pitch(work) }
   })
 }
