@@ -1,9 +1,11 @@
 // Sends the server weeks of random work, and compares what it says with a plain model of README.md
-// and NOTES.md. The model keeps lists and counts whole hours, and shares no code with the routes.
+// and NOTES.md. The model keeps lists and counts whole hours. All that it shares with the routes is
+// the estimate's arithmetic, which estimate.tests covers.
 import json { Json }
 import random
 import time { Date }
 import server/scenarios { kill, Reply, start, TestClient, wait }
+import ./estimate { Estimate, Prior, Visit }
 import ./scenes { add_spot, hire, Hired, log_in, numbers, post_results, refusal, with_server }
 
 with scenarios
@@ -40,6 +42,7 @@ type Model {
   work: List<Work> = [],  // in the order that it was claimed
   sign_ups: List<SignUp> = [],
   next_number: Int = 0,
+  refusals_met: Set<Text> = Set(),
 }
 
 const shifts = ["morning", "afternoon", "evening"]
@@ -166,6 +169,7 @@ fn Model.claim_pitch(edit self, person: Int, place: Int, shift: Int) {
   reply = @people[person].hired.claim_pitch(@places[place].id, shifts[shift])
   if @refusal(person, place, shift) is some(code) {
     expect refusal(reply) == "409 {code}"
+    @refusals_met.add(code)
     return
   }
 
@@ -277,12 +281,70 @@ fn column(reply: Reply, list: Str, field: Str) -> List<Text> {
   List.filled_by(reply.int_at("{list}.size"), at => reply.text_at("{list}.{at}.{field}"))
 }
 
+// The estimate only looks at the time between shifts.
+fn start_of(day: Int, shift: Int) -> Moment { Moment.epoch() + 1h * first_hour(day, shift) }
+
+// The shifts at a place before this one of today's.
+fn Model.visits(self, place: Int, shift: Int) -> List<Visit> {
+  earlier = @work.filter(work => work.place == place and (work.day, work.shift) < (@today(), shift))
+  earlier.sorted_by(work => (work.day, work.shift)).map(work => {
+    wear = Visit {
+      starts: start_of(work.day, work.shift),
+      is_market_day: work.day % @places[place].cycle == 0,
+      sign_ups: none,
+    }
+
+    if not work.is_reported or not @has_ended(work) { return wear }
+    Visit {
+      ..wear,
+      sign_ups: u16(@lines_of(work)),
+      kept: u16(@count(work, "kept")),
+      lost: u16(@count(work, "lost")),
+    }
+  })
+}
+
+data Listing is Json { spot_id: Text, is_untried: Bool, is_market_day: Bool, estimate: Estimate }
+data Listings is Json { spots: List<Listing> }
+
+// Every spot in an area, best first.
+fn Model.ranking(self, area: Str, shift: Int) -> List<(Int, Listing)> {
+  places = @place_numbers().filter(place => @places[place].area == area)
+  prior = Prior.of(places.map(place => @visits(place, shift)))
+  listings = places.map(place => {
+    is_market_day = @today() % @places[place].cycle == 0
+    exact =
+      estimate.estimate(@visits(place, shift), prior, start_of(@today(), shift), is_market_day)
+    (
+      place,
+      Listing {
+        spot_id: @places[place].id,
+        is_untried: @is_untried(place),
+        is_market_day,
+        estimate: exact,
+      },
+    )
+  })
+
+  listings
+    .sorted_by(((_, listing)) => -listing.estimate.expected_customers)
+    .map(((place, listing)) => (place, Listing { ..listing, estimate: listing.estimate.rounded() }))
+}
+
+fn listings_in(reply: Reply) -> List<Listing> {
+  json.try_decode<Listings>(reply.body)?.spots else panic("the reply lists spots")
+}
+
 fn Model.check_board(self, person: Int, shift: Int) {
+  area = @people[person].area
+  ranking = @ranking(area, shift)
+  expect listings_in(@office.get("/estimates?area={area}&shift={shifts[shift]}"))
+    == ranking.map(((_, listing)) => listing)
+
   board = @people[person].hired.client.get("/board?shift={shifts[shift]}")
   expect board.json_at("is_reserved") == "{@is_reserved(person, shift)}"
-  offered = @place_numbers().filter(place => @refusal(person, place, shift) is none)
-  expect column(board, "spots", "spot_id").sorted()
-    == offered.map(place => @places[place].id).sorted()
+  offered = ranking.filter(((place, _)) => @refusal(person, place, shift) is none)
+  expect listings_in(board) == offered.map(((_, listing)) => listing)
 }
 
 fn Model.check_roster(self, shift: Int) {
@@ -358,15 +420,17 @@ fn Model.check_due_list(self) {
   expect @office.get("/results/due?limit=1000").json_at("items") == json.encode(expected)
 }
 
-// Claims are the commonest step, so that spots are used up and turns to explore come around.
+// Most claims are for the first four spots, so that turns to explore come around while a later one
+// is still untried.
 fn Model.take_random_step(edit self, edit rng: random.Rng) {
-  (person, place, shift) = (rng.below(3), rng.below(@places.size), rng.below(3))
+  (person, shift) = (rng.below(3), rng.below(3))
+  place = rng.below(if rng.below(8) == 0 { @places.size } else { 4 })
   at = if rng.below(4) == 0 { rng.below(@work.size + 1) - 1 } else { @work.size - 1 - rng.below(4) }
   match rng.below(60) {
     0 => @set_open(place, rng.below(3) > 0)
     1 => @move_person(person, if rng.below(4) == 0 { "yaba" } else { "ikeja" })
     2 => @set_terms(100 + rng.below(900), 1 + rng.below(1_500))
-    3 => if rng.below(3) == 0 { @add_place("ikeja", 1_000 * @places.size) }
+    3 => @add_place("ikeja", 1_000 * @places.size)
     4 => {
       kill()
       start([])
@@ -393,7 +457,14 @@ test "the server agrees with a plain model" {
   var rng = random.new(u64(each(1..=8)))
   with_server(() => {
     var model = Model()
-    for _ in 0..400 { model.take_random_step(edit rng) }
+    for _ in 0..500 { model.take_random_step(edit rng) }
     for work in model.work { model.check_pitch(work) }
+
+    // A run that never got this far would show little.
+    expect model.refusals_met.has("taken") and model.refusals_met.has("reserved")
+    expect model.work.any(work => not work.is_exploratory and work.paid > 0)
+    expect model.work.any(
+      work => model.count(work, "lost") > 0 and model.count(work, "pending") > 0
+    )
   })
 }
