@@ -13,6 +13,9 @@
 - **Who checks that a reported line is really a new customer?** We leave that to the office, whose
   due list gives each shift's date. The first to report a number keeps it for good, even if it was
   mistyped or the network later gives it to someone else.
+- **May the board reflect a colleague's work?** It has to, so we say that rule 6 allows it. A
+  promoter can tell that a spot is taken, though not by whom, and an estimate moves with each report
+  and result. At a quiet spot, that gives away roughly how many a colleague signed up.
 
 ## Rules that must always hold
 1. I'm never placed at the same spot as another promoter, or at a neighboring one, during the same

@@ -1,0 +1,87 @@
+// Each of these plays a scene twice, with and without a secret of Ada's. Bola then tries every
+// route, and has to be sent just the same both times.
+import server/scenarios { anonymous, wait }
+import server/two_worlds
+import ./scenes { add_spot, hire, Hired, log_in, numbers, with_server }
+
+with scenarios
+
+// Ada and Bola work in one area this morning. Returns them, and Ada's pitch.
+fn set_up_colleagues() -> (Hired, Hired, Text) {
+  office = log_in("office")
+  (ada, bola) = (hire(office, "ada"), hire(office, "bola"))
+  own = bola.claim_pitch(add_spot(office, "Stop", 900), "morning").text_at("id")
+  _ = bola.report(own, numbers(90, 92))
+  (ada, bola, ada.claim_pitch(add_spot(office, "Market", 0), "morning").text_at("id"))
+}
+
+// two_worlds finds no pitch to cancel by itself, and no shift to ask the board for.
+fn snoop(edit worlds: two_worlds.Worlds, outsider: Hired, pitch: Str) {
+  expect outsider.client.delete("/pitches/{pitch}").status() == 404
+  expect anonymous().delete("/pitches/{pitch}").status() == 401
+  worlds.also_get(["/board?shift=afternoon", "/board?shift=evening"])
+}
+
+// Reporting a number is meant to tell whether it's taken.
+test "a colleague can't tell which numbers Ada signed up" {
+  two_worlds.run(
+    with_server,
+    worlds => {
+      (ada, bola, pitch) = set_up_colleagues()
+      _ = worlds.secretly_either(
+        owner: ada.client,
+        outsiders: [bola.client, anonymous()],
+        () => ada.report(pitch, numbers(0, 2)),
+        () => ada.report(pitch, numbers(2, 4)),
+      )
+      snoop(edit worlds, bola, pitch)
+    },
+    except: ["POST /pitches/:id/sign-ups"],
+  )
+}
+
+test "a colleague can't tell whether Ada has been paid" {
+  two_worlds.run(with_server, worlds => {
+    (ada, bola, pitch) = set_up_colleagues()
+    office = log_in("office")
+    wait(2h)
+    _ = worlds.secretly(
+      owner: ada.client,
+      outsiders: [bola.client, anonymous()],
+      () => office.post("/promoters/{ada.id}/payouts", ""),
+    )
+    snoop(edit worlds, bola, pitch)
+  })
+}
+
+test "a colleague can tell that a spot is taken, but not by whom" {
+  two_worlds.run(with_server, worlds => {
+    (ada, bola, _) = set_up_colleagues()
+    office = log_in("office")
+    (chi, park) = (hire(office, "chi"), add_spot(office, "Park", 2_000))
+    claimed = worlds.secretly_either(
+      owner: ada.client,
+      outsiders: [bola.client, anonymous()],
+      () => ada.claim_pitch(park, "evening"),
+      () => chi.claim_pitch(park, "evening"),
+    )
+    expect bola.claim_pitch(park, "evening").status() == 409
+    snoop(edit worlds, bola, claimed.text_at("id"))
+  })
+}
+
+test "a promoter in another area can't tell that Ada has a shift" {
+  two_worlds.run(with_server, worlds => {
+    (ada, bola, _) = set_up_colleagues()
+    office = log_in("office")
+    park = add_spot(office, "Park", 9_000, area: "yaba")
+    _ = office.patch("/promoters/{ada.id}", `{"area":"yaba"}`)
+    claimed = worlds.secretly(
+      owner: ada.client,
+      outsiders: [bola.client, anonymous()],
+      () => ada.claim_pitch(park, "afternoon"),
+    )
+    expect bola.report(claimed.text_at("id"), numbers(0, 1)).status() == 404
+    snoop(edit worlds, bola, claimed.text_at("id"))
+  })
+}
