@@ -11,9 +11,16 @@ pub fn Viewer.is_office(self) -> Bool { @role >= office_role }
 
 fn Viewer.may_see(self, promoter_id: Str) -> Bool { @is_office() or @id == promoter_id }
 
+// The same rule for claims, kept apart so that a slip in the code can't change them too.
+pub spec fn Viewer.is_entitled(self, promoter_id: Str) -> Bool { @role >= 1 or @id == promoter_id }
+
 // Another promoter's pitch gets 404, as if it didn't exist.
 pub fn Viewer.pitch(self, state: State, id: Str) -> Pitch {
-  claim if succeeds { @role >= office_role or result.promoter_id == @id }
+  claim if state.pitches.row(id) is some(row) and @is_entitled(row.promoter_id) {
+    succeeds and result == row
+  } else {
+    fails error.Error(refusal) and identical(refusal, error.not_found())
+  }
 
   pitch = error.found(state.pitches.get(id))
   if not @may_see(pitch.promoter_id) { fail error.not_found() }
@@ -22,7 +29,11 @@ pub fn Viewer.pitch(self, state: State, id: Str) -> Pitch {
 
 // So does another promoter.
 pub fn Viewer.check_promoter(self, state: State, id: Str) {
-  claim if succeeds { @role >= office_role or id == @id }
+  claim if state.promoters.row(id) is not none and @is_entitled(id) {
+    succeeds
+  } else {
+    fails error.Error(refusal) and identical(refusal, error.not_found())
+  }
 
   if not @may_see(id) or not state.promoters.has(id) { fail error.not_found() }
 }

@@ -45,10 +45,26 @@ data Earnings is Json {
 
 fn show_earnings(caller: SignedIn<Text>, request: Request, id: Str) -> Earnings {
   now = Clock.now()
-  database.read(request, state => {
-    Viewer(caller.id, caller.role).check_promoter(state, id)
-    Earnings.of(state.pitches.all_with_key(it => it.promoter, id).values(), now)
-  })
+  viewer = Viewer(caller.id, caller.role)
+  database.read(request, state => Earnings.of(all_pitches_of(state, viewer, id), now))
+}
+
+fn all_pitches_of(state: State, viewer: Viewer, promoter_id: Str) -> List<Pitch> {
+  claim if succeeds {
+    viewer.is_entitled(promoter_id) and every pitch in result { pitch.promoter_id == promoter_id }
+  }
+
+  // None is left out.
+  claim if succeeds {
+    every id: Text {
+      if state.pitches.row(id) is some(pitch) and pitch.promoter_id == promoter_id {
+        result.has(pitch)
+      }
+    }
+  }
+
+  viewer.check_promoter(state, promoter_id)
+  state.pitches.all_with_key(it => it.promoter, promoter_id).values()
 }
 
 // The totals of the shifts that have ended.
@@ -145,16 +161,23 @@ spec fn is_paid_up(pitch: Pitch, now: Moment) -> Bool {
   now < pitch.slot.ends() or pitch.paid >= full_pay(pitch)
 }
 
-// The latest comes first.
 fn list_payouts(
   caller: SignedIn<Text>,
   request: Request,
   id: Str,
   wanted: Wanted,
 ) -> Page<PayoutView> {
-  database.read(request, state => {
-    Viewer(caller.id, caller.role).check_promoter(state, id)
-    rows = state.payouts.all_with_key(it => it.promoter, id).reversed()
-    Page.of(rows.page(wanted.from, wanted.limit, (payout_id, payout) => view(payout_id, payout)))
-  })
+  database.read(request, state => payouts_of(state, Viewer(caller.id, caller.role), id, wanted))
+}
+
+// The latest comes first.
+fn payouts_of(state: State, viewer: Viewer, promoter_id: Str, wanted: Wanted) -> Page<PayoutView> {
+  claim if succeeds {
+    viewer.is_entitled(promoter_id)
+      and every item in result.items { state.payouts.row(item.id)?.promoter_id == promoter_id }
+  }
+
+  viewer.check_promoter(state, promoter_id)
+  rows = state.payouts.all_with_key(it => it.promoter, promoter_id).reversed()
+  Page.of(rows.page(wanted.from, wanted.limit, (id, payout) => view(id, payout)))
 }

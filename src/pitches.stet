@@ -115,13 +115,28 @@ fn cancel(caller: SignedIn<Text>, request: Request, id: Str) -> Response {
   })
 }
 
-// The latest claim comes first.
 fn list(caller: SignedIn<Text>, request: Request, id: Str, wanted: Wanted) -> Page<PitchView> {
   database.read(request, state => {
-    Viewer(caller.id, caller.role).check_promoter(state, id)
-    rows = state.pitches.all_with_key(it => it.promoter, id).reversed()
-    Page.of(rows.page(wanted.from, wanted.limit, (pitch_id, pitch) => view(state, pitch_id, pitch)))
+    Page { items, next } = pitches_of(state, Viewer(caller.id, caller.role), id, wanted)
+    Page { items: items.map(((pitch_id, pitch)) => view(state, pitch_id, pitch)), next }
   })
+}
+
+// The latest claim comes first.
+fn pitches_of(
+  state: State,
+  viewer: Viewer,
+  promoter_id: Str,
+  wanted: Wanted,
+) -> Page<(Text, Pitch)> {
+  claim if succeeds {
+    viewer.is_entitled(promoter_id)
+      and every (_, pitch) in result.items { pitch.promoter_id == promoter_id }
+  }
+
+  viewer.check_promoter(state, promoter_id)
+  rows = state.pitches.all_with_key(it => it.promoter, promoter_id).reversed()
+  Page.of(rows.page<(Text, Pitch)>(wanted.from, wanted.limit, (id, pitch) => (id, pitch)))
 }
 
 data RosterWanted is http.Query { date: Date, shift: Shift, from: Text = "", limit: PageSize = 100 }

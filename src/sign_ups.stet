@@ -72,8 +72,7 @@ data Lines is Json { items: List<LineView> }
 
 fn list(caller: SignedIn<Text>, request: Request, id: Str) -> Lines {
   database.read(request, state => {
-    _ = Viewer(caller.id, caller.role).pitch(state, id)
-    rows = state.lines.all_with_key(it => it.pitch, id).to_list()
+    rows = lines_of(state, Viewer(caller.id, caller.role), id)
     Lines {
       items: rows.map(((number, line)) => LineView {
         line: phone.format(number),
@@ -82,4 +81,15 @@ fn list(caller: SignedIn<Text>, request: Request, id: Str) -> Lines {
       }),
     }
   })
+}
+
+fn lines_of(state: State, viewer: Viewer, pitch_id: Str) -> List<(Number, Line)> {
+  claim if succeeds {
+    state.pitches.row(pitch_id) is some(pitch)
+      and viewer.is_entitled(pitch.promoter_id)
+      and every (number, _) in result { state.lines.row(number)?.pitch_id == pitch_id }
+  }
+
+  _ = viewer.pitch(state, pitch_id)
+  state.lines.all_with_key(it => it.pitch, pitch_id).to_list()
 }
