@@ -58,6 +58,23 @@ test "market days are expected to be busy, and don't inflate ordinary ones" {
   expect 4.5 < estimate(visits, usual, on_day(500), false).expected_customers < 5.5
 }
 
+test "it finds how much busier a market day is, and expects that much more of the next" {
+  busy = each(10, 20, 50)
+  visits =
+    List.filled_by(40, i => visit(100 * i, if i % 4 == 0 { u16(busy) } else { 10 }, i % 4 == 0))
+  shown = estimate(visits, usual, on_day(5_000), true)
+  expect (shown.market_boost - F64(busy) / 10.0).abs() < 0.1
+  expect (shown.expected_customers - shown.worth * shown.market_boost).abs() < 0.1
+}
+
+test "a rest of the recovery time brings back nine tenths of what was used up" {
+  expect (replay([visit(0, none)], 0.5, 7.0, on_day(7)).freshness - 0.95).abs() < 1e-9
+}
+
+test "with no history, the recovery time is in the middle of the candidates" {
+  expect 7.0 < estimate([], usual, on_day(0), false).recovery_days < 14.0
+}
+
 test "fewer lines that last beat more that lapse" {
   loyal = List.filled_by(5, i => Visit { ..visit(10 * i, 10), kept: 9, lost: 1 })
   fickle = List.filled_by(5, i => Visit { ..visit(10 * i, 30), kept: 3, lost: 27 })
