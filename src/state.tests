@@ -81,6 +81,20 @@ test "a pitch is placed clear of others, and stays there" {
     .contains("its place")
 }
 
+test "a pitch stands at its spot, and keeps its spot and its promoter" {
+  far = spot_at(7_000_000).position
+  astray = Pitch { ..pitch_at(sample(), "bola", "gate", :morning), position: far }
+  expect broken_rule("bola", state => state.pitches.insert("second", astray)).contains("clear")
+
+  first = pitch_at(sample(), "ada", "market", :morning)
+  edited = each(
+    Pitch { ..first, position: far },
+    Pitch { ..first, spot_id: "stop" },
+    Pitch { ..first, promoter_id: "bola" },
+  )
+  expect broken_rule("office", state => state.pitches.put("first", edited)).contains("its place")
+}
+
 test "a pitch can be canceled only before its shift" {
   expect broken_rule("ada", state => state.pitches.remove("first")) == ""
   expect broken_rule("ada", state => state.pitches.remove("first"), later: 7h).contains("canceled")
@@ -88,11 +102,15 @@ test "a pitch can be canceled only before its shift" {
 
 const number = 8_031_234_567
 
+fn report_line(edit state: State) {
+  state.lines.insert(number, Line { pitch_id: "first", reported_on: monday })
+  edit_first(edit state, pitch => pitch = Pitch { ..pitch, is_reported: true, sign_ups: 1 })
+}
+
 // The sample, once Ada has reported a line on Monday.
 fn reported() -> State {
   var state = sample()
-  state.lines.insert(number, Line { pitch_id: "first", reported_on: monday })
-  edit_first(edit state, pitch => pitch = Pitch { ..pitch, is_reported: true, sign_ups: 1 })
+  report_line(edit state)
   state
 }
 
@@ -150,6 +168,30 @@ test "the office judges a line only when it's old enough, and kept is final" {
     .contains("counts")
 }
 
+test "a line can't be made to look older, or arrive with a verdict" {
+  expect broken_rule("ada", state => report_line(edit state)) == ""
+  expect broken_rule("ada", state => report_line(edit state), later: 24h).contains("judges")
+  expect broken_rule("office", state => {
+    report_line(edit state)
+    set_verdict(edit state, :kept(monday))
+  }).contains("judges")
+
+  expect broken_rule(
+    "office",
+    state => edit_line(edit state, line => line.reported_on.month = 1),
+    reported(),
+  ).contains("line stays")
+}
+
+test "a lost line can be put right, but can't go back to pending" {
+  var lost = reported()
+  set_verdict(edit lost, :lost(day_30))
+  expect broken_rule("office", state => set_verdict(edit state, :kept(day_30)), lost, 30 * 24h)
+    == ""
+  expect broken_rule("office", state => set_verdict(edit state, :pending), lost, 30 * 24h)
+    .contains("judges")
+}
+
 test "a pitch gets the terms on offer, and keeps them" {
   expect broken_rule("office", state => edit_first(edit state, pitch => pitch.terms.guarantee = 1))
     .contains("terms")
@@ -198,4 +240,10 @@ test "a pitch is paid after its shift, and to its own promoter" {
     .contains("ended")
   expect broken_rule("office", state => pay_first(edit state, 1_000, 1_000, "bola"), later: noon)
     .contains("whose pitches")
+}
+
+test "a paid pitch can't be canceled, even if the clock is set back" {
+  var paid = sample()
+  pay_first(edit paid, 1_000, 1_000)
+  expect broken_rule("office", state => state.pitches.remove("first"), paid).contains("canceled")
 }
