@@ -104,8 +104,9 @@ test "the board marks untried spots and market days, and shows each figure under
     board = later.client.get("/board?shift=evening")
     expect board.text_at("date") == "2027-03-31" and board.text_at("shift") == "evening"
     expect names_on(board) == ["Market", "Stop"]
-    expect board.json_at("spots")
-      == log_in("office").get("/estimates?area=ikeja&shift=evening").json_at("spots")
+    estimates = log_in("office").get("/estimates?area=ikeja&shift=evening")
+    expect estimates.text_at("date") == "2027-03-31" and estimates.text_at("shift") == "evening"
+    expect board.json_at("spots") == estimates.json_at("spots")
     expect both(board, "latitude") == ("6.6", "6.61")
       and both(board, "longitude") == ("3.35", "3.35")
     expect both(board, "is_untried") == ("false", "true")

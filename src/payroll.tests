@@ -122,6 +122,24 @@ test "two payouts at once pay an unreported trial once, and it can't then be can
   })
 }
 
+test "a payout that's sent again with its key gets the first reply, and pays no more" {
+  with_server(() => {
+    office = log_in("office")
+    (ada, market) = (hire(office, "ada"), add_spot(office, "Market", 0))
+    for shift in ["morning", "afternoon"] { _ = ada.claim_pitch(market, shift) }
+    (keyed, payouts) =
+      (office.with_header("Idempotency-Key", "monday"), "/promoters/{ada.id}/payouts")
+    wait(2h)
+    first = keyed.post(payouts, "")
+    expect first.status() == 201 and first.is_time_near("made_at", 0s)
+
+    wait(4h)
+    expect keyed.post(payouts, "").body == first.body
+    expect ada.client.get("/promoters/{ada.id}/earnings").int_at("due") == 1_000
+    expect office.post("/promoters/nobody/payouts", "").status() == 404
+  })
+}
+
 // This runs many times, each with a crash, a power loss or a disk fault at a different step.
 test "whatever fails, retried results and payouts pay each line once" {
   with_server(() => {

@@ -49,3 +49,20 @@ test "a promoter changes their password, and the office replaces a forgotten one
     expect login_status("her own password") == 401 and login_status("a third one") == 200
   })
 }
+
+test "logging out ends that session" {
+  with_server(() => {
+    ada = scenes.hire(log_in("office"), "ada")
+    expect ada.client.get("/terms").status() == 200
+    expect ada.client.post("/logout", "").status() == 204
+    expect ada.client.get("/terms").status() == 401
+  })
+}
+
+test "the office's own password can't be replaced as a promoter's is" {
+  with_server(() => {
+    login = anonymous().post("/login", `{"name":"office","password":"office password"}`)
+    path = "/promoters/{login.text_at("id")}/password"
+    expect log_in("office").put(path, `{"password":"a stolen account"}`).status() == 404
+  })
+}

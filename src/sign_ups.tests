@@ -1,5 +1,5 @@
 import tasks
-import server/scenarios { wait }
+import server/scenarios { move_clock, wait }
 import ./scenes { add_spot, hire, log_in, numbers, refusal, with_server }
 
 with scenarios
@@ -19,6 +19,18 @@ test "a promoter reports once the shift has begun, and can add to the report" {
     expect ada.report(pitch, numbers(1, 3)).int_at("added.size") == 1
     expect ada.client.get("/pitches/{pitch}").int_at("sign_ups") == 3
     expect ada.client.get("/pitches/{pitch}/sign-ups").text_at("items.2.line") == "+2348030000002"
+  })
+}
+
+test "a reported pitch can't be canceled, even if the clock is set back" {
+  with_server(() => {
+    office = log_in("office")
+    ada = hire(office, "ada")
+    pitch = ada.claim_pitch(add_spot(office, "Market", 0), "afternoon").text_at("id")
+    wait(2h)
+    _ = ada.report(pitch, numbers(0, 2))
+    move_clock(-1h)
+    expect refusal(ada.client.delete("/pitches/{pitch}")) == "409 shift_begun"
   })
 }
 

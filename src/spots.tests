@@ -14,6 +14,14 @@ test "the office adds a spot, and a stranger can't" {
   })
 }
 
+test "a spot can be added with its market days" {
+  with_server(() => {
+    cycles = `[{"every_days":5,"from":"2027-01-04"}]`
+    added = log_in("office").post("/spots", oshodi.replace("}", ",\"market_days\":{cycles}}"))
+    expect added.text_at("area") == "ikeja" and added.json_at("market_days") == cycles
+  })
+}
+
 test "a spot needs a name, a plainly spelled area and a position in Nigeria" {
   with_server(() => {
     office = log_in("office")
