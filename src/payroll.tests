@@ -140,6 +140,28 @@ test "a payout that's sent again with its key gets the first reply, and pays no 
   })
 }
 
+test "results and payouts that arrive together, twice over, pay each line once" {
+  with_server(() => {
+    ada = hire(log_in("office"), "ada")
+    pitch = ada.claim_pitch(add_spot(log_in("office"), "Market", 0), "morning").text_at("id")
+    _ = ada.report(pitch, numbers(0, 8))
+    wait(30 * day, jumps: 1)
+    office = log_in("office")
+    payouts = "/promoters/{ada.id}/payouts"
+    replies = simulate(only: [], () => {
+      tasks.map_index(4, i => if i < 2 {
+        post_results(office, "2027-03-31", numbers(0, 8), [])
+      } else {
+        office.post(payouts, "")
+      })
+    })
+
+    expect replies[0].int_at("kept") + replies[1].int_at("kept") == 8
+    paid = [replies[2], replies[3], office.post(payouts, "")].filter(reply => reply.status() != 409)
+    expect paid.sum(reply => reply.int_at("amount")) == 1_600
+  })
+}
+
 // This runs many times, each with a crash, a power loss or a disk fault at a different step.
 test "whatever fails, retried results and payouts pay each line once" {
   with_server(() => {
