@@ -95,24 +95,48 @@ took 16 ms for 50 spots and 230 ms for 1,000.
 
 ## What's proved, and what's tested
 
-Proved for every route, taking the store and sign-in on trust:
-- No two pitches in one shift are at the same or neighboring spots. That the neighbor test matches
-  300 m on the ground is only tested.
+The proofs take the store and sign-in on trust.
+
+**Proved for every route,** and also checked on each change as the server runs:
+- No two pitches in one shift are at the same or neighboring spots.
 - No line is marked lost by a check dated under 30 days after its report, or in the future, and a
-  pitch counts as lost only the lines that are marked so. That the estimates ignore pending lines is
-  only tested.
+  pitch counts as lost only the lines that are marked so.
 - A stored line stays with the pitch that first reported it, which counts it once. That different
   spellings of a number become the same line is only tested.
-- A pitch earns commission for just its kept lines, and an exploratory one earns at least the
-  guarantee that it was claimed under. Its pay never falls while it stands, and it can be canceled
-  only before its shift.
-- No pitch is paid more than it has earned. Payouts never change, and in total they equal what
-  pitches were paid. Which promoter a payout is filed under is only tested.
+- A pitch keeps the terms that it was claimed under. Its pay never falls while it stands, and it can
+  be canceled only before its shift.
+- A pitch is paid only once its shift has ended, and never more than it has earned. Payouts never
+  change, and a promoter's add up to what their own pitches were paid.
 - A promoter can't change another's pitches, or give a line a verdict.
 
-It's also proved that working out a payout leaves none of that promoter's ended shifts short of its
-commission or its guarantee.
+**Proved of the functions that the routes call.** That each route passes them the right caller, rows
+and time, and sends what they return, is only tested.
+- Shifts keep their hours and never overlap, and the date changes at midnight in Nigeria.
+- On a flat map, spots within 300 m are neighbors and those over 310 m apart aren't. That this holds
+  on the globe is only tested.
+- Once there are terms, a promoter with no pitch in a shift that hasn't ended may have any open spot
+  in their area that nobody's near, unless the shift is reserved and the spot isn't untried. A
+  reserved shift always has an untried spot that they may have. Whose turn it is is only tested.
+- A check that's in time gives a pending line its verdict, and keeps any line that it finds in use.
+- A spot's history is in order of time, and has only its own earlier shifts, each with its own date's
+  market day. A shift has counts only if it's over and reported, and they're its pitch's, so a pending
+  line is never passed on as lost. That no recent shift or report is left out is only tested.
+- Pending lines make no difference to a spot's `retention`, or its area's. The other figures, their
+  rounding and the board's order are only tested.
+- The board's `is_untried` and `is_market_day` come from the spot that's listed. Counting a spot's
+  trial shifts and working out its market days are only tested.
+- A pitch earns commission for just its kept lines, and an exploratory one earns at least its
+  guarantee. A payout leaves none of that promoter's ended shifts short of either, and its payments
+  add up to its amount. Which pitch each payment names is only tested.
+- Earnings add up a promoter's shifts that have ended. `earned` is `commission` plus `top_up`, and
+  also `paid` plus `due`.
+- A promoter can look up only their own pitches, lines, earnings and payouts, and gets the same 404
+  for a colleague's as for one that doesn't exist.
 
-The rest is only tested: who may read what, that valid requests are accepted, the shifts' hours,
-which spots are untried, reserved shifts, the figures in replies, and surviving races, crashes and
-disk faults. The estimates are tested on made-up histories and seasons, and not on real data.
+**Only tested:**
+- The figures in replies. src/model.tests compares weeks of random work with a plain model of the
+  rules, and covers the board, claims, reserved shifts, reports, results, the due list and pay.
+- Who may call each route, and that no other reply gives away a colleague's numbers, pay or pitches.
+  NOTES.md says what the board and a report do give away.
+- Pages, idempotency keys, and surviving races, crashes and disk faults.
+- The estimates, on made-up histories and seasons, and not on real data.
