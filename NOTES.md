@@ -34,8 +34,8 @@
 - Neighbors count across areas. Distances err on the safe side, so spots up to 310 m apart may count.
 - A pitch can be canceled until its shift begins. A promoter can cancel an exploratory one only while
   it's their latest claim, but the office isn't held to that.
-- A spot's trial shifts are the first three that are claimed, whichever is worked first. Canceling one
-  doesn't turn a regular pitch that's already been claimed into a trial.
+- A spot's trial shifts are the first three that are claimed, whichever is worked first. Canceling
+  one doesn't turn a regular pitch that's already been claimed into a trial.
 - A spot can't be moved or put in another area. Close it and add another.
 - Closing a spot, or moving or shutting out a promoter, leaves their pitches standing. A promoter who
   is shut out is still paid.

@@ -118,9 +118,10 @@ and time, and sends what they return, is only tested.
   in their area that nobody's near, unless the shift is reserved and the spot isn't untried. A
   reserved shift always has an untried spot that they may have. Whose turn it is is only tested.
 - A check that's in time gives a pending line its verdict, and keeps any line that it finds in use.
-- A spot's history is in order of time, and has only its own earlier shifts, each with its own date's
-  market day. A shift has counts only if it's over and reported, and they're its pitch's, so a pending
-  line is never passed on as lost. That no recent shift or report is left out is only tested.
+- A spot's history is in order of time, and has only its own earlier shifts, each with the market
+  day of its own date. A shift has counts only if it's over and reported, and they're its pitch's,
+  so a pending line is never passed on as lost. That no recent shift or report is left out, and that
+  each spot's estimate is given its own history, is only tested.
 - Pending lines make no difference to a spot's `retention`, or its area's. The other figures, their
   rounding and the board's order are only tested.
 - The board's `is_untried` and `is_market_day` come from the spot that's listed. Counting a spot's
@@ -130,8 +131,8 @@ and time, and sends what they return, is only tested.
   add up to its amount. Which pitch each payment names is only tested.
 - Earnings add up a promoter's shifts that have ended. `earned` is `commission` plus `top_up`, and
   also `paid` plus `due`.
-- A promoter can look up only their own pitches, lines, earnings and payouts, and gets the same 404
-  for a colleague's as for one that doesn't exist.
+- A promoter can look up only their own pitches, lines, earnings and payouts. The checks that guard
+  those give the same 404 for a colleague's as for one that doesn't exist.
 
 **Only tested:**
 - The figures in replies. src/model.tests compares weeks of random work with a plain model of the

@@ -35,6 +35,7 @@ pub fn Prior.of(histories: [List<Visit>]) -> Prior {
 
   var shifts = 1, sign_ups = 10, kept = 1, lost = 1
   for done, visits in histories {
+    // Both counts are the starting line plus those of the spots so far.
     invariant kept == 1 + histories[..done].sum(past => kept_in(past))
     invariant lost == 1 + histories[..done].sum(past => lost_in(past))
 
