@@ -2,7 +2,7 @@
 // route, and has to be sent just the same both times.
 import server/scenarios { anonymous, wait }
 import server/two_worlds
-import ./scenes { add_spot, hire, Hired, log_in, numbers, with_server }
+import ./scenes { add_spot, hire, Hired, log_in, numbers, refusal, with_server }
 
 with scenarios
 
@@ -38,6 +38,22 @@ test "a colleague can't tell which numbers Ada signed up" {
     },
     except: ["POST /pitches/:id/sign-ups"],
   )
+}
+
+test "a colleague whose pitch is full can't search for Ada's numbers" {
+  with_server(() => {
+    office = log_in("office")
+    (ada, bola) = (hire(office, "ada"), hire(office, "bola"))
+    hers = ada.claim_pitch(add_spot(office, "Market", 0), "morning").text_at("id")
+    full = bola.claim_pitch(add_spot(office, "Stop", 900), "morning").text_at("id")
+    expect ada.report(hers, numbers(2_001, 2_002)).status() == 200
+    expect bola.report(full, numbers(0, 1_000)).status() == 200
+
+    for guess in 2_000..2_003 {
+      reply = bola.report(full, numbers(guess, guess + 1))
+      expect reply.status() == 409 and refusal(reply) == "409 too_many_lines"
+    }
+  })
 }
 
 test "a colleague can't tell whether Ada has been paid" {
