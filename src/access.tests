@@ -1,6 +1,6 @@
 // Each of these plays a scene twice, with and without a secret of Ada's. Bola then tries every
 // route, and has to be sent just the same both times.
-import server/scenarios { anonymous, wait }
+import server/scenarios { anonymous, Reply, TestClient, wait }
 import server/two_worlds
 import ./scenes { add_spot, hire, Hired, log_in, numbers, refusal, with_server }
 
@@ -22,7 +22,8 @@ fn snoop(edit worlds: two_worlds.Worlds, outsider: Hired, pitch: Str) {
   worlds.also_get(["/board?shift=afternoon", "/board?shift=evening"])
 }
 
-// Reporting a number is meant to tell whether it's taken.
+// A report that's saved is meant to tell whether its numbers are taken. The next two tests are
+// about those that aren't saved.
 test "a colleague can't tell which numbers Ada signed up" {
   two_worlds.run(
     with_server,
@@ -53,6 +54,34 @@ test "a colleague whose pitch is full can't search for Ada's numbers" {
       reply = bola.report(full, numbers(guess, guess + 1))
       expect reply.status() == 409 and refusal(reply) == "409 too_many_lines"
     }
+  })
+}
+
+// A new promoter fills a pitch with the numbers from `first`, leaving `room`. Returns the reply to
+// their next report, which repeats some of those, and has guesses from `first + 1_000` on.
+fn probe(office: TestClient, first: Int, room: Int, repeats: Int, guesses: Int) -> Reply {
+  prober = hire(office, "prober{first}")
+  pitch = prober.claim_pitch(add_spot(office, "Stop", first), "morning").text_at("id")
+  expect prober.report(pitch, numbers(first, first + 1_000 - room)).status() == 200
+  guessed = numbers(first + 1_000, first + 1_000 + guesses)
+  prober.report(pitch, numbers(first, first + repeats) + guessed)
+}
+
+// Two promoters send reports that are alike, except that Ada has some of the first one's guesses.
+test "whether a report is refused, and how, never depends on a colleague's numbers" {
+  set_time_limit(120s)
+  (room, repeats, guesses) = (each(0, 1, 2, 1_000), each(0, 1), each(1, 2, 3, 1_001))
+  adas = each(1, 2, 1_000)
+  with_server(() => {
+    office = log_in("office")
+    ada = hire(office, "ada")
+    pitch = ada.claim_pitch(add_spot(office, "Market", 0), "morning").text_at("id")
+    expect ada.report(pitch, numbers(4_000, 4_000 + adas)).status() == 200
+
+    hit = probe(office, 3_000, room, repeats, guesses)
+    miss = probe(office, 6_000, room, repeats, guesses)
+    expect hit.status() == miss.status()
+    if hit.status() != 200 { expect hit.body == miss.body }
   })
 }
 
