@@ -41,7 +41,10 @@
   is shut out is still paid.
 - Reports are taken from the start of the shift, with no deadline, and each adds to the earlier ones.
 - A line that's already been reported is listed as `already_reported`, and the rest of the report is
-  saved. So a promoter can learn that a number is taken, though not by whom.
+  saved. So a promoter can learn that a number is taken, though not by whom, but every free number
+  that they try is saved on their pitch, where the office can see it.
+- A report is refused unless its pitch has room for all of its numbers that aren't on that pitch yet,
+  even those that another pitch has.
 - One malformed number refuses a whole report or batch of results, as does a line in both lists.
 - A check that's too early leaves a line pending, even if it found the line in use.
 - A kept line stays kept. A lost one becomes kept if the office later posts it as in use.

@@ -27,6 +27,16 @@ fn report(caller: SignedIn<Text>, request: Request, id: Str, sent: Report) -> Re
       fail error.conflict("That shift hasn't begun.", code: "shift_not_begun")
     }
 
+    // Numbers that other pitches have count too. A refusal saves nothing, so if it told them from
+    // free ones, a promoter could search for colleagues' customers without limit.
+    offered = numbers.count(number => state.lines.get(number)?.pitch_id != id)
+    if pitch.sign_ups + offered > max_lines_per_pitch {
+      fail error.conflict(
+        "A pitch can have {max_lines_per_pitch} sign-ups.",
+        code: "too_many_lines",
+      )
+    }
+
     state.pitches.put(id, Pitch { ..pitch, is_reported: true })
     http.json_of(200, add_lines(edit state, id, numbers, calendar.date_at(tx.now)))
   })
@@ -57,10 +67,6 @@ fn add_line(edit state: State, pitch_id: Str, number: Number, today: Date) -> Bo
   if state.lines.has(number) { return false }
 
   var pitch = state.pitches.get(pitch_id) else panic("the caller has found the pitch")
-  if pitch.sign_ups == max_lines_per_pitch {
-    fail error.conflict("A pitch can have {max_lines_per_pitch} sign-ups.", code: "too_many_lines")
-  }
-
   pitch.sign_ups += 1
   state.pitches.put(pitch_id, pitch)
   state.lines.insert(number, Line { pitch_id, reported_on: today })

@@ -62,3 +62,15 @@ test "a report with a bad number, or too many, saves nothing" {
     expect ada.report(pitch, numbers(0, 1_000)).int_at("added.size") == 1_000
   })
 }
+
+test "a pitch can be filled in parts, and a full one's report can be sent again" {
+  with_server(() => {
+    office = log_in("office")
+    ada = hire(office, "ada")
+    pitch = ada.claim_pitch(add_spot(office, "Market", 0), "morning").text_at("id")
+    expect ada.report(pitch, numbers(0, 998)).int_at("added.size") == 998
+    expect refusal(ada.report(pitch, numbers(0, 1_001))) == "409 too_many_lines"
+    expect ada.report(pitch, numbers(0, 1_000)).int_at("added.size") == 2
+    expect ada.report(pitch, numbers(0, 1_000)).int_at("already_reported.size") == 1_000
+  })
+}
