@@ -67,6 +67,15 @@ test "it finds how much busier a market day is, and expects that much more of th
   expect (shown.expected_customers - shown.worth * shown.market_boost).abs() < 0.1
 }
 
+test "a new market isn't expected to outdo the known ones, nor a new stop to match them" {
+  markets = List.filled(5, List.filled_by(12, i => visit(28 * i, 30, true)))
+  prior = Prior.of(markets)
+  known = estimate(markets[0], prior, on_day(336), true).expected_customers
+  expect 14.0 < known < 16.0
+  expect estimate([], prior, on_day(336), true).expected_customers < 1.1 * known
+  expect estimate([], prior, on_day(336), false).expected_customers < 0.5 * known
+}
+
 test "a rest of the recovery time brings back nine tenths of what was used up" {
   expect (replay([visit(0, none)], 0.5, 7.0, on_day(7)).freshness - 0.95).abs() < 1e-9
 }
