@@ -167,6 +167,24 @@ test "any history gives sensible numbers" (steps: List<Step>) {
   expect 1.99 < shown.recovery_days < 56.01 and 0.99 < shown.market_boost < 5.01
 }
 
+// Every area begins as if it had had one ordinary shift, with ten sign-ups.
+test "on the days that its area was worked, a new spot is expected to bring what they did" (
+  spots: List<List<Step>>,
+) {
+  histories = spots.map(steps => history(steps, true))
+  prior = Prior.of(histories)
+  var expected = 0.0, brought = 0.0
+  for visits in histories + [[visit(0, 10)]] {
+    for past in visits {
+      shown = estimate([], prior, past.starts, past.is_market_day)
+      expected += shown.expected_customers / shown.retention
+      brought += F64(past.sign_ups else panic("each step is reported"))
+    }
+  }
+
+  expect (expected - brought).abs() < 1e-6
+}
+
 // ## A season in a made-up town
 
 // It doesn't follow the estimator's model: a crowd here regrows by the same amount every night.
