@@ -52,3 +52,4 @@
 - An unreported shift wears its spot, but isn't taken as a shift with no sign-ups. An empty report is.
 - Estimates use a spot's latest 300 shifts and its current market days. They don't tell mornings from
   evenings, or one promoter from another.
+- In an area's average of sign-ups, a shift on a market day counts as 2.5 ordinary ones.

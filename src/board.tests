@@ -115,10 +115,11 @@ test "the board marks untried spots and market days, and shows each figure under
     // The area's retention is 9 in 12, and the market's is (8 + 7.5) in 20.
     expect both(board, "estimate.retention") == ("0.78", "0.75")
 
-    // The stop has no history, so it's fresh, and worth 0.75 of the area's 20 sign-ups a shift.
+    // The stop has no history, so it's fresh, and worth 0.75 of the area's sign-ups a shift. Those
+    // are 40 in 3.5: the 10 that an area begins with, and 30 on a market day, which counts as 2.5.
     expect board.json_at("spots.1.estimate.freshness") == "1"
-    expect board.json_at("spots.1.estimate.worth") == "15"
-      and board.json_at("spots.1.estimate.expected_customers") == "15"
+    expect board.json_at("spots.1.estimate.worth") == "8.57"
+      and board.json_at("spots.1.estimate.expected_customers") == "8.57"
   })
 }
 

@@ -16,6 +16,9 @@ const recovery_days = [2.0, 4.0, 7.0, 14.0, 28.0, 56.0]
 
 const market_boosts = [1.0, 1.5, 2.0, 3.0, 5.0]
 
+// What a market is expected to have until its own shifts say otherwise.
+const usual_boost = market_boosts.sum() / F64(market_boosts.size)
+
 // How much evidence the area's averages count as, beside a spot's own.
 const prior_sign_ups = 2.0
 const prior_judged_lines = 10.0
@@ -23,17 +26,18 @@ const prior_judged_lines = 10.0
 // A shift at a spot. One with no `sign_ups` wears the spot, but says nothing about its worth.
 pub data Visit { starts: Moment, is_market_day: Bool, sign_ups: u16?, kept: u16 = 0, lost: u16 = 0 }
 
-// What to expect of a spot that has no history.
+// What to expect of a spot that has no history, on an ordinary day.
 pub data Prior { sign_ups: F64, retention: F64 }
 
-// Returns an area's averages, which begin at ten sign-ups a shift, half of which last.
+// Returns an area's averages, which begin at ten sign-ups a shift, half of which last. A shift
+// on a market day counts as several ordinary ones, since an estimate adds the boost back.
 pub fn Prior.of(histories: [List<Visit>]) -> Prior {
   // Retention is the share of judged lines that were kept.
   spec all_kept = 1 + histories.sum(visits => kept_in(visits))
   spec all_lost = 1 + histories.sum(visits => lost_in(visits))
   claim identical(result.retention, F64(all_kept) / F64(all_kept + all_lost))
 
-  var shifts = 1, sign_ups = 10, kept = 1, lost = 1
+  var shifts = 1.0, sign_ups = 10, kept = 1, lost = 1
   for done, visits in histories {
     // Both counts are the starting line plus those of the spots so far.
     invariant kept == 1 + histories[..done].sum(past => kept_in(past))
@@ -46,13 +50,13 @@ pub fn Prior.of(histories: [List<Visit>]) -> Prior {
       kept += visit.kept
       lost += visit.lost
       if visit.sign_ups is some(count) {
-        shifts += 1
+        shifts += if visit.is_market_day { usual_boost } else { 1.0 }
         sign_ups += count
       }
     }
   }
 
-  Prior { sign_ups: F64(sign_ups) / F64(shifts), retention: F64(kept) / F64(kept + lost) }
+  Prior { sign_ups: F64(sign_ups) / shifts, retention: F64(kept) / F64(kept + lost) }
 }
 
 pub data Estimate {
