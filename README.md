@@ -117,11 +117,13 @@ and time, and sends what they return, is only tested.
 - Once there are terms, a promoter with no pitch in a shift that hasn't ended may have any open spot
   in their area that nobody's near, unless the shift is reserved and the spot isn't untried. A
   reserved shift always has an untried spot that they may have. Whose turn it is is only tested.
+- A promoter is refused a shift that has ended or that they're already placed in, a spot that's closed
+  or in another area, and in a reserved shift, a spot that isn't untried.
 - A check that's in time gives a pending line its verdict, and keeps any line that it finds in use.
 - A spot's history is in order of time, and has only its own earlier shifts, each with the market
   day of its own date. A shift has counts only if it's over and reported, and they're its pitch's,
-  so a pending line is never passed on as lost. That no recent shift or report is left out, and that
-  each spot's estimate is given its own history, is only tested.
+  so a pending line is never passed on as lost. That no recent shift or report is left out or
+  repeated, and that each spot's estimate is given its own history, is only tested.
 - Pending lines make no difference to a spot's `retention`, or its area's. The other figures, their
   rounding and the board's order are only tested.
 - The board's `is_untried` and `is_market_day` come from the spot that's listed. Counting a spot's
@@ -129,8 +131,8 @@ and time, and sends what they return, is only tested.
 - A pitch earns commission for just its kept lines, and an exploratory one earns at least its
   guarantee. A payout leaves none of that promoter's ended shifts short of either, and its payments
   add up to its amount. Which pitch each payment names is only tested.
-- Earnings add up a promoter's shifts that have ended. `earned` is `commission` plus `top_up`, and
-  also `paid` plus `due`.
+- Earnings add up a promoter's shifts that have ended, each once. `earned` is `commission` plus
+  `top_up`, and also `paid` plus `due`.
 - A promoter can look up only their own pitches, lines, earnings and payouts. The checks that guard
   those give the same 404 for a colleague's as for one that doesn't exist.
 

@@ -63,6 +63,11 @@ fn all_pitches_of(state: State, viewer: Viewer, promoter_id: Str) -> List<Pitch>
     }
   }
 
+  // And none is there twice.
+  claim if succeeds {
+    result.size == state.pitches.count_by(it => it.promoter, promoter_id)
+  }
+
   viewer.check_promoter(state, promoter_id)
   state.pitches.all_with_key(it => it.promoter, promoter_id).values()
 }

@@ -103,3 +103,28 @@ pub proof fn free_spot_is_offered(
     }
   }
 }
+
+// Nobody is given a pitch, and so a guarantee, that they couldn't work. Nor can a reserved shift be
+// spent at a spot that's been tried.
+pub proof fn offered_spot_can_be_worked(
+  state: State,
+  promoter_id: Str,
+  area: Area,
+  slot: Slot,
+  now: Moment,
+  spot: Spot,
+  is_untried: Bool,
+) {
+  spec situation = Situation.new(state, promoter_id, area, slot, now)
+  claim if situation.refusal(spot, is_untried) is none {
+    now < slot.ends()
+      and spot.is_open
+      and spot.area == area
+      and (is_untried or not situation.is_reserved)
+      and every id: Text {
+        if state.pitches.row(id) is some(pitch) and pitch.slot == slot {
+          pitch.promoter_id != promoter_id
+        }
+      }
+  }
+}
