@@ -1,21 +1,37 @@
 # Notes
 
 ## Open questions about the spec
+- **How long after a shift may its lines be reported?** We set no deadline, so that a late report
+  still earns. But a promoter can then put a trial's lines on an old regular pitch, and get both the
+  whole guarantee and their commission, while the trial spot gets no credit. Only the office can
+  notice, from the due list's dates. Closing reports at midnight would stop all but same-day moves.
 - **When is a sign-up old enough to judge?** The spec says only "weeks". We use 30 days.
 - **Which spots are neighbors?** We use those within 300 m of each other.
 - **What's untried, and how many shifts are reserved?** We use a spot's first three shifts, and one
-  in five of each promoter's.
+  in five of each promoter's. They're counted as they're claimed, so three that nobody reports leave
+  a spot tried, and cancellations can leave it with just one trial. The alternative is to give
+  trials until three are reported, which would pay more guarantees.
+- **Should a reserved turn wait while the untried spots are taken?** It does, so that its promoter can
+  still work. Where there are few, a friend can put it off every day, by claiming one and canceling.
 - **Is a line lost if the office doesn't mention it?** We say no, since a partial list would then
   wipe out good lines. The office has to list the lapsed lines too, or retention looks too good.
 - **Does a sign-up earn commission even if it doesn't last?** We say no.
 - **Does an exploratory shift pay its guarantee if the promoter reports nothing?** The spec says
-  "always", so it does. The service can't tell whether they turned up.
+  "always", so it does. The service can't tell whether they turned up, and a claim in a shift's last
+  minute earns it too. The alternatives are to ask for a report, or to close claims earlier.
 - **Who checks that a reported line is really a new customer?** We leave that to the office, whose
   due list gives each shift's date. The first to report a number keeps it for good, even if it was
-  mistyped or the network later gives it to someone else.
+  mistyped or the network later gives it to someone else. So a promoter can report unsold numbers, and
+  earn from whoever sells them. The office can't move or remove a line, or undo a kept one.
 - **May the board reflect a colleague's work?** It has to, so we say that rule 6 allows it. A
   promoter can tell that a spot is taken, though not by whom, and an estimate moves with each report
-  and result. At a quiet spot, that gives away roughly how many a colleague signed up.
+  and result. In a quiet area, that gives away exactly how many a colleague signed up and how many
+  were kept, and so their commission. The alternative is to show promoters just the order.
+- **Should an untried spot be rated as a rested one?** We rate it as its area's average shift, worn
+  or not. Where spots are worked hard, its `worth` can be under half that of a like spot that's known.
+  Allowing for wear would put untried spots near the top of the board, and pay more guarantees.
+- **Who can shut out an office account?** Nobody. A new `OFFICE_NAME` adds another, and the old one
+  keeps its rights, so there's no remedy if a thief changes its password.
 
 ## Rules that must always hold
 1. I'm never placed at the same spot as another promoter, or at a neighboring one, during the same

@@ -88,7 +88,8 @@ of its own. src/estimate.stet describes the model.
 | `POST /promoters/:id/payouts` | office | Nothing. It records that all that's due is paid |
 
 A long list has `items` and `next`, and takes `?from=` (the last `next`) and `?limit=`. A refusal has
-an `error` code and a `message`. A write that repeats an `Idempotency-Key` header isn't done twice.
+an `error` code and a `message`. A write that repeats an `Idempotency-Key` header within a day isn't
+done twice.
 
 All rows stay in memory. With 380,000 pitches and 1.1 million lines, we measured 420 MB, and a board
 took 16 ms for 50 spots and 230 ms for 1,000.
@@ -140,6 +141,6 @@ and time, and sends what they return, is only tested.
 - The figures in replies. src/model.tests compares weeks of random work with a plain model of the
   rules, and covers the board, claims, reserved shifts, reports, results, the due list and pay.
 - Who may call each route, and that no other reply gives away a colleague's numbers, pay or pitches.
-  NOTES.md says what the board and a report do give away.
+  NOTES.md says what the board and a saved report do give away.
 - Pages, idempotency keys, and surviving races, crashes and disk faults.
 - The estimates, on made-up histories and seasons, and not on real data.
