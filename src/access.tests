@@ -1,8 +1,8 @@
 // Each of these plays a scene twice, with and without a secret of Ada's. Bola then tries every
 // route, and has to be sent just the same both times.
-import server/scenarios { anonymous, Reply, TestClient, wait }
+import server/scenarios { anonymous, Reply, TestClient }
 import server/two_worlds
-import ./scenes { add_spot, hire, Hired, log_in, numbers, refusal, with_server }
+import ./scenes { add_spot, hire, Hired, log_in, numbers, refusal, wait_until, with_server }
 
 with scenarios
 
@@ -89,7 +89,7 @@ test "a colleague can't tell whether Ada has been paid" {
   two_worlds.run(with_server, worlds => {
     (ada, bola, pitch) = set_up_colleagues()
     office = log_in("office")
-    wait(2h)
+    wait_until("03-01", "12:00:00")
     _ = worlds.secretly(
       owner: ada.client,
       outsiders: [bola.client, anonymous()],

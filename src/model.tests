@@ -36,7 +36,7 @@ type Model {
   office: TestClient,
   people: List<Person>,
   places: List<Place>,
-  hour: Int = 10,  // since March 1 began in Nigeria
+  hour: Int = 8,  // since March 1 began in Nigeria
   rate: Int = 200,
   guarantee: Int = 1_000,
   work: List<Work> = [],  // in the order that it was claimed

@@ -1,7 +1,7 @@
 import tasks
 import server/scenarios { day, move_clock, TestClient, wait }
 import ./scenes {
-  add_spot, hire, log_in, numbers, post_results, refusal, with_new_server, with_server,
+  add_spot, hire, log_in, numbers, post_results, refusal, wait_until, with_new_server, with_server,
 }
 
 with scenarios
@@ -61,7 +61,7 @@ test "a guarantee is paid when its shift ends, and commission only adds what's o
     _ = ada.report(pitch, numbers(0, 10))
     expect refusal(office.post(payouts, "")) == "409 nothing_due"
 
-    wait(2h)
+    wait_until("03-01", "12:00:00")
     expect ada.client.post(payouts, "").status() == 403
     expect office.post(payouts, "").int_at("amount") == 1_000
 
@@ -93,7 +93,7 @@ test "earnings cover a promoter's own shifts, each from when it ends" {
     expect ada.client.get(earnings).body
       == `{"commission":0,"top_up":0,"earned":0,"paid":0,"due":0,"pending_lines":0}`
 
-    wait(2h)
+    wait_until("03-01", "12:00:00")
     expect ada.client.get(earnings).body
       == `{"commission":0,"top_up":1000,"earned":1000,"paid":0,"due":1000,"pending_lines":5}`
     expect office.post("/promoters/{ada.id}/payouts", "").int_at("amount") == 1_000
@@ -110,7 +110,7 @@ test "two payouts at once pay an unreported trial once, and it can't then be can
     office = log_in("office")
     ada = hire(office, "ada")
     pitch = ada.claim_pitch(add_spot(office, "Market", 0), "afternoon").text_at("id")
-    wait(6h)
+    wait_until("03-01", "16:00:00")
     statuses = simulate(only: [], () => {
       tasks.map_index(2, _ => office.post("/promoters/{ada.id}/payouts", "").status())
     })
@@ -129,11 +129,11 @@ test "a payout that's sent again with its key gets the first reply, and pays no 
     for shift in ["morning", "afternoon"] { _ = ada.claim_pitch(market, shift) }
     (keyed, payouts) =
       (office.with_header("Idempotency-Key", "monday"), "/promoters/{ada.id}/payouts")
-    wait(2h)
+    wait_until("03-01", "12:00:00")
     first = keyed.post(payouts, "")
     expect first.status() == 201 and first.is_time_near("made_at", 0s)
 
-    wait(4h)
+    wait_until("03-01", "16:00:00")
     expect keyed.post(payouts, "").body == first.body
     expect ada.client.get("/promoters/{ada.id}/earnings").int_at("due") == 1_000
     expect office.post("/promoters/nobody/payouts", "").status() == 404

@@ -1,6 +1,6 @@
 import tasks
 import server/scenarios { day, wait }
-import ./scenes { add_spot, hire, log_in, refusal, with_server }
+import ./scenes { add_spot, hire, log_in, refusal, wait_until, with_server }
 
 with scenarios
 
@@ -14,7 +14,7 @@ test "a promoter claims one spot in each of today's shifts that hasn't ended" {
     expect ada.client.get("/pitches/{claimed.text_at("id")}").body == claimed.body
     expect refusal(ada.claim_pitch(stop, "afternoon")) == "409 already_placed"
 
-    wait(2h)
+    wait_until("03-01", "12:00:00")
     expect refusal(ada.claim_pitch(stop, "morning")) == "409 shift_over"
     expect ada.claim_pitch(stop, "evening").status() == 201
     expect ada.client.get("/promoters/{ada.id}/pitches").text_at("items.0.spot_name") == "Stop"
@@ -77,7 +77,7 @@ test "canceling frees the place, until the shift begins" {
 
     second = bola.claim_pitch(market, "afternoon").text_at("id")
     evening = bola.claim_pitch(market, "evening").text_at("id")
-    wait(2h)
+    wait_until("03-01", "12:00:00")
     expect refusal(bola.client.delete("/pitches/{second}")) == "409 shift_begun"
     expect refusal(office.delete("/pitches/{second}")) == "409 shift_begun"
     expect office.delete("/pitches/{evening}").status() == 204

@@ -1,12 +1,27 @@
 // Helpers for tests that run the real server on a simulated network, disk and clock. A scene starts
-// on Monday 2027-03-01, just after 10:00 in Nigeria.
+// on Monday 2027-03-01, just after 08:00 in Nigeria, as the morning shift begins.
 import json
-import server/scenarios { Reply, TestClient, anonymous, as_user }
+import time
+import server/scenarios {
+  Reply, TestClient, anonymous, as_user, checkpoint, move_clock, start, wait,
+}
 import ./main
 
 pub fn with_new_server(scene: fn()) {
   settings = ["OFFICE_NAME=office", "OFFICE_PASSWORD=office password"]
-  scenarios.run(main.main, settings: settings, scene)
+  scenarios.run(main.main, autostart: false, settings: settings, () => {
+    move_clock(-2h)  // The library's clock begins at 10:00.
+    start([])
+    scene()
+  })
+}
+
+// Waits for a day of 2027 and a time in Nigeria, as in `wait_until("03-02", "08:59:59")`.
+pub fn wait_until(month_and_day: Str, time_of_day: Str) {
+  moment = time.parse("2027-{month_and_day}T{time_of_day}+01:00") else panic("that's a time")
+  left = moment - Moment.from_ms(checkpoint().at)
+  expect left >= 0s
+  wait(left, jumps: 1)
 }
 
 // The office pays ₦200 for a lasting line, and guarantees ₦1,000.

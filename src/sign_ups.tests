@@ -1,6 +1,6 @@
 import tasks
-import server/scenarios { move_clock, wait }
-import ./scenes { add_spot, hire, log_in, numbers, refusal, with_server }
+import server/scenarios { move_clock }
+import ./scenes { add_spot, hire, log_in, numbers, refusal, wait_until, with_server }
 
 with scenarios
 
@@ -11,7 +11,7 @@ test "a promoter reports once the shift has begun, and can add to the report" {
     pitch = ada.claim_pitch(add_spot(office, "Market", 0), "afternoon").text_at("id")
     expect refusal(ada.report(pitch, numbers(0, 2))) == "409 shift_not_begun"
 
-    wait(2h)
+    wait_until("03-01", "12:00:00")
     expect ada.client.get("/pitches/{pitch}").json_at("is_reported") == "false"
     expect ada.report(pitch, []).status() == 200
     expect ada.client.get("/pitches/{pitch}").json_at("is_reported") == "true"
@@ -27,7 +27,7 @@ test "a reported pitch can't be canceled, even if the clock is set back" {
     office = log_in("office")
     ada = hire(office, "ada")
     pitch = ada.claim_pitch(add_spot(office, "Market", 0), "afternoon").text_at("id")
-    wait(2h)
+    wait_until("03-01", "12:00:00")
     _ = ada.report(pitch, numbers(0, 2))
     move_clock(-1h)
     expect refusal(ada.client.delete("/pitches/{pitch}")) == "409 shift_begun"
