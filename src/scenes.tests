@@ -64,13 +64,27 @@ pub fn Hired.claim_pitch(self, spot_id: Str, shift: Str) -> Reply {
   @client.post("/pitches", json.object().put("spot_id", spot_id).put("shift", shift).finish())
 }
 
+// Adds a spot, and has a new promoter take all three of today's shifts there, which are its trials.
+pub fn add_tried_spot(office: TestClient, name: Str, meters: Int) -> Text {
+  (scout, spot) = (hire(office, "scout{meters}"), add_spot(office, name, meters))
+  for shift in ["morning", "afternoon", "evening"] {
+    expect scout.claim_pitch(spot, shift).status() == 201
+  }
+
+  spot
+}
+
 // Returns a run of phone numbers, from the `first` up to but not including the `end`.
 pub fn numbers(first: Int, end: Int) -> List<Text> {
   List.filled_by(end - first, i => "0803{(first + i).zero_pad(7)}")
 }
 
 pub fn Hired.report(self, pitch_id: Str, lines: List<Text>) -> Reply {
-  @client.post("/pitches/{pitch_id}/sign-ups", json.object().put("lines", lines).finish())
+  post_report(@client, pitch_id, lines)
+}
+
+pub fn post_report(client: TestClient, pitch_id: Str, lines: List<Text>) -> Reply {
+  client.post("/pitches/{pitch_id}/sign-ups", json.object().put("lines", lines).finish())
 }
 
 pub fn post_results(
