@@ -22,7 +22,7 @@ fn snoop(edit worlds: two_worlds.Worlds, outsider: Hired, pitch: Str) {
   worlds.also_get(["/board?shift=afternoon", "/board?shift=evening"])
 }
 
-// A report that's saved is meant to tell whether its numbers are taken. The next two tests are
+// A report that's saved is meant to tell whether its numbers are taken. The next three tests are
 // about those that aren't saved.
 test "a colleague can't tell which numbers Ada signed up" {
   two_worlds.run(
@@ -82,6 +82,20 @@ test "whether a report is refused, and how, never depends on a colleague's numbe
     miss = probe(office, 6_000, room, repeats, guesses)
     expect hit.status() == miss.status()
     if hit.status() != 200 { expect hit.body == miss.body }
+  })
+}
+
+test "a closed pitch can't be used to search for Ada's numbers" {
+  (first, count) = (each(0, 1, 2), each(0, 1, 2, 1_001))
+  with_server(() => {
+    (ada, bola, pitch) = set_up_colleagues()
+    closed = bola.client.get("/promoters/{bola.id}/pitches").text_at("items.0.id")
+    expect ada.report(pitch, numbers(1, 3)).status() == 200
+
+    wait_until("03-02", "08:00:00")
+    hit = bola.report(closed, numbers(first, first + count))
+    miss = bola.report(closed, numbers(5_000, 5_001))
+    expect hit.status() == 409 and miss.status() == 409 and hit.body == miss.body
   })
 }
 

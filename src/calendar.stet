@@ -20,6 +20,9 @@ pub data Slot { date: Date, shift: Shift }
 pub fn Slot.starts(self) -> Moment { @date.start_of_day() + 1h * @shift.first_hour - ahead_of_utc }
 pub fn Slot.ends(self) -> Moment { @starts() + shift_length }
 
+// When the next day's first shift begins.
+pub fn Slot.reports_close(self) -> Moment { Slot { date: @date, shift: :morning }.starts() + 24h }
+
 // The stored rules keep promoters apart within a slot, which is only enough if no two overlap.
 pub proof fn slots_never_overlap(a: Slot, b: Slot) {
   claim a == b or a.ends() <= b.starts() or b.ends() <= a.starts()
@@ -34,6 +37,11 @@ pub proof fn shifts_keep_their_hours(slot: Slot) {
   }
 
   claim slot.ends() - slot.starts() == 4h
+}
+
+// The stored rules rely on these deadlines. 07:00 in UTC is 08:00 in Nigeria.
+pub proof fn deadlines_keep_their_hours(slot: Slot) {
+  claim slot.reports_close() - slot.date.start_of_day() == 24h + 7h
 }
 
 // Those about a line's age rely on the date.

@@ -6,7 +6,9 @@ import random
 import time { Date }
 import server/scenarios { kill, Reply, start, TestClient, wait }
 import ./estimate { Estimate, Prior, Visit }
-import ./scenes { add_spot, hire, Hired, log_in, numbers, post_results, refusal, with_server }
+import ./scenes {
+  add_spot, hire, Hired, log_in, numbers, post_report, post_results, refusal, with_server,
+}
 
 with scenarios
 
@@ -202,12 +204,19 @@ fn Model.cancel(edit self, at: Int, is_by_office: Bool) {
 }
 
 // The first few lines may have been reported before.
-fn Model.report(edit self, at: Int, repeats: Int, new: Int) {
+fn Model.report(edit self, at: Int, repeats: Int, new: Int, is_by_office: Bool) {
   work = @work[at]
   (first, end) = (max(0, @next_number - repeats), @next_number + new)
-  reply = @people[work.person].hired.report(work.id, numbers(first, end))
+  client = if is_by_office { @office } else { @people[work.person].hired.client }
+  reply = post_report(client, work.id, numbers(first, end))
   if @hour < first_hour(work.day, work.shift) {
     expect refusal(reply) == "409 shift_not_begun"
+    return
+  }
+
+  if not is_by_office and @hour >= 24 * (work.day + 1) + 8 {
+    expect reply.status() == 409 and refusal(reply) == "409 reports_closed"
+    @refusals_met.add("reports_closed")
     return
   }
 
@@ -439,7 +448,9 @@ fn Model.take_random_step(edit self, edit rng: random.Rng) {
     8..=12 => @pass_time(24 - @hour % 24 + rng.below(12))
     13 => @pass_time(24 * (1 + rng.below(20)))
     14..=17 => if at >= 0 { @cancel(at, is_by_office: rng.below(3) == 0) }
-    18..=27 => if at >= 0 { @report(at, repeats: rng.below(3), new: rng.below(7)) }
+    18..=27 => if at >= 0 {
+      @report(at, repeats: rng.below(3), new: rng.below(7), is_by_office: rng.below(3) == 0)
+    }
     28..=30 => @post_check(edit rng, @today() - rng.below(3))
     31..=33 => @pay_out(person)
     else => @claim_pitch(person, place, shift)
@@ -461,7 +472,7 @@ test "the server agrees with a plain model" {
     for work in model.work { model.check_pitch(work) }
 
     // A run that never got this far would show little.
-    expect model.refusals_met.has("taken") and model.refusals_met.has("reserved")
+    for code in ["taken", "reserved", "reports_closed"] { expect model.refusals_met.has(code) }
     expect model.work.any(work => not work.is_exploratory and work.paid > 0)
     expect model.work.any(
       work => model.count(work, "lost") > 0 and model.count(work, "pending") > 0

@@ -133,6 +133,23 @@ test "a line stays with its pitch, which counts it once" {
   ).contains("counts")
 }
 
+// 08:00 on Tuesday.
+const next_morning = 31h
+
+fn report_on_tuesday(edit state: State) {
+  report_line(edit state)
+  edit_line(edit state, line => line.reported_on.day = 2)
+}
+
+fn report_nothing(edit state: State) { edit_first(edit state, pitch => pitch.is_reported = true) }
+
+test "only the office adds to a pitch once its reports have closed" {
+  report = each(report_on_tuesday, report_nothing)
+  expect broken_rule("ada", state => report(edit state), later: next_morning - 1ms) == ""
+  expect broken_rule("ada", state => report(edit state), later: next_morning).contains("closed")
+  expect broken_rule("office", state => report(edit state), later: next_morning) == ""
+}
+
 fn set_verdict(edit state: State, verdict: Verdict) {
   edit_line(edit state, line => line.verdict = verdict)
   edit_first(edit state, pitch => {

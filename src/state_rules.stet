@@ -96,6 +96,15 @@ pub State is saved_state.Stored {
     kept_counts = tx.keeps_rule("a pitch counts each of its lines once", counts_add_up)
     proved require kept_counts
 
+    // A pitch counts its lines, so this also keeps a promoter from adding one.
+    open_pitches =
+      pitches.all_old_rows(before.pitches, pitch => tx.now < pitch.slot.reports_close())
+    kept_open_pitches = tx.keeps_rule(
+      "only the office changes a pitch once its reports have closed",
+      is_office or open_pitches,
+    )
+    proved require kept_open_pitches
+
     // What's paid.
 
     earnings_stay = pitches.all_changes(before.pitches, (_, was, now) => {
