@@ -1,10 +1,6 @@
 # Notes
 
 ## Open questions about the spec
-- **How long after a shift may its lines be reported?** We set no deadline, so that a late report
-  still earns. But a promoter can then put a trial's lines on an old regular pitch, and get both the
-  whole guarantee and their commission, while the trial spot gets no credit. Only the office can
-  notice, from the due list's dates. Closing reports at midnight would stop all but same-day moves.
 - **When is a sign-up old enough to judge?** The spec says only "weeks". We use 30 days.
 - **Which spots are neighbors?** We use those within 300 m of each other.
 - **What's untried, and how many shifts are reserved?** We use a spot's first three shifts, and one
@@ -41,6 +37,8 @@
 4. My exploratory shift always pays at least the amount that was guaranteed when I claimed it.
 5. What I've earned is never taken back.
 6. No other promoter can see or change my shifts, my customers' numbers or my pay.
+7. Once reports on my pitch have closed, only the office can add to it, and the refusal tells me
+   nothing about a colleague's numbers.
 
 ## Other rules
 - Nobody can claim a pitch until the office has set its terms.
@@ -55,7 +53,10 @@
 - A spot can't be moved or put in another area. Close it and add another.
 - Closing a spot, or moving or shutting out a promoter, leaves their pitches standing. A promoter who
   is shut out is still paid.
-- Reports are taken from the start of the shift, with no deadline, and each adds to the earlier ones.
+- Reports are taken from the start of the shift, and each adds to the earlier ones.
+- After a pitch's reports close, its promoter gets `reports_closed` for any list, even an empty or
+  overfull one. A malformed report gets 400 first, and a colleague's pitch 404.
+- A line that the office reports late earns on its pitch's terms.
 - A line that's already been reported is listed as `already_reported`, and the rest of the report is
   saved. So a promoter can learn that a number is taken, though not by whom, but every free number
   that they try is saved on their pitch, where the office can see it.

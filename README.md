@@ -40,6 +40,8 @@ The office posts results. This check is too early, so the line is listed as `too
 - **Pitches.** A pitch is one promoter at one spot for a shift: `morning` (08–12), `afternoon`
   (12–16) or `evening` (16–20), Nigerian time. Promoters claim today's shifts in their own area.
   Spots within 300 m are neighbors.
+- **Reports.** A promoter can report on a pitch until 08:00 on the day after its date, and then gets
+  409 `reports_closed`. The office can report on any begun pitch at any time, as when a phone fails.
 - **Results.** A line can be judged 30 days after it's reported. It's `pending` until the office
   posts it as in use (`kept`) or lapsed (`lost`).
 - **Exploring.** A spot is untried for its first three shifts, which are exploratory. After four
@@ -61,6 +63,20 @@ of its own. src/estimate.stet describes the model.
 | `freshness` | How much of its crowd is left for this shift, from 0 to 1 |
 | `recovery_days` | The rest that brings back nine tenths of what's been used up |
 | `market_boost` | How many times busier a market day is |
+
+## Checking where a line was sold
+
+The service can't know where a line was really sold. A promoter can still move one to another pitch
+of theirs that's open, or hold it for a later one. Moved off a trial, it earns commission on top of
+the guarantee.
+
+To check, compare the network's record of when each line was activated with its pitch:
+- `GET /results/due` gives each line's `signed_up_on`, which is its pitch's date. A line that was
+  activated on another day was moved or held.
+- For a move within a day, `GET /roster` lists a shift's pitches with their promoters and spots, and
+  `GET /pitches/:id/sign-ups` lists each one's lines. Look for any activated outside that shift.
+
+Check before posting a line as in use, since its commission can't then be taken back.
 
 ## Routes
 
@@ -109,6 +125,8 @@ The proofs take the store and sign-in on trust.
 - A pitch is paid only once its shift has ended, and never more than it has earned. Payouts never
   change, and a promoter's add up to what their own pitches were paid.
 - A promoter can't change another's pitches, or give a line a verdict.
+- From 08:00 on the day after a pitch's date, only the office can change it or add a line to it. That
+  reports are taken until then, and that the refusal is the same for any numbers, is only tested.
 
 **Proved of the functions that the routes call.** That each route passes them the right caller, rows
 and time, and sends what they return, is only tested.

@@ -435,7 +435,7 @@ fn Model.take_random_step(edit self, edit rng: random.Rng) {
   (person, shift) = (rng.below(3), rng.below(3))
   place = rng.below(if rng.below(8) == 0 { @places.size } else { 4 })
   at = if rng.below(4) == 0 { rng.below(@work.size + 1) - 1 } else { @work.size - 1 - rng.below(4) }
-  match rng.below(60) {
+  match rng.below(65) {
     0 => @set_open(place, rng.below(3) > 0)
     1 => @move_person(person, if rng.below(4) == 0 { "yaba" } else { "ikeja" })
     2 => @set_terms(100 + rng.below(900), 1 + rng.below(1_500))
@@ -449,10 +449,13 @@ fn Model.take_random_step(edit self, edit rng: random.Rng) {
     13 => @pass_time(24 * (1 + rng.below(20)))
     14..=17 => if at >= 0 { @cancel(at, is_by_office: rng.below(3) == 0) }
     18..=27 => if at >= 0 {
-      @report(at, repeats: rng.below(3), new: rng.below(7), is_by_office: rng.below(3) == 0)
+      @report(at, repeats: rng.below(3), new: rng.below(7), is_by_office: false)
     }
     28..=30 => @post_check(edit rng, @today() - rng.below(3))
     31..=33 => @pay_out(person)
+    34..=38 => if at >= 0 {
+      @report(rng.below(@work.size), repeats: rng.below(3), new: rng.below(7), is_by_office: true)
+    }
     else => @claim_pitch(person, place, shift)
   }
 
@@ -468,7 +471,18 @@ test "the server agrees with a plain model" {
   var rng = random.new(u64(each(1..=8)))
   with_server(() => {
     var model = Model()
-    for _ in 0..500 { model.take_random_step(edit rng) }
+    for _ in 0..600 { model.take_random_step(edit rng) }
+
+    // Repeated checks soon judge every old line. One check of the last month's leaves some pitches
+    // partly judged.
+    model.pass_time(24 * 30)
+    model.post_check(edit rng, model.today())
+    for person in 0..3 {
+      model.pay_out(person)
+      model.check_earnings(person)
+      model.check_board(person, 2)
+    }
+
     for work in model.work { model.check_pitch(work) }
 
     // A run that never got this far would show little.

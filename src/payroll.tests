@@ -31,14 +31,15 @@ test "a spot's first three shifts are topped up, on the terms that they were cla
     (ada, market) = (hire(office, "ada"), add_spot(office, "Market", 0))
     trials =
       ["morning", "afternoon", "evening"].map(shift => ada.claim_pitch(market, shift).text_at("id"))
-    wait(day)
+    wait_until("03-01", "20:00:00")
+    _ = ada.report(trials[0], numbers(0, 10))
+    _ = ada.report(trials[1], numbers(10, 20))
+    wait_until("03-02", "08:00:00")
     fourth = ada.claim_pitch(market, "morning")
     expect fourth.json_at("is_exploratory") == "false"
     regular = fourth.text_at("id")
     expect office.put("/terms", `{"commission_per_line":1,"guarantee":1}`).status() == 200
 
-    _ = ada.report(trials[0], numbers(0, 10))
-    _ = ada.report(trials[1], numbers(10, 20))
     _ = ada.report(regular, numbers(20, 30))
     expect pay_of(office, trials[0]) == (0, 1_000, 1_000) and pay_of(office, regular) == (0, 0, 0)
 

@@ -1,5 +1,5 @@
 import server/scenarios { day, TestClient, wait }
-import ./scenes { add_spot, hire, log_in, numbers, post_results, refusal, with_server }
+import ./scenes { add_spot, hire, log_in, numbers, post_report, post_results, refusal, with_server }
 
 with scenarios
 
@@ -65,8 +65,7 @@ test "a line that's added to an old pitch gets its own 30 days" {
   with_server(() => {
     pitch = report_four()
     wait(40 * day)
-    expect log_in("ada").post("/pitches/{pitch}/sign-ups", `{"lines":["08039999999"]}`).status()
-      == 200
+    expect post_report(log_in("office"), pitch, ["08039999999"]).status() == 200
     late = post_results(log_in("office"), "2027-04-10", [], ["08039999999"])
     expect late.int_at("too_recent.size") == 1 and late.int_at("lost") == 0
   })
@@ -76,7 +75,7 @@ test "a late report falls due by its own date, and is listed with its shift's" {
   with_server(() => {
     pitch = report_four()
     wait(5 * day)
-    _ = log_in("ada").post("/pitches/{pitch}/sign-ups", `{"lines":["07011111111"]}`)
+    _ = post_report(log_in("office"), pitch, ["07011111111"])
     wait(29 * day)
     office = log_in("office")
     expect office.get("/results/due").int_at("items.size") == 4

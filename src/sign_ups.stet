@@ -22,9 +22,15 @@ data Receipt is Json { added: List<Text> = [], already_reported: List<Text> = []
 fn report(caller: SignedIn<Text>, request: Request, id: Str, sent: Report) -> Response {
   numbers = phone.parse_all("lines", sent.lines)
   database.write(request, caller, (state, tx) => {
-    pitch = Viewer(tx.user_id, tx.role).pitch(state, id)
+    viewer = Viewer(tx.user_id, tx.role)
+    pitch = viewer.pitch(state, id)
     if not pitch.has_begun(tx.now) {
       fail error.conflict("That shift hasn't begun.", code: "shift_not_begun")
+    }
+
+    // The office has no deadline, so that it can report for a promoter whose phone failed.
+    if not viewer.is_office() and tx.now >= pitch.slot.reports_close() {
+      fail error.conflict("Reports on that pitch have closed.", code: "reports_closed")
     }
 
     // Numbers that other pitches have count too. A refusal saves nothing, so if it told them from
