@@ -21,6 +21,41 @@ test "a promoter claims one spot in each of today's shifts that hasn't ended" {
   })
 }
 
+test "a last-minute claim can't earn a guarantee, or use up a spot's trials" {
+  with_server(() => {
+    office = log_in("office")
+    (ada, market) = (hire(office, "ada"), add_spot(office, "Market", 0))
+    for (shift, at) in [
+      ("morning", "11:59:00"),
+      ("afternoon", "15:59:00"),
+      ("evening", "19:59:00"),
+    ] {
+      wait_until("03-01", at)
+      late = ada.claim_pitch(market, shift)
+      expect late.status() == 409 and refusal(late) == "409 claims_closed"
+    }
+
+    wait_until("03-02", "08:00:00")
+    expect ada.client.get("/promoters/{ada.id}/earnings").int_at("earned") == 0
+    expect ada.claim_pitch(market, "morning").json_at("is_exploratory") == "true"
+  })
+}
+
+test "a claim in time earns the guarantee and counts as a trial, even with no report" {
+  with_server(() => {
+    office = log_in("office")
+    (ada, market) = (hire(office, "ada"), add_spot(office, "Market", 0))
+    wait_until("03-01", "08:59:59")
+    expect ada.claim_pitch(market, "morning").status() == 201
+    wait_until("03-01", "12:00:00")
+    expect ada.client.get("/promoters/{ada.id}/earnings").int_at("earned") == 1_000
+
+    wait_until("03-08", "08:00:00")
+    later = ["morning", "afternoon", "evening"].map(shift => ada.claim_pitch(market, shift))
+    expect later.map(pitch => pitch.json_at("is_exploratory")) == ["true", "true", "false"]
+  })
+}
+
 test "a spot has to be open and in the promoter's area" {
   with_server(() => {
     office = log_in("office")

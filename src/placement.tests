@@ -1,5 +1,5 @@
 import server/scenarios { day, TestClient, wait }
-import ./scenes { add_spot, hire, Hired, log_in, refusal, with_server }
+import ./scenes { add_spot, hire, Hired, log_in, refusal, wait_until, with_server }
 
 with scenarios
 
@@ -60,5 +60,40 @@ test "the office can excuse a promoter from their turn" {
     trial = ada.claim_pitch(add_spot(office, "New stop", 900), "evening").text_at("id")
     expect ada.claim_pitch(market, "morning").status() == 201
     expect office.delete("/pitches/{trial}").status() == 204
+  })
+}
+
+test "claims close an hour into the shift, whose board is then empty and not reserved" {
+  with_server(() => {
+    office = log_in("office")
+    stop = add_spot(office, "New stop", 900)
+    (ada, market) = set_up_regular(office)
+    wait_until("03-08", "09:00:00")
+    for spot in [market, stop] {
+      late = ada.claim_pitch(spot, "morning")
+      expect late.status() == 409 and refusal(late) == "409 claims_closed"
+    }
+
+    morning = ada.client.get("/board?shift=morning")
+    expect morning.json_at("spots") == "[]" and morning.json_at("is_reserved") == "false"
+    expect ada.client.get("/board?shift=afternoon").json_at("is_reserved") == "true"
+    expect office.get("/estimates?area=ikeja&shift=morning").int_at("spots.size") == 2
+
+    wait_until("03-08", "12:00:00")
+    expect refusal(ada.claim_pitch(stop, "morning")) == "409 shift_over"
+
+    bola = hire(office, "bola")
+    for (shift, last_second, closing) in [
+      ("afternoon", "12:59:59", "13:00:00"),
+      ("evening", "16:59:59", "17:00:00"),
+    ] {
+      wait_until("03-08", last_second)
+      expect ada.claim_pitch(stop, shift).status() == 201
+      wait_until("03-08", closing)
+      expect refusal(bola.claim_pitch(market, shift)) == "409 claims_closed"
+
+      // That comes before `already_placed`.
+      expect refusal(ada.claim_pitch(market, shift)) == "409 claims_closed"
+    }
   })
 }
