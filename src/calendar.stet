@@ -20,6 +20,8 @@ pub data Slot { date: Date, shift: Shift }
 pub fn Slot.starts(self) -> Moment { @date.start_of_day() + 1h * @shift.first_hour - ahead_of_utc }
 pub fn Slot.ends(self) -> Moment { @starts() + shift_length }
 
+pub fn Slot.claims_close(self) -> Moment { @starts() + 1h }
+
 // When the next day's first shift begins.
 pub fn Slot.reports_close(self) -> Moment { Slot { date: @date, shift: :morning }.starts() + 24h }
 
@@ -41,6 +43,7 @@ pub proof fn shifts_keep_their_hours(slot: Slot) {
 
 // The stored rules rely on these deadlines. 07:00 in UTC is 08:00 in Nigeria.
 pub proof fn deadlines_keep_their_hours(slot: Slot) {
+  claim slot.claims_close() - slot.starts() == 1h
   claim slot.reports_close() - slot.date.start_of_day() == 24h + 7h
 }
 

@@ -82,6 +82,7 @@ fn Model.is_untried(self, place: Int) -> Bool { @work.count(work => work.place =
 fn Model.obstacle(self, person: Int, place: Int, shift: Int) -> Text? {
   others = @work.filter(work => work.day == @today() and work.shift == shift)
   if @hour >= first_hour(@today(), shift) + 4 { return "shift_over" }
+  if @hour >= first_hour(@today(), shift) + 1 { return "claims_closed" }
   if others.any(work => work.person == person) { return "already_placed" }
   if @places[place].area != @people[person].area { return "other_area" }
   if not @places[place].is_open { return "closed" }
@@ -486,7 +487,10 @@ test "the server agrees with a plain model" {
     for work in model.work { model.check_pitch(work) }
 
     // A run that never got this far would show little.
-    for code in ["taken", "reserved", "reports_closed"] { expect model.refusals_met.has(code) }
+    for code in ["taken", "reserved", "claims_closed", "reports_closed"] {
+      expect model.refusals_met.has(code)
+    }
+
     expect model.work.any(work => not work.is_exploratory and work.paid > 0)
     expect model.work.any(
       work => model.count(work, "lost") > 0 and model.count(work, "pending") > 0

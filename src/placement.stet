@@ -104,8 +104,8 @@ pub proof fn free_spot_is_offered(
   }
 }
 
-// Nobody is given a pitch, and so a guarantee, that they couldn't work. Nor can a reserved shift be
-// spent at a spot that's been tried.
+// Nobody is given a pitch, and so a guarantee, that they couldn't work, or that's an hour or more
+// into its shift. Nor can a reserved shift be spent at a spot that's been tried.
 pub proof fn offered_spot_can_be_worked(
   state: State,
   promoter_id: Str,
@@ -117,7 +117,7 @@ pub proof fn offered_spot_can_be_worked(
 ) {
   spec situation = Situation.new(state, promoter_id, area, slot, now)
   claim if situation.refusal(spot, is_untried) is none {
-    now < slot.ends()
+    now < slot.starts() + 1h
       and spot.is_open
       and spot.area == area
       and (is_untried or not situation.is_reserved)

@@ -95,6 +95,15 @@ test "a pitch stands at its spot, and keeps its spot and its promoter" {
   expect broken_rule("office", state => state.pitches.put("first", edited)).contains("its place")
 }
 
+test "nobody gets a pitch once an hour of its shift has gone" {
+  (shift, closing) = each((Shift.morning, 8h), (Shift.afternoon, 12h), (Shift.evening, 16h))
+  user_id = each("bola", "office")
+  expect broken_rule(user_id, state => place_bola(edit state, "stop", shift), later: closing - 1ms)
+    == ""
+  expect broken_rule(user_id, state => place_bola(edit state, "stop", shift), later: closing)
+    .contains("an hour")
+}
+
 test "a pitch can be canceled only before its shift" {
   expect broken_rule("ada", state => state.pitches.remove("first")) == ""
   expect broken_rule("ada", state => state.pitches.remove("first"), later: 7h).contains("canceled")

@@ -54,6 +54,14 @@ pub State is saved_state.Stored {
       tx.keeps_rule("a pitch gets the terms on offer, and keeps them and its place", claims_stand)
     proved require kept_claims_stand
 
+    claimed_in_time = pitches.all_changes(before.pitches, (_, was, now) => {
+      if was is none and now is some(pitch) { tx.now < pitch.slot.claims_close() } else { true }
+    })
+
+    kept_claimed_in_time =
+      tx.keeps_rule("nobody gets a pitch once an hour of its shift has gone", claimed_in_time)
+    proved require kept_claimed_in_time
+
     canceled_in_time = pitches.all_changes(before.pitches, (_, was, now) => {
       pitch = was else return true
       now is not none or (tx.now < pitch.slot.starts() and pitch.sign_ups == 0 and pitch.paid == 0)
