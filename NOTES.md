@@ -13,8 +13,7 @@
   wipe out good lines. The office has to list the lapsed lines too, or retention looks too good.
 - **Does a sign-up earn commission even if it doesn't last?** We say no.
 - **Does an exploratory shift pay its guarantee if the promoter reports nothing?** The spec says
-  "always", so it does. The service can't tell whether they turned up, and a claim in a shift's last
-  minute earns it too. The alternatives are to ask for a report, or to close claims earlier.
+  "always", so it does. The service can't tell whether they turned up.
 - **Who checks that a reported line is really a new customer?** We leave that to the office, whose
   due list gives each shift's date. The first to report a number keeps it for good, even if it was
   mistyped or the network later gives it to someone else. So a promoter can report unsold numbers, and
@@ -39,12 +38,15 @@
 6. No other promoter can see or change my shifts, my customers' numbers or my pay.
 7. Once reports on my pitch have closed, only the office can add to it, and the refusal tells me
    nothing about a colleague's numbers.
+8. Nobody gets a pitch when an hour or more of its shift has gone.
 
 ## Other rules
 - Nobody can claim a pitch until the office has set its terms.
-- A promoter has one pitch in a shift at most, and can claim it until that shift ends.
+- A promoter has one pitch in a shift at most.
+- `claims_closed` comes after `no_terms` and `shift_over`, and before a claim's other 409s.
 - The board lists only what the caller could claim, so it's empty until there are terms, and for a
-  shift that has ended or that they're already placed in.
+  shift whose claims have closed or that they're already placed in. An empty board isn't reserved.
+  The office's estimates list every spot at any hour.
 - Neighbors count across areas. Distances err on the safe side, so spots up to 310 m apart may count.
 - A pitch can be canceled until its shift begins. A promoter can cancel an exploratory one only while
   it's their latest claim, but the office isn't held to that.

@@ -24,7 +24,7 @@ The office sets its terms, and adds a promoter and a spot:
     call $office /spots --json '{"name":"Oshodi","area":"ikeja","latitude":6.5555,
       "longitude":3.3436,"market_days":[{"every_days":4,"from":"2027-01-01"}]}'
 
-Between 08:00 and noon in Nigeria, she takes the best spot and reports a sign-up:
+Between 08:00 and 09:00 in Nigeria, she takes the best spot and reports a sign-up:
 
     ada=$(log_in '{"name":"ada","password":"her long password"}')
     spot=$(call $ada '/board?shift=morning' | field spot_id)
@@ -38,8 +38,9 @@ The office posts results. This check is too early, so the line is listed as `too
 ## How it works
 
 - **Pitches.** A pitch is one promoter at one spot for a shift: `morning` (08–12), `afternoon`
-  (12–16) or `evening` (16–20), Nigerian time. Promoters claim today's shifts in their own area.
-  Spots within 300 m are neighbors.
+  (12–16) or `evening` (16–20), Nigerian time. Promoters claim today's shifts in their own area,
+  until an hour into each: 09:00, 13:00 and 17:00. A later claim gets 409 `claims_closed`, or once
+  the shift has ended, `shift_over`. Spots within 300 m are neighbors.
 - **Reports.** A promoter can report on a pitch until 08:00 on the day after its date, and then gets
   409 `reports_closed`. The office can report on any begun pitch at any time, as when a phone fails.
 - **Results.** A line can be judged 30 days after it's reported. It's `pending` until the office
@@ -116,6 +117,7 @@ The proofs take the store and sign-in on trust.
 
 **Proved for every route,** and also checked on each change as the server runs:
 - No two pitches in one shift are at the same or neighboring spots.
+- Nobody gets a pitch when an hour or more of its shift has gone.
 - No line is marked lost by a check dated under 30 days after its report, or in the future, and a
   pitch counts as lost only the lines that are marked so.
 - A stored line stays with the pitch that first reported it, which counts it once. That different
@@ -133,11 +135,11 @@ and time, and sends what they return, is only tested.
 - Shifts keep their hours and never overlap, and the date changes at midnight in Nigeria.
 - On a flat map, spots within 300 m are neighbors and those over 310 m apart aren't. That this holds
   on the globe is only tested.
-- Once there are terms, a promoter with no pitch in a shift that hasn't ended may have any open spot
-  in their area that nobody's near, unless the shift is reserved and the spot isn't untried. A
-  reserved shift always has an untried spot that they may have. Whose turn it is is only tested.
-- A promoter is refused a shift that has ended or that they're already placed in, a spot that's closed
-  or in another area, and in a reserved shift, a spot that isn't untried.
+- Once there are terms, and until an hour into a shift, a promoter with no pitch in it may have any
+  open spot in their area that nobody's near, unless the shift is reserved and the spot isn't untried.
+  A reserved shift always has an untried spot that they may have. Whose turn it is is only tested.
+- A promoter is refused a shift that began an hour or more ago or that they're already placed in, a
+  spot that's closed or in another area, and in a reserved shift, a spot that isn't untried.
 - A check that's in time gives a pending line its verdict, and keeps any line that it finds in use.
 - A spot's history is in order of time, and has only its own earlier shifts, each with the market
   day of its own date. A shift has counts only if it's over and reported, and they're its pitch's,

@@ -4,7 +4,7 @@ import ./scenes { add_spot, hire, log_in, refusal, wait_until, with_server }
 
 with scenarios
 
-test "a promoter claims one spot in each of today's shifts that hasn't ended" {
+test "a promoter claims one spot in each of today's shifts that's open to claims" {
   with_server(() => {
     office = log_in("office")
     (ada, market, stop) =

@@ -7,6 +7,7 @@ import ./state { Pitch, Spot, State }
 pub table Refusal | reason: error.Sentence {
   no_terms        | "The office hasn't set its terms."
   shift_over      | "That shift has ended."
+  claims_closed   | "Claims closed an hour after that shift began."
   already_placed  | "You already have a pitch in that shift."
   other_area      | "That spot isn't in your area."
   closed          | "That spot is closed."
@@ -19,6 +20,7 @@ pub type Situation {
   area: Area,
   has_terms: Bool,
   is_over: Bool,
+  is_too_late: Bool,
   is_placed: Bool,
   taken: List<Position>,  // in every area, since neighbors may be on either side of a boundary
   pub readonly is_reserved: Bool = false,
@@ -36,6 +38,7 @@ pub fn Situation.new(
     area,
     has_terms: state.terms is not none,
     is_over: now >= slot.ends(),
+    is_too_late: now >= slot.claims_close(),
     is_placed: pitches.any(pitch => pitch.promoter_id == promoter_id),
     taken: pitches.map(pitch => pitch.position),
   }
@@ -68,6 +71,7 @@ pub fn is_turn_spent(state: State, id: Str, pitch: Pitch) -> Bool {
 pub fn Situation.refusal(self, spot: Spot, is_untried: Bool) -> Refusal? {
   if not @has_terms { return :no_terms }
   if @is_over { return :shift_over }
+  if @is_too_late { return :claims_closed }
   if @is_placed { return :already_placed }
   if spot.area != @area { return :other_area }
   if not spot.is_open { return :closed }
@@ -76,8 +80,8 @@ pub fn Situation.refusal(self, spot: Spot, is_untried: Bool) -> Refusal? {
   none
 }
 
-// A promoter who has no pitch in a shift is never turned away from an open spot in their area that
-// nobody's near, unless there's an untried one that they could have.
+// Until an hour into a shift, a promoter who has no pitch in it is never turned away from an open
+// spot in their area that nobody's near, unless there's an untried one that they could have.
 pub proof fn free_spot_is_offered(
   state: State,
   promoter_id: Str,
@@ -86,7 +90,7 @@ pub proof fn free_spot_is_offered(
   spot: Spot,
   is_untried: Bool,
 ) {
-  require state.terms is not none, now < slot.ends(), spot.is_open
+  require state.terms is not none, now < slot.starts() + 1h, spot.is_open
   require every id: Text {
     if state.pitches.row(id) is some(pitch) and pitch.slot == slot {
       pitch.promoter_id != promoter_id and not are_neighbors(pitch.position, spot.position)

@@ -67,28 +67,34 @@ fn set_up_full_area(office: web.Client) {
   }
 }
 
-// The server reads the real clock, so this returns none if no shift is safely under way in Nigeria.
-fn current_shift() -> Text? {
+// The server reads the real clock, so this returns none if today's claims have closed in Nigeria,
+// or are about to. Otherwise it's the next shift that can be claimed, and whether that has begun.
+fn open_shift() -> (Text, Bool)? {
   now = time.time_of_day(Clock.now() + 1h)
-  if now.minute >= 57 { return none }
-  match now.hour {
-    8..=11 => "morning"
-    12..=15 => "afternoon"
-    16..=19 => "evening"
-    else => none
+  for (shift, first_hour) in [("morning", 8), ("afternoon", 12), ("evening", 16)] {
+    if now.hour < first_hour { return (shift, false) }
+    if now.hour == first_hour and now.minute < 57 { return (shift, true) }
   }
+
+  none
 }
 
-// Claims the board's first spot, and reports all the lines that a pitch can have.
-fn work_shift(shift: Str) -> Text {
+// Claims the board's first spot, and if the shift has begun, reports all the lines that a pitch can
+// have. Returns the pitch's id, and how many lines it was sent.
+fn work_shift(shift: Str, has_begun: Bool) -> (Text, Int) {
   ada = log_in("ada")
   board = ada.get_json<Board>("/board?shift={shift}")
   check(board.spots.size == 1_000, "the board has every spot")
   wanted = json.object().put("spot_id", board.spots[0].spot_id).put("shift", shift)
   id = ada.post_json<Saved>("/pitches", wanted.finish()).id
+  if not has_begun {
+    Log.line("The shift that could be claimed hasn't begun, so reporting wasn't tried.")
+    return (id, 0)
+  }
+
   report = json.object().put("lines", numbers(0, 1_000))
   _ = ada.post_json<json.Tree>("/pitches/{id}/sign-ups", report.finish())
-  id
+  (id, 1_000)
 }
 
 fn post_full_batch(office: web.Client) -> Receipt {
@@ -103,7 +109,7 @@ fn main() {
   var server = start()
   office = log_in("office")
   set_up_full_area(office)
-  pitch_id = current_shift().map(shift => work_shift(shift))
+  worked = open_shift().map(((shift, has_begun)) => work_shift(shift, has_begun))
   receipt = post_full_batch(office)
   check(receipt.too_recent.size + receipt.unknown.size == 10_000, "no new line is judged")
 
@@ -112,11 +118,11 @@ fn main() {
   server = start()
   estimates = office.get_json<Board>("/estimates?area=ikeja&shift=evening")
   check(estimates.spots.size == 1_000, "the spots are kept")
-  if pitch_id is some(id) {
+  if worked is some((id, lines)) {
     saved = office.get_json<Pitch>("/pitches/{id}")
-    check(saved == Pitch { sign_ups: 1_000, pending: 1_000, earned: 3_000 }, "the report is kept")
+    check(saved == Pitch { sign_ups: lines, pending: lines, earned: 3_000 }, "the pitch is kept")
   } else {
-    Log.line("No shift is under way in Nigeria, so claiming and reporting weren't tried.")
+    Log.line("Today's claims have closed in Nigeria, so claiming and reporting weren't tried.")
   }
 
   // On Windows, :term is a kill.
