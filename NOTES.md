@@ -25,8 +25,9 @@
 - **Should an untried spot be rated as a rested one?** We rate it as its area's average shift, worn
   or not. Where spots are worked hard, its `worth` can be under half that of a like spot that's known.
   Allowing for wear would put untried spots near the top of the board, and pay more guarantees.
-- **Who can shut out an office account?** Nobody. A new `OFFICE_NAME` adds another, and the old one
-  keeps its rights, so there's no remedy if a thief changes its password.
+- **Should a first start with no `OFFICE_NAME` be refused?** Rule 9 says that no start leaves the
+  office with no account. We take that to mean that no start takes its last one away. So on empty
+  data the service still starts, and nobody can log in until a later start makes the account.
 
 ## Rules that must always hold
 1. I'm never placed at the same spot as another promoter, or at a neighboring one, during the same
@@ -39,6 +40,8 @@
 7. Once reports on my pitch have closed, only the office can add to it, and the refusal tells me
    nothing about a colleague's numbers.
 8. Nobody gets a pitch when an hour or more of its shift has gone.
+9. Making a new office account leaves it as the only one that works, and no start leaves the office
+   with none.
 
 ## Other rules
 - Nobody can claim a pitch until the office has set its terms.
@@ -52,6 +55,7 @@
   it's their latest claim, but the office isn't held to that.
 - A spot's trial shifts are the first three that are claimed, whichever is worked first. Canceling
   one doesn't turn a regular pitch that's already been claimed into a trial.
+- Where older data has several office accounts, they all work until a start makes a new one.
 - A spot can't be moved or put in another area. Close it and add another.
 - Closing a spot, or moving or shutting out a promoter, leaves their pitches standing. A promoter who
   is shut out is still paid.

@@ -35,6 +35,23 @@ The office posts results. This check is too early, so the line is listed as `too
 
     call $office /results --json '{"checked_on":"'$(date -u +%F)'","lapsed":["+2348031234567"]}'
 
+## Replacing the office's account
+
+If the account is stolen or its password is lost, restart on the same data with a name that no
+office account or promoter has ever had, and a password of at least 8 characters:
+
+    OFFICE_NAME=office2 OFFICE_PASSWORD='another long password' tmp/main
+
+That makes a new account, and shuts out every earlier one for good: its tokens get 401, and its login
+403 `shut_out`. Promoters' accounts and all records are untouched.
+
+1. Log in as the new account, and check that `GET /promoters` works. If the name was taken or the
+   password wouldn't do, the service logs a warning and starts anyway, and **the old account still
+   works.** A thief can take a name by giving it to a promoter, so try another.
+2. Look over what a thief could have changed, since none of it is undone: the terms, spots, reports,
+   results and payouts. Shut out any promoter that you didn't add, and give the others new passwords
+   if theirs may have been replaced.
+
 ## How it works
 
 - **Pitches.** A pitch is one promoter at one spot for a shift: `morning` (08–12), `afternoon`
@@ -162,5 +179,7 @@ and time, and sends what they return, is only tested.
   rules, and covers the board, claims, reserved shifts, reports, results, the due list and pay.
 - Who may call each route, and that no other reply gives away a colleague's numbers, pay or pitches.
   NOTES.md says what the board and a saved report do give away.
+- That a new office account shuts out the earlier ones, and that no other start shuts out anyone, even
+  if the start crashes.
 - Pages, idempotency keys, and surviving races, crashes and disk faults.
 - The estimates, on made-up histories and seasons, and not on real data.

@@ -8,3 +8,6 @@ limits src/main.stet
   may edit ($DATA or data) including $MORE_DATA
   // That would let a route out of the proofs in src/state_rules.stet.
   nobody may use saved_state.Tx.skip_proof
+  // That covers any account, so no route gets it, and none can let an old office account back in.
+  only src/office may use members.allowed_by_app
+  only src/main may use src/office.stet

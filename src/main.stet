@@ -11,6 +11,7 @@ import server/members
 import server/saved_state
 import ./accounts
 import ./board
+import ./office
 import ./payroll
 import ./pitches
 import ./promoters
@@ -50,7 +51,7 @@ pub fn main() {
   // Check the settings first, since opening the data may upgrade it, and that can't be undone.
   http_config.validate(host)
   with saved_state.Store = database.open() {
-    members.add_admin_from_env("OFFICE_NAME", "OFFICE_PASSWORD", database, role: office_role)
+    office.set_up_account()
     cores.each(config.core_count(port), _ => {
       http.serve(
         host,
