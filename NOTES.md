@@ -1,30 +1,6 @@
 # Notes
 
 ## Open questions about the spec
-- **When is a sign-up old enough to judge?** The spec says only "weeks". We use 30 days.
-- **Which spots are neighbors?** We use those within 300 m of each other.
-- **What's untried, and how many shifts are reserved?** We use a spot's first three shifts, and one
-  in five of each promoter's. They're counted as they're claimed, so three that nobody reports leave
-  a spot tried, and cancellations can leave it with just one trial. The alternative is to give
-  trials until three are reported, which would pay more guarantees.
-- **Should a reserved turn wait while the untried spots are taken?** It does, so that its promoter can
-  still work. Where there are few, a friend can put it off every day, by claiming one and canceling.
-- **Is a line lost if the office doesn't mention it?** We say no, since a partial list would then
-  wipe out good lines. The office has to list the lapsed lines too, or retention looks too good.
-- **Does a sign-up earn commission even if it doesn't last?** We say no.
-- **Does an exploratory shift pay its guarantee if the promoter reports nothing?** The spec says
-  "always", so it does. The service can't tell whether they turned up.
-- **Who checks that a reported line is really a new customer?** We leave that to the office, whose
-  due list gives each shift's date. The first to report a number keeps it for good, even if it was
-  mistyped or the network later gives it to someone else. So a promoter can report unsold numbers, and
-  earn from whoever sells them. The office can't move or remove a line, or undo a kept one.
-- **May the board reflect a colleague's work?** It has to, so we say that rule 6 allows it. A
-  promoter can tell that a spot is taken, though not by whom, and an estimate moves with each report
-  and result. In a quiet area, that gives away exactly how many a colleague signed up and how many
-  were kept, and so their commission. The alternative is to show promoters just the order.
-- **Should an untried spot be rated as a rested one?** We rate it as its area's average shift, worn
-  or not. Where spots are worked hard, its `worth` can be under half that of a like spot that's known.
-  Allowing for wear would put untried spots near the top of the board, and pay more guarantees.
 - **Should a first start with no `OFFICE_NAME` be refused?** Rule 9 says that no start leaves the
   office with no account. We take that to mean that no start takes its last one away. So on empty
   data the service still starts, and nobody can log in until a later start makes the account.
@@ -50,11 +26,19 @@
 - The board lists only what the caller could claim, so it's empty until there are terms, and for a
   shift whose claims have closed or that they're already placed in. An empty board isn't reserved.
   The office's estimates list every spot at any hour.
+- The board may reflect a colleague's work, without naming them, and rule 6 allows that. A promoter
+  can tell that a spot is taken, and an estimate moves with each report and result. In a quiet area,
+  that gives away exactly how many a colleague signed up and how many were kept.
 - Neighbors count across areas. Distances err on the safe side, so spots up to 310 m apart may count.
 - A pitch can be canceled until its shift begins. A promoter can cancel an exploratory one only while
   it's their latest claim, but the office isn't held to that.
-- A spot's trial shifts are the first three that are claimed, whichever is worked first. Canceling
-  one doesn't turn a regular pitch that's already been claimed into a trial.
+- A spot's trial shifts are the first three that are claimed, whichever is worked first. They count
+  whether or not they're reported, since otherwise not reporting would renew the guarantees.
+- Canceling a trial gives it back, but doesn't turn a regular pitch that's already been claimed into
+  one. So a spot can end up tried after just one trial.
+- A promoter's turn to explore waits while no untried spot is free, even if the colleague who took
+  it later cancels.
+- An exploratory shift pays its guarantee even with no report.
 - Where older data has several office accounts, they all work until a start makes a new one.
 - A spot can't be moved or put in another area. Close it and add another.
 - Closing a spot, or moving or shutting out a promoter, leaves their pitches standing. A promoter who
@@ -63,12 +47,16 @@
 - After a pitch's reports close, its promoter gets `reports_closed` for any list, even an empty or
   overfull one. A malformed report gets 400 first, and a colleague's pitch 404.
 - A line that the office reports late earns on its pitch's terms.
+- A number belongs to its first report for good, even if it was mistyped or unsold. The office can't
+  move or remove a line.
 - A line that's already been reported is listed as `already_reported`, and the rest of the report is
   saved. So a promoter can learn that a number is taken, though not by whom, but every free number
   that they try is saved on their pitch, where the office can see it.
 - A report is refused unless its pitch has room for all of its numbers that aren't on that pitch yet,
   even those that another pitch has.
 - One malformed number refuses a whole report or batch of results, as does a line in both lists.
+- A line that the office doesn't mention stays pending, so it has to list the lapsed ones too, or
+  retention looks too good.
 - A check that's too early leaves a line pending, even if it found the line in use.
 - A kept line stays kept. A lost one becomes kept if the office later posts it as in use.
 - Earnings cover the shifts that have ended. A payout is a record, and moves no money.

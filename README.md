@@ -73,6 +73,9 @@ That makes a new account, and shuts out every earlier one for good: its tokens g
 Each spot on the board has an `estimate`, which leans on its area's averages until it has a history
 of its own. src/estimate.stet describes the model.
 
+An untried spot is rated as its area's average shift, worn or not, so **its `worth` can be
+understated.** Where spots are worked hard, it can be under half that of a like spot that's known.
+
 | Field | Meaning |
 |-|-|
 | `expected_customers` | Lasting customers from this shift. The board is sorted by it |
