@@ -1,9 +1,7 @@
 # Notes
 
 ## Open questions about the spec
-- **Should a first start with no `OFFICE_NAME` be refused?** Rule 9 says that no start leaves the
-  office with no account. We take that to mean that no start takes its last one away. So on empty
-  data the service still starts, and nobody can log in until a later start makes the account.
+None.
 
 ## Rules that must always hold
 1. I'm never placed at the same spot as another promoter, or at a neighboring one, during the same
@@ -18,11 +16,16 @@
 8. Nobody gets a pitch when an hour or more of its shift has gone.
 9. Making a new office account leaves it as the only one that works, and no start leaves the office
    with none.
+10. I never get a pitch in a shift that its spot isn't open for when I claim it.
+11. Changing a spot's shifts never changes a pitch that I already have, or its pay.
+12. The day's board offers me exactly what the three shifts' boards do at that moment, with the same
+    figures.
 
 ## Other rules
 - Nobody can claim a pitch until the office has set its terms.
 - A promoter has one pitch in a shift at most.
 - `claims_closed` comes after `no_terms` and `shift_over`, and before a claim's other 409s.
+  `off_hours` comes just after `closed`, and before `taken` and `reserved`.
 - The board lists only what the caller could claim, so it's empty until there are terms, and for a
   shift whose claims have closed or that they're already placed in. An empty board isn't reserved.
   The office's estimates list every spot at any hour.
@@ -32,17 +35,19 @@
 - Neighbors count across areas. Distances err on the safe side, so spots up to 310 m apart may count.
 - A pitch can be canceled until its shift begins. A promoter can cancel an exploratory one only while
   it's their latest claim, but the office isn't held to that.
-- A spot's trial shifts are the first three that are claimed, whichever is worked first. They count
-  whether or not they're reported, since otherwise not reporting would renew the guarantees.
+- A spot's trial shifts are the first three that are claimed, in whichever shifts, and whichever is
+  worked first. They count whether or not they're reported, since otherwise not reporting would renew
+  the guarantees.
 - Canceling a trial gives it back, but doesn't turn a regular pitch that's already been claimed into
   one. So a spot can end up tried after just one trial.
-- A promoter's turn to explore waits while no untried spot is free, even if the colleague who took
-  it later cancels.
+- A promoter's turn to explore waits while no untried spot is free and open for that shift, even if
+  the colleague who took it later cancels.
 - An exploratory shift pays its guarantee even with no report.
+- On empty data, a start with no `OFFICE_NAME` runs with no account, until a later start makes one.
 - Where older data has several office accounts, they all work until a start makes a new one.
 - A spot can't be moved or put in another area. Close it and add another.
-- Closing a spot, or moving or shutting out a promoter, leaves their pitches standing. A promoter who
-  is shut out is still paid.
+- Closing a spot, changing its shifts, or moving or shutting out a promoter, leaves their pitches
+  standing. A promoter who is shut out is still paid.
 - Reports are taken from the start of the shift, and each adds to the earlier ones.
 - After a pitch's reports close, its promoter gets `reports_closed` for any list, even an empty or
   overfull one. A malformed report gets 400 first, and a colleague's pitch 404.
@@ -61,6 +66,9 @@
 - A kept line stays kept. A lost one becomes kept if the office later posts it as in use.
 - Earnings cover the shifts that have ended. A payout is a record, and moves no money.
 - An unreported shift wears its spot, but isn't taken as a shift with no sign-ups. An empty report is.
-- Estimates use a spot's latest 300 shifts and its current market days. They don't tell mornings from
-  evenings, or one promoter from another.
+- Estimates use a spot's latest 300 shifts, including those that it's no longer open for, and its
+  current market days. They tell mornings, afternoons and evenings apart, but not promoters.
+- A spot has one crowd, retention, recovery time and market boost. A shift's estimate uses only
+  earlier shifts, so the office's figures for one that has ended leave out that day's later reports
+  and its own, and can differ from those for a shift still to come.
 - In an area's average of sign-ups, a shift on a market day counts as 2.5 ordinary ones.
