@@ -12,6 +12,11 @@ pub table Shift | first_hour: Int {
   evening       | 16
 }
 
+// The shifts that a spot is open for, in any order.
+pub type OpenShifts = List<Shift>
+  where not it.is_empty() and it.all(shift => it.count(other => other == shift) == 1),
+    "must name at least one shift, and none twice"
+
 const shift_length = 4h
 
 // One shift of one day.

@@ -51,6 +51,11 @@ pub fn add_spot(office: TestClient, name: Str, meters: Int, area: Str = "ikeja")
   office.post("/spots", spot.finish()).text_at("id")
 }
 
+pub fn set_shifts(office: TestClient, spot_id: Str, shifts: List<Text>) {
+  body = json.object().put("shifts", shifts).finish()
+  expect office.patch("/spots/{spot_id}", body).status() == 200
+}
+
 pub data Hired { id: Text, client: TestClient }
 
 // Adds a promoter, and logs them in.

@@ -3,7 +3,7 @@ import error
 import json { Json }
 import server/http { Created, Reply, Request, Response, Staff }
 import server/verbs { Verbs }
-import ./calendar { Cycle, MarketDays }
+import ./calendar { Cycle, MarketDays, OpenShifts, Shift }
 import ./geography { Area, Latitude, Longitude, Position }
 import ./paging { Page, Wanted }
 import ./state { database, Spot, SpotName }
@@ -25,6 +25,7 @@ data SpotView is Json {
   longitude: F64,
   market_days: List<Cycle>,
   is_open: Bool,
+  shifts: List<Shift>,  // in order of time
 }
 
 fn view(id: Str, spot: Spot) -> SpotView {
@@ -36,6 +37,7 @@ fn view(id: Str, spot: Spot) -> SpotView {
     longitude: spot.position.longitude(),
     market_days: spot.market_days,
     is_open: spot.is_open,
+    shifts: Shift.all.filter(shift => spot.shifts.has(shift)),
   }
 }
 
@@ -45,6 +47,7 @@ data NewSpot is Json {
   latitude: Latitude,
   longitude: Longitude,
   market_days: MarketDays = [],
+  shifts: OpenShifts = [:morning, :afternoon, :evening],
 }
 
 fn add(office: Staff<Text>, request: Request, new: NewSpot) -> Response {
@@ -55,7 +58,14 @@ fn add(office: Staff<Text>, request: Request, new: NewSpot) -> Response {
 
     id = tx.new_id()
     position = Position.at(new.latitude, new.longitude)
-    spot = Spot { name: new.name, area: new.area, position, market_days: new.market_days }
+    spot = Spot {
+      name: new.name,
+      area: new.area,
+      position,
+      market_days: new.market_days,
+      shifts: new.shifts,
+    }
+
     state.spots.insert(id, spot)
     Created(view(id, spot)).respond()
   })
@@ -68,7 +78,12 @@ fn list(_: Staff<Text>, request: Request, wanted: Wanted) -> Page<SpotView> {
 }
 
 // A spot can't be moved, since that could put promoters who are already placed side by side.
-data Amendment is Json { name: SpotName?, market_days: MarketDays?, is_open: Bool? }
+data Amendment is Json {
+  name: SpotName?,
+  market_days: MarketDays?,
+  is_open: Bool?,
+  shifts: OpenShifts?,
+}
 
 fn amend(office: Staff<Text>, request: Request, id: Str, amendment: Amendment) -> Response {
   database.write(request, office, (state, _) => {
@@ -76,6 +91,7 @@ fn amend(office: Staff<Text>, request: Request, id: Str, amendment: Amendment) -
     if amendment.name is some(name) { spot.name = name }
     if amendment.market_days is some(market_days) { spot.market_days = market_days }
     if amendment.is_open is some(is_open) { spot.is_open = is_open }
+    if amendment.shifts is some(shifts) { spot.shifts = shifts }
     state.spots.put(id, spot)
     http.json_of(200, view(id, spot))
   })

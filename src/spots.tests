@@ -1,5 +1,6 @@
-import server/scenarios { anonymous }
-import ./scenes { add_spot, log_in, refusal, with_server }
+import server/scenarios { anonymous, start }
+import ./main
+import ./scenes { add_spot, log_in, refusal, wait_until, with_server }
 
 with scenarios
 
@@ -59,5 +60,63 @@ test "the office sets a spot's market days and closes it, but can't move it" {
     expect listed.json_at("items.0.market_days") == cycles
     expect listed.text_at("items.0.name") == "Old Oshodi"
     expect listed.json_at("items.0.is_open") == "false"
+  })
+}
+
+const all_shifts = `["morning","afternoon","evening"]`
+
+fn oshodi_open_for(shifts: Str) -> Text { oshodi.replace("}", ",\"shifts\":{shifts}}") }
+
+test "a spot shows its shifts in order of time, and has all three unless it's given some" {
+  with_server(() => {
+    office = log_in("office")
+    expect office.post("/spots", oshodi).json_at("shifts") == all_shifts
+    added = office.post("/spots", oshodi_open_for(`["evening","morning"]`))
+    expect added.json_at("shifts") == `["morning","evening"]`
+
+    path = "/spots/{added.text_at("id")}"
+    expect office.patch(path, `{"name":"Old Oshodi"}`).json_at("shifts") == `["morning","evening"]`
+    start([])
+    expect office.get("/spots").json_at("items.1.shifts") == `["morning","evening"]`
+    expect office.patch(path, `{"shifts":["evening","afternoon"]}`).json_at("shifts")
+      == `["afternoon","evening"]`
+  })
+}
+
+test "no shifts, a repeat or an unknown name is refused, and changes nothing" {
+  with_server(() => {
+    office = log_in("office")
+    id = office.post("/spots", oshodi_open_for(`["evening","morning"]`)).text_at("id")
+    listed = office.get("/spots").body
+    for bad in [`[]`, `["morning","morning"]`, `["evening","morning","evening"]`, `["night"]`] {
+      expect office.post("/spots", oshodi_open_for(bad)).status() == 400
+      expect office.patch("/spots/{id}", "\{\"name\":\"New\",\"shifts\":{bad}}").status() == 400
+      expect office.get("/spots").body == listed
+    }
+  })
+}
+
+// The last release before spots had shifts wrote these files, in a scene. Ada worked the market on
+// the morning and evening of March 1, and was paid on the 31st. The stop is closed.
+const data_before_shifts = embed "data_before_shifts/"
+
+test "older data opens with all three shifts on every spot, and its pitches, lines and pay" {
+  scenarios.run(main.main, autostart: false, () => {
+    for (name, bytes) in data_before_shifts { scenarios.write_file("data/{name}", bytes) }
+    wait_until("04-01", "07:00:00")
+    start([])
+
+    office = log_in("office")
+    spots = office.get("/spots")
+    expect spots.int_at("items.size") == 2 and spots.json_at("items.1.is_open") == "false"
+    for at in 0..2 { expect spots.json_at("items.{at}.shifts") == all_shifts }
+
+    pitch = office.get("/roster?date=2027-03-01&shift=morning")
+    figures = ["sign_ups", "kept", "lost", "earned", "paid"]
+    expect figures.map(field => pitch.int_at("items.0.{field}")) == [10, 7, 2, 1_400, 1_400]
+    lines = office.get("/pitches/{pitch.text_at("items.0.id")}/sign-ups")
+    expect [6, 7, 9].map(at => lines.text_at("items.{at}.verdict")) == ["kept", "lost", "pending"]
+    expect office.get("/promoters/{pitch.text_at("items.0.promoter_id")}/earnings").body
+      == `{"commission":1400,"top_up":1000,"earned":2400,"paid":2400,"due":0,"pending_lines":2}`
   })
 }

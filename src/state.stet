@@ -5,7 +5,7 @@ part state_rules
 import time { Date }
 import server/saved_state { Tx }
 import server/store
-import ./calendar { MarketDays, Slot }
+import ./calendar { MarketDays, OpenShifts, Slot }
 import ./geography { Area, Position, are_neighbors }
 import ./judging { days_to_judge, Verdict }
 import ./pay { Naira, Pay, Terms }
@@ -23,6 +23,7 @@ pub data Spot {
   position: Position,
   market_days: MarketDays = [],
   is_open: Bool = true,
+  shifts: OpenShifts = [:morning, :afternoon, :evening],
 }
 
 pub data SpotIndexes { area: store.Index<Text> }
