@@ -7,7 +7,8 @@ import time { Date }
 import server/scenarios { kill, Reply, start, TestClient, wait }
 import ./estimate { Estimate, Prior, Visit }
 import ./scenes {
-  add_spot, hire, Hired, log_in, numbers, post_report, post_results, refusal, with_server,
+  add_spot, hire, Hired, log_in, numbers, post_report, post_results, refusal, set_shifts,
+  with_server,
 }
 
 with scenarios
@@ -15,7 +16,15 @@ with scenarios
 data Person { name: Text, area: Text, hired: Hired }
 
 // Its market meets on the days that `cycle` divides.
-data Place { id: Text, name: Text, area: Text, meters: Int, cycle: Int, is_open: Bool = true }
+data Place {
+  id: Text,
+  name: Text,
+  area: Text,
+  meters: Int,
+  cycle: Int,
+  is_open: Bool = true,
+  open_shifts: List<Int> = [0, 1, 2],
+}
 
 // Day 0 is March 1, and shift 0 is the morning.
 data Work {
@@ -86,6 +95,7 @@ fn Model.obstacle(self, person: Int, place: Int, shift: Int) -> Text? {
   if others.any(work => work.person == person) { return "already_placed" }
   if @places[place].area != @people[person].area { return "other_area" }
   if not @places[place].is_open { return "closed" }
+  if not @places[place].open_shifts.has(shift) { return "off_hours" }
   if others.any(work => (@places[work.place].meters - @places[place].meters).abs() <= 300) {
     return "taken"
   }
@@ -144,6 +154,11 @@ fn Model.set_open(edit self, place: Int, is_open: Bool) {
   body = json.object().put("is_open", is_open).finish()
   expect @office.patch("/spots/{@places[place].id}", body).status() == 200
   @places[place].is_open = is_open
+}
+
+fn Model.set_open_shifts(edit self, place: Int, open_shifts: List<Int>) {
+  set_shifts(@office, @places[place].id, open_shifts.map(shift => "{shifts[shift]}"))
+  @places[place].open_shifts = open_shifts
 }
 
 fn Model.move_person(edit self, person: Int, area: Str) {
@@ -436,7 +451,7 @@ fn Model.take_random_step(edit self, edit rng: random.Rng) {
   (person, shift) = (rng.below(3), rng.below(3))
   place = rng.below(if rng.below(8) == 0 { @places.size } else { 4 })
   at = if rng.below(4) == 0 { rng.below(@work.size + 1) - 1 } else { @work.size - 1 - rng.below(4) }
-  match rng.below(65) {
+  match rng.below(67) {
     0 => @set_open(place, rng.below(3) > 0)
     1 => @move_person(person, if rng.below(4) == 0 { "yaba" } else { "ikeja" })
     2 => @set_terms(100 + rng.below(900), 1 + rng.below(1_500))
@@ -457,6 +472,12 @@ fn Model.take_random_step(edit self, edit rng: random.Rng) {
     34..=38 => if at >= 0 {
       @report(rng.below(@work.size), repeats: rng.below(3), new: rng.below(7), is_by_office: true)
     }
+    39..=40 => {
+      var open_shifts: List<Int> = [0, 1, 2]
+      rng.shuffle(edit open_shifts)
+      open_shifts.truncate(1 + rng.below(3))
+      @set_open_shifts(if rng.below(2) == 0 { place } else { @places.size - 1 }, open_shifts)
+    }
     else => @claim_pitch(person, place, shift)
   }
 
@@ -467,15 +488,22 @@ fn Model.take_random_step(edit self, edit rng: random.Rng) {
   if @work.get(at) is some(work) { @check_pitch(work) }
 }
 
+// Some of these are rare, so a run goes on until it has met them all.
+const refusals_to_meet = ["off_hours", "taken", "reserved", "claims_closed", "reports_closed"]
+
 test "the server agrees with a plain model" {
   set_time_limit(120s)
   var rng = random.new(u64(each(1..=8)))
   with_server(() => {
     var model = Model()
-    for _ in 0..600 { model.take_random_step(edit rng) }
+    for step in 0..2_000 {
+      if step >= 600 and refusals_to_meet.all(code => model.refusals_met.has(code)) { break }
+      model.take_random_step(edit rng)
+    }
 
-    // Repeated checks soon judge every old line. One check of the last month's leaves some pitches
-    // partly judged.
+    // Repeated checks soon judge every old line. One check of the last month's, and of a large late
+    // report, leaves some pitches partly judged.
+    model.report(0, repeats: 0, new: 20, is_by_office: true)
     model.pass_time(24 * 30)
     model.post_check(edit rng, model.today())
     for person in 0..3 {
@@ -487,9 +515,7 @@ test "the server agrees with a plain model" {
     for work in model.work { model.check_pitch(work) }
 
     // A run that never got this far would show little.
-    for code in ["taken", "reserved", "claims_closed", "reports_closed"] {
-      expect model.refusals_met.has(code)
-    }
+    for code in refusals_to_meet { expect model.refusals_met.has(code) }
 
     expect model.work.any(work => not work.is_exploratory and work.paid > 0)
     expect model.work.any(

@@ -1,6 +1,6 @@
 import tasks
 import server/scenarios { day, wait }
-import ./scenes { add_spot, hire, log_in, refusal, wait_until, with_server }
+import ./scenes { add_spot, hire, log_in, numbers, refusal, set_shifts, wait_until, with_server }
 
 with scenarios
 
@@ -65,6 +65,64 @@ test "a spot has to be open and in the promoter's area" {
     expect refusal(ada.claim_pitch(market, "evening")) == "409 closed"
     expect refusal(ada.claim_pitch(far, "evening")) == "409 other_area"
     expect ada.claim_pitch("nowhere", "evening").status() == 404
+  })
+}
+
+test "a spot can't be claimed in its off hours, and only the office's estimates list it" {
+  with_server(() => {
+    office = log_in("office")
+    (ada, market) = (hire(office, "ada"), add_spot(office, "Market", 0))
+    set_shifts(office, market, ["evening", "morning"])
+    wait_until("03-02", "07:00:00")
+    expect refusal(ada.claim_pitch(market, "afternoon")) == "409 off_hours"
+    expect ada.client.get("/board?shift=afternoon").json_at("spots") == "[]"
+    expect ada.client.get("/board?shift=evening").text_at("spots.0.spot_id") == market
+    expect office.get("/estimates?area=ikeja&shift=afternoon").text_at("spots.0.spot_id") == market
+
+    expect office.patch("/spots/{market}", `{"is_open":false}`).status() == 200
+    expect refusal(ada.claim_pitch(market, "afternoon")) == "409 closed"
+  })
+}
+
+test "a pitch stands, and is paid, when its spot stops opening for that shift" {
+  with_server(() => {
+    office = log_in("office")
+    (ada, bola) = (hire(office, "ada"), hire(office, "bola"))
+    (market, kiosk) = (add_spot(office, "Market", 0), add_spot(office, "Kiosk", 100))
+    wait_until("03-02", "07:00:00")
+    claimed = ada.claim_pitch(market, "evening")
+    pitch = claimed.text_at("id")
+
+    set_shifts(office, market, ["morning"])
+    expect refusal(bola.claim_pitch(market, "evening")) == "409 off_hours"
+    expect refusal(bola.claim_pitch(kiosk, "evening")) == "409 taken"
+    expect ada.client.get("/pitches/{pitch}").body == claimed.body
+    expect office.get("/roster?date=2027-03-02&shift=evening").json_at("items.0") == claimed.body
+
+    wait_until("03-02", "16:30:00")
+    expect ada.report(pitch, numbers(0, 2)).int_at("added.size") == 2
+    wait_until("03-02", "20:00:00")
+    expect ada.client.get("/promoters/{ada.id}/earnings").int_at("earned") == 1_000
+  })
+}
+
+test "a claim that races a change of shifts either stands or is refused" {
+  with_server(() => {
+    office = log_in("office")
+    (ada, market) = (hire(office, "ada"), add_spot(office, "Market", 0))
+    (claimed, _) = simulate(only: [], () => {
+      tasks.all(
+        () => ada.claim_pitch(market, "evening"),
+        () => set_shifts(office, market, ["morning"]),
+      )
+    })
+
+    roster = office.get("/roster?date=2027-03-01&shift=evening").json_at("items")
+    if claimed.status() == 201 {
+      expect roster == "[{claimed.body}]"
+    } else {
+      expect refusal(claimed) == "409 off_hours" and roster == "[]"
+    }
   })
 }
 

@@ -1,6 +1,6 @@
 // Where a promoter may be placed.
 import error
-import ./calendar { Slot }
+import ./calendar { Shift, Slot }
 import ./geography { Area, Position, are_neighbors }
 import ./state { Pitch, Spot, State }
 
@@ -11,6 +11,7 @@ pub table Refusal | reason: error.Sentence {
   already_placed  | "You already have a pitch in that shift."
   other_area      | "That spot isn't in your area."
   closed          | "That spot is closed."
+  off_hours       | "That spot isn't open for that shift."
   taken           | "Someone has that spot, or one beside it, in that shift."
   reserved        | "This shift is reserved for an untried spot."
 }
@@ -18,6 +19,7 @@ pub table Refusal | reason: error.Sentence {
 // What decides where one promoter may go in one slot.
 pub type Situation {
   area: Area,
+  shift: Shift,
   has_terms: Bool,
   is_over: Bool,
   is_too_late: Bool,
@@ -36,6 +38,7 @@ pub fn Situation.new(
   pitches = state.pitches.all_with_key(it => it.slot, slot.key()).values()
   var situation = Situation {
     area,
+    shift: slot.shift,
     has_terms: state.terms is not none,
     is_over: now >= slot.ends(),
     is_too_late: now >= slot.claims_close(),
@@ -75,13 +78,15 @@ pub fn Situation.refusal(self, spot: Spot, is_untried: Bool) -> Refusal? {
   if @is_placed { return :already_placed }
   if spot.area != @area { return :other_area }
   if not spot.is_open { return :closed }
+  if not spot.shifts.has(@shift) { return :off_hours }
   if @taken.any(position => are_neighbors(position, spot.position)) { return :taken }
   if @is_reserved and not is_untried { return :reserved }
   none
 }
 
-// Until an hour into a shift, a promoter who has no pitch in it is never turned away from an open
-// spot in their area that nobody's near, unless there's an untried one that they could have.
+// Until an hour into a shift, a promoter who has no pitch in it is never turned away from a spot in
+// their area that's open for it and that nobody's near, unless there's an untried one that they
+// could have.
 pub proof fn free_spot_is_offered(
   state: State,
   promoter_id: Str,
@@ -90,7 +95,10 @@ pub proof fn free_spot_is_offered(
   spot: Spot,
   is_untried: Bool,
 ) {
-  require state.terms is not none, now < slot.starts() + 1h, spot.is_open
+  require state.terms is not none,
+    now < slot.starts() + 1h,
+    spot.is_open,
+    spot.shifts.has(slot.shift)
   require every id: Text {
     if state.pitches.row(id) is some(pitch) and pitch.slot == slot {
       pitch.promoter_id != promoter_id and not are_neighbors(pitch.position, spot.position)
@@ -103,6 +111,7 @@ pub proof fn free_spot_is_offered(
     any id: Text {
       state.spots.row(id) is some(other)
         and state.is_untried(id)
+        and other.shifts.has(slot.shift)
         and situation.refusal(other, true) is none
     }
   }
@@ -123,6 +132,7 @@ pub proof fn offered_spot_can_be_worked(
   claim if situation.refusal(spot, is_untried) is none {
     now < slot.starts() + 1h
       and spot.is_open
+      and spot.shifts.has(slot.shift)
       and spot.area == area
       and (is_untried or not situation.is_reserved)
       and every id: Text {

@@ -1,5 +1,5 @@
 import server/scenarios { day, TestClient, wait }
-import ./scenes { add_spot, hire, Hired, log_in, refusal, wait_until, with_server }
+import ./scenes { add_spot, hire, Hired, log_in, refusal, set_shifts, wait_until, with_server }
 
 with scenarios
 
@@ -37,6 +37,19 @@ test "a turn to explore waits until there's an untried spot to go to" {
 
     expect ada.claim_pitch(market, "morning").status() == 201
     expect refusal(ada.claim_pitch(market, "afternoon")) == "409 reserved"
+  })
+}
+
+test "an untried spot reserves only the shifts that it's open for" {
+  with_server(() => {
+    office = log_in("office")
+    (ada, market) = set_up_regular(office)
+    stop = add_spot(office, "New stop", 900)
+    set_shifts(office, stop, ["evening"])
+    expect refusal(ada.claim_pitch(stop, "morning")) == "409 off_hours"
+    expect ada.claim_pitch(market, "morning").json_at("is_exploratory") == "false"
+    expect refusal(ada.claim_pitch(market, "evening")) == "409 reserved"
+    expect ada.claim_pitch(stop, "evening").json_at("is_exploratory") == "true"
   })
 }
 

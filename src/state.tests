@@ -104,6 +104,30 @@ test "nobody gets a pitch once an hour of its shift has gone" {
     .contains("an hour")
 }
 
+fn set_shifts(edit state: State, spot_id: Str, shifts: OpenShifts) {
+  expect state.spots.update(spot_id, spot => spot.shifts = shifts)
+}
+
+test "a pitch is claimed only in a shift that its spot is open for" {
+  var before = sample()
+  set_shifts(edit before, "stop", [:morning, :evening])
+  expect broken_rule("bola", state => place_bola(edit state, "stop", :evening), before) == ""
+  expect broken_rule("bola", state => place_bola(edit state, "stop", :afternoon), before)
+    .contains("open for")
+
+  expect before.spots.update("stop", spot => spot.is_open = false)
+  expect broken_rule("bola", state => place_bola(edit state, "stop", :evening), before)
+    .contains("open for")
+}
+
+test "changing a spot's shifts leaves its pitches standing" {
+  expect broken_rule("office", state => set_shifts(edit state, "market", [:evening])) == ""
+  expect broken_rule("office", state => {
+    set_shifts(edit state, "market", [:evening])
+    state.pitches.remove("first")
+  }).contains("standing")
+}
+
 test "a pitch can be canceled only before its shift" {
   expect broken_rule("ada", state => state.pitches.remove("first")) == ""
   expect broken_rule("ada", state => state.pitches.remove("first"), later: 7h).contains("canceled")

@@ -44,6 +44,20 @@ pub State is saved_state.Stored {
     kept_apart = tx.keeps_rule("a pitch is placed clear of others in its shift", placed_apart)
     proved require kept_apart
 
+    spot_was_open = pitches.all_changes(before.pitches, (_, was, now) => {
+      if was is none and now is some(pitch) { before.is_open_for(pitch) } else { true }
+    })
+
+    kept_spot_was_open =
+      tx.keeps_rule("a pitch is claimed only in a shift that its spot is open for", spot_was_open)
+    proved require kept_spot_was_open
+
+    // A pitch's pay is worked out from its own row, so this covers that too.
+    pitches_stand = spots.all_changes(before.spots, (_, _, _) => false)
+      or pitches.all_changes(before.pitches, (_, _, _) => false)
+    kept_pitches_stand = tx.keeps_rule("changing a spot leaves every pitch standing", pitches_stand)
+    proved require kept_pitches_stand
+
     claims_stand = pitches.all_changes(before.pitches, (_, was, now) => {
       pitch = now else return true
       if was is some(earlier) { return pitch.is_same_claim(earlier) }
@@ -221,6 +235,10 @@ fn State.is_placed_apart(self, id: Str, pitch: Pitch) -> Bool {
     and others.all(
       ((other_id, other)) => other_id == id or not are_neighbors(other.position, pitch.position)
     )
+}
+
+fn State.is_open_for(self, pitch: Pitch) -> Bool {
+  @spots.get(pitch.spot_id) is some(spot) and spot.is_open and spot.shifts.has(pitch.slot.shift)
 }
 
 // Whether all that was settled when the pitch was claimed is still the same.
