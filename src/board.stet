@@ -84,7 +84,7 @@ fn rank(
       longitude: spot.position.longitude(),
       is_untried: state.is_untried(id),
       is_market_day: has_market,
-      estimate: estimate.estimate(histories[at], prior, slot.starts(), has_market),
+      estimate: estimate.estimate(histories[at], prior, slot.starts(), slot.shift, has_market),
     })
   }
 
@@ -140,6 +140,7 @@ fn history(state: State, spot_id: Str, spot: Spot, slot: Slot, now: Moment) -> L
     is_evidence = pitch.is_reported and now >= pitch.slot.ends() and visits.size < remembered_shifts
     var visit = Visit {
       starts,
+      shift: pitch.slot.shift,
       is_market_day: is_market_day(spot.market_days, pitch.slot.date),
       sign_ups: none,
     }
@@ -165,6 +166,7 @@ fn history(state: State, spot_id: Str, spot: Spot, slot: Slot, now: Moment) -> L
 // lines that it calls lost are those that the office has posted as lapsed.
 spec fn is_account_of(visit: Visit, pitch: Pitch, spot: Spot, now: Moment) -> Bool {
   visit.starts == pitch.slot.starts()
+    and visit.shift == pitch.slot.shift
     and visit.is_market_day == is_market_day(spot.market_days, pitch.slot.date)
     and if visit.sign_ups is some(sign_ups) {
       pitch.is_reported

@@ -1,7 +1,8 @@
 import server/scenarios { day, Reply, wait }
 import ./pay { Terms }
 import ./scenes {
-  add_spot, hire, Hired, log_in, numbers, post_results, refusal, with_new_server, with_server,
+  add_spot, hire, Hired, log_in, numbers, post_results, refusal, set_shifts, wait_until,
+  with_new_server, with_server,
 }
 import ./state { Pitch }
 
@@ -123,6 +124,114 @@ test "the board marks untried spots and market days, and shows each figure under
   })
 }
 
+// ## Each spot's busy shifts
+
+const shifts = ["morning", "afternoon", "evening"]
+
+// Ada works a spot's shift, and its report has this many lines. It's 07:00 on the day after when
+// this returns.
+fn work(ada: Hired, spot: Str, shift: Int, sign_ups: Int?, edit lines: Int) {
+  pitch = ada.claim_pitch(spot, shifts[shift]).text_at("id")
+  wait(13h, jumps: 1)
+  if sign_ups is some(count) {
+    expect ada.report(pitch, numbers(lines, lines + count)).status() == 200
+    lines += count
+  }
+
+  wait(11h, jumps: 1)
+}
+
+// Ada logs in again, since her session may have run out.
+fn after_days(days: Int, ada: Hired) -> Hired {
+  wait(days * day, jumps: 1)
+  Hired { ..ada, client: log_in("ada") }
+}
+
+fn estimate_on_board(ada: Hired, shift: Int, name: Str) -> Estimate {
+  board = ada.client.get("/board?shift={shifts[shift]}")
+  at = names_on(board).find_where(listed => listed == name) else panic("that spot is listed")
+  json.decode<Listing>(board.json_at("spots.{at}")).estimate
+}
+
+fn is_within_a_quarter(shown: F64, truth: F64) -> Bool { (shown - truth).abs() <= truth / 4.0 }
+
+test "a market leads in the morning, and a stop in the evening" with scenarios {
+  with_server(() => {
+    office = log_in("office")
+    (market, stop) = (add_spot(office, "Market", 0), add_spot(office, "Stop", 1_000))
+    var ada = hire(office, "ada"), lines = 0
+    wait_until("03-02", "07:00:00")
+    for round in 0..18 {
+      shift = round % 3
+      work(ada, market, shift, [30, 20, 5][shift], edit lines)
+      work(ada, stop, shift, [5, 10, 30][shift], edit lines)
+      ada = after_days(if round < 17 { 26 } else { 199 }, ada)
+    }
+
+    for (name, worths) in [("Market", [15.0, 10.0, 2.5]), ("Stop", [2.5, 5.0, 15.0])] {
+      morning = estimate_on_board(ada, 0, name)
+      for shift in 0..3 {
+        shown = estimate_on_board(ada, shift, name)
+        expect is_within_a_quarter(shown.worth, worths[shift])
+        expect (shown.retention, shown.recovery_days, shown.market_boost)
+          == (0.5, morning.recovery_days, morning.market_boost)
+      }
+    }
+
+    expect shifts.map(shift => names_on(ada.client.get("/board?shift={shift}"))[0])
+      == ["Market", "Market", "Stop"]
+  })
+}
+
+test "evenings aren't written off until they're reported empty" with scenarios {
+  (evenings, is_reported) = each((0, false), (3, false), (3, true))
+  with_server(() => {
+    office = log_in("office")
+    market = add_spot(office, "Market", 0)
+    var ada = hire(office, "ada"), lines = 0
+    wait_until("03-02", "07:00:00")
+    for round in 0..6 + evenings {
+      if round < 6 {
+        work(ada, market, 0, 20, edit lines)
+      } else {
+        work(ada, market, 2, if is_reported { 0 } else { none }, edit lines)
+      }
+
+      ada = after_days(if round < 5 + evenings { 27 } else { 199 }, ada)
+    }
+
+    expect is_within_a_quarter(estimate_on_board(ada, 0, "Market").worth, 10.0)
+    evening = estimate_on_board(ada, 2, "Market").worth
+    expect if is_reported { evening < 2.5 } else { evening >= 5.0 }
+  })
+}
+
+test "a market's busy days are told apart from its busy shifts" with scenarios {
+  with_server(() => {
+    office = log_in("office")
+    market = add_spot(office, "Market", 0)
+    _ = office.patch("/spots/{market}", `{"market_days":[{"every_days":8,"from":"2027-03-02"}]}`)
+    var ada = hire(office, "ada"), lines = 0
+    wait_until("03-02", "07:00:00")
+    for round in 0..24 {
+      work(ada, market, [0, 0, 2, 2][round % 4], [45, 15, 15, 5][round % 4], edit lines)
+      ada = after_days(if round < 23 { 27 } else { 199 }, ada)
+    }
+
+    (morning, evening) = (estimate_on_board(ada, 0, "Market"), estimate_on_board(ada, 2, "Market"))
+    expect 2.5 < morning.market_boost < 3.5
+    expect is_within_a_quarter(morning.worth, 7.5) and is_within_a_quarter(evening.worth, 2.5)
+
+    // Those reports still count once the market stops opening in the evening.
+    later = log_in("office")
+    estimates = shifts.map(shift => later.get("/estimates?area=ikeja&shift={shift}").body)
+    set_shifts(later, market, ["morning"])
+    expect shifts.map(shift => later.get("/estimates?area=ikeja&shift={shift}").body) == estimates
+  })
+}
+
+// ## A spot's history
+
 fn slot_on(day_number: Int, shift: Shift = :morning) -> Slot {
   Slot { date: Date.from_day_number(day_number), shift }
 }
@@ -173,6 +282,7 @@ test "a partly judged pitch's pending lines aren't lost" {
   expect history_after([pitch_in(slot_on(1), 10, kept, lost)], slot_on(50)) == [
     Visit {
       starts: slot_on(1).starts(),
+      shift: :morning,
       is_market_day: false,
       sign_ups: 10,
       kept: u16(kept),
@@ -205,4 +315,5 @@ test "a history has the earlier shifts in order of time, however they were claim
   ]
   visits = history_after(slots.map(slot => pitch_in(slot, none)), slot_on(2, :afternoon))
   expect visits.map(visit => visit.starts) == [1, 2, 0, 4].map(at => slots[at].starts())
+  expect visits.map(visit => visit.shift) == [:morning, :afternoon, :evening, :morning]
 }

@@ -3,11 +3,13 @@
 // A spot has a crowd of people who might sign up. Each shift uses up a share of those who are left,
 // and the crowd then grows back. A shift's sign-ups are taken to be a Poisson draw around
 //
-//     the spot's rate when fresh × the share that's left × its boost, if it's a market day
+//     the spot's rate in that shift when fresh × the share that's left × its boost on a market day
 //
-// We try every combination of wear, recovery time and boost from the lists below, and average
-// their answers by how well each explains the reports. Sign-ups are known the same day, so wear
-// shows weeks before results do. The share of lines that last is estimated separately.
+// We try every combination of wear, recovery time, boost and grouping of shifts from the lists
+// below, and average their answers by how well each explains the reports. Sign-ups are known the
+// same day, so wear shows weeks before results do. The share of lines that last is estimated
+// separately.
+import ./calendar { Shift }
 
 const wear_per_shift = [0.02, 0.1, 0.2, 0.35, 0.5]
 
@@ -15,6 +17,16 @@ const wear_per_shift = [0.02, 0.1, 0.2, 0.35, 0.5]
 const recovery_days = [2.0, 4.0, 7.0, 14.0, 28.0, 56.0]
 
 const market_boosts = [1.0, 1.5, 2.0, 3.0, 5.0]
+
+// The shifts in a group share a rate. So those that look alike pool their reports, and one with no
+// reports leans partly on the spot's other shifts, and partly on its area.
+const groupings: List<List<List<Shift>>> = [
+  [[:morning, :afternoon, :evening]],
+  [[:morning], [:afternoon, :evening]],
+  [[:afternoon], [:morning, :evening]],
+  [[:evening], [:morning, :afternoon]],
+  [[:morning], [:afternoon], [:evening]],
+]
 
 // What a market is expected to have until its own shifts say otherwise.
 const usual_boost = market_boosts.sum() / F64(market_boosts.size)
@@ -24,7 +36,14 @@ const prior_sign_ups = 2.0
 const prior_judged_lines = 10.0
 
 // A shift at a spot. One with no `sign_ups` wears the spot, but says nothing about its worth.
-pub data Visit { starts: Moment, is_market_day: Bool, sign_ups: u16?, kept: u16 = 0, lost: u16 = 0 }
+pub data Visit {
+  starts: Moment,
+  shift: Shift,
+  is_market_day: Bool,
+  sign_ups: u16?,
+  kept: u16 = 0,
+  lost: u16 = 0,
+}
 
 // What to expect of a spot that has no history, on an ordinary day.
 pub data Prior { sign_ups: F64, retention: F64 }
@@ -83,7 +102,13 @@ pub fn Estimate.rounded(self) -> Estimate {
 fn to_hundredths(value: F64) -> F64 { (value * 100.0).round() / 100.0 }
 
 // Estimates a shift that begins at `starts`, from the visits before it, oldest first.
-pub fn estimate(visits: [Visit], prior: Prior, starts: Moment, is_market_day: Bool) -> Estimate {
+pub fn estimate(
+  visits: [Visit],
+  prior: Prior,
+  starts: Moment,
+  shift: Shift,
+  is_market_day: Bool,
+) -> Estimate {
   // Retention is the share of judged lines that were kept, leaning on the area's.
   claim identical(
     result.retention,
@@ -91,11 +116,16 @@ pub fn estimate(visits: [Visit], prior: Prior, starts: Moment, is_market_day: Bo
       / (F64(kept_in(visits) + lost_in(visits)) + prior_judged_lines),
   )
 
+  candidates = groupings.map(grouping => grouping.map(shifts => Group.of(shifts, visits, prior)))
   var fits = List<Fit>()
   for days in recovery_days {
     for wear in wear_per_shift {
       replayed = replay(visits, wear, days, starts)
-      for boost in market_boosts { fits.push(replayed.fit(prior, days, boost, is_market_day)) }
+      for boost in market_boosts {
+        for groups in candidates {
+          fits.push(replayed.fit(groups, days, boost, shift, is_market_day))
+        }
+      }
     }
   }
 
@@ -120,12 +150,11 @@ fn retention_of(visits: [Visit], prior: Prior) -> F64 {
 }
 
 // A spot's history under one guess at its wear and recovery time. An exposure is the sum of the
-// reported shifts' freshness.
+// reported visits' freshness, and there's one for each shift.
 type Replay {
   freshness: F64 = 1.0,
-  ordinary_exposure: F64 = 0.0,
-  market_exposure: F64 = 0.0,
-  sign_ups: F64 = 0.0,
+  ordinary_exposure: [F64; 3] = [0.0; 3],
+  market_exposure: [F64; 3] = [0.0; 3],
   market_sign_ups: F64 = 0.0,
   log_freshness: F64 = 0.0,  // summed over every sign-up
 }
@@ -134,7 +163,9 @@ fn replay(visits: [Visit], wear: F64, days: F64, until: Moment) -> Replay {
   recovery_per_second = F64(10).ln() / (days * 86_400.0)
   var replayed = Replay {}
   for at, visit in visits {
-    if visit.sign_ups is some(count) { replayed.observe(F64(count), visit.is_market_day) }
+    if visit.sign_ups is some(count) {
+      replayed.observe(F64(count), visit.shift, visit.is_market_day)
+    }
 
     rest = (visits.get(at + 1)?.starts else until) - visit.starts
     used_up = 1.0 - replayed.freshness * (1.0 - wear)
@@ -144,15 +175,27 @@ fn replay(visits: [Visit], wear: F64, days: F64, until: Moment) -> Replay {
   replayed
 }
 
-fn Replay.observe(edit self, sign_ups: F64, is_market_day: Bool) {
-  @sign_ups += sign_ups
+fn Replay.observe(edit self, sign_ups: F64, shift: Shift, is_market_day: Bool) {
   @log_freshness += sign_ups * @freshness.ln()
   if is_market_day {
     @market_sign_ups += sign_ups
-    @market_exposure += @freshness
+    @market_exposure[Int(shift)] += @freshness
   } else {
-    @ordinary_exposure += @freshness
+    @ordinary_exposure[Int(shift)] += @freshness
   }
+}
+
+// Shifts that share a rate. That has a gamma prior, so it needn't be searched for. These are the
+// parts of its posterior that don't depend on wear or market days.
+data Group { shifts: List<Shift>, shape: F64, prior_exposure: F64, log_scale: F64 }
+
+fn Group.of(shifts: List<Shift>, visits: [Visit], prior: Prior) -> Group {
+  sign_ups =
+    visits.sum(visit => if shifts.has(visit.shift) { Int(visit.sign_ups else 0) } else { 0 })
+  shape = prior_sign_ups + F64(sign_ups)
+  prior_exposure = prior_sign_ups / prior.sign_ups
+  log_scale = shape.ln_gamma() - prior_sign_ups.ln_gamma() + prior_sign_ups * prior_exposure.ln()
+  Group { shifts, shape, prior_exposure, log_scale }
 }
 
 // What one combination predicts, and how well it explains the reports.
@@ -165,14 +208,28 @@ data Fit {
   boost: F64,
 }
 
-// The rate when fresh has a gamma prior, so it needn't be searched for. Terms that are the same for
-// every combination are left out of the likelihood.
-fn Replay.fit(self, prior: Prior, days: F64, boost: F64, is_market_day: Bool) -> Fit {
-  shape = prior_sign_ups + @sign_ups
-  exposure = prior_sign_ups / prior.sign_ups + @ordinary_exposure + boost * @market_exposure
-  fresh_sign_ups = shape / exposure
+// Terms that are the same for every combination are left out of the likelihood.
+fn Replay.fit(
+  self,
+  groups: [Group],
+  days: F64,
+  boost: F64,
+  asked: Shift,
+  is_market_day: Bool,
+) -> Fit {
+  var log_likelihood = @log_freshness + @market_sign_ups * boost.ln(), fresh_sign_ups = 0.0
+  for group in groups {
+    var exposure = group.prior_exposure
+    for shift in group.shifts {
+      exposure += @ordinary_exposure[Int(shift)] + boost * @market_exposure[Int(shift)]
+    }
+
+    log_likelihood += group.log_scale - group.shape * exposure.ln()
+    if group.shifts.has(asked) { fresh_sign_ups = group.shape / exposure }
+  }
+
   Fit {
-    log_likelihood: @log_freshness + @market_sign_ups * boost.ln() - shape * exposure.ln(),
+    log_likelihood,
     fresh_sign_ups,
     expected_sign_ups: fresh_sign_ups * @freshness * (if is_market_day { boost } else { 1.0 }),
     freshness: @freshness,
@@ -203,18 +260,21 @@ spec fn have_same_verdicts(a: [Visit], b: [Visit]) -> Bool {
     and every at in 0..a.size { a[at].kept == b[at].kept and a[at].lost == b[at].lost }
 }
 
-// However many lines are pending, a spot's retention is the same.
+// However many lines are pending, and whichever shift is asked about, a spot's retention is the
+// same.
 pub proof fn retention_ignores_pending(
   a: [Visit],
   b: [Visit],
   prior: Prior,
   starts: Moment,
+  shift: Shift,
+  other_shift: Shift,
   is_market_day: Bool,
 ) {
   require have_same_verdicts(a, b)
   claim identical(
-    estimate(a, prior, starts, is_market_day).retention,
-    estimate(b, prior, starts, is_market_day).retention,
+    estimate(a, prior, starts, shift, is_market_day).retention,
+    estimate(b, prior, starts, other_shift, is_market_day).retention,
   )
 }
 

@@ -5,7 +5,7 @@ const usual = Prior { sign_ups: 10.0, retention: 0.5 }
 fn on_day(day: Int) -> Moment { Moment.epoch() + 24h * day }
 
 fn visit(day: Int, sign_ups: u16?, is_market_day: Bool = false) -> Visit {
-  Visit { starts: on_day(day), is_market_day, sign_ups }
+  Visit { starts: on_day(day), shift: :morning, is_market_day, sign_ups }
 }
 
 // Six rounds of a week's work and then a longer and longer rest, at a spot that brings 40 when
@@ -28,13 +28,13 @@ fn worked_in_bursts(regained_nightly: F64) -> List<Visit> {
 }
 
 test "a spot with no history is fresh, and worth its area's average" {
-  shown = estimate([], usual, on_day(0), false)
+  shown = estimate([], usual, on_day(0), :morning, false)
   expect (shown.worth - 5.0).abs() < 1e-9 and (shown.freshness - 1.0).abs() < 1e-9
 }
 
 test "it finds a spot's worth and recovery time, for a quick spot and a slow one" {
   (nightly, true_days) = each((0.4, 4.5), (0.2, 10.3), (0.08, 27.6))
-  shown = estimate(worked_in_bursts(nightly), usual, on_day(200), false)
+  shown = estimate(worked_in_bursts(nightly), usual, on_day(200), :morning, false)
   expect 17.0 < shown.worth < 23.0
   expect true_days / 1.5 < shown.recovery_days < true_days * 1.5
 }
@@ -44,7 +44,7 @@ test "a spot that's worked daily fades, and rest brings it back" {
   last_day = 68
   expect visits.last()?.starts == on_day(last_day)
   [tired, resting, rested] = [1, 10, 60].map(
-    days => estimate(visits, usual, on_day(last_day + days), false)
+    days => estimate(visits, usual, on_day(last_day + days), :morning, false)
   ) else panic("there are three")
   expect tired.expected_customers < 0.4 * tired.worth
   expect tired.expected_customers < resting.expected_customers < rested.expected_customers
@@ -54,15 +54,15 @@ test "a spot that's worked daily fades, and rest brings it back" {
 test "market days are expected to be busy, and don't inflate ordinary ones" {
   visits =
     List.filled_by(40, i => if i % 4 == 0 { visit(10 * i, 30, true) } else { visit(10 * i, 10) })
-  expect 14.0 < estimate(visits, usual, on_day(500), true).expected_customers < 16.5
-  expect 4.5 < estimate(visits, usual, on_day(500), false).expected_customers < 5.5
+  expect 14.0 < estimate(visits, usual, on_day(500), :morning, true).expected_customers < 16.5
+  expect 4.5 < estimate(visits, usual, on_day(500), :morning, false).expected_customers < 5.5
 }
 
 test "it finds how much busier a market day is, and expects that much more of the next" {
   busy = each(10, 20, 50)
   visits =
     List.filled_by(40, i => visit(100 * i, if i % 4 == 0 { u16(busy) } else { 10 }, i % 4 == 0))
-  shown = estimate(visits, usual, on_day(5_000), true)
+  shown = estimate(visits, usual, on_day(5_000), :morning, true)
   expect (shown.market_boost - F64(busy) / 10.0).abs() < 0.1
   expect (shown.expected_customers - shown.worth * shown.market_boost).abs() < 0.1
 }
@@ -70,10 +70,10 @@ test "it finds how much busier a market day is, and expects that much more of th
 test "a new market isn't expected to outdo the known ones, nor a new stop to match them" {
   markets = List.filled(5, List.filled_by(12, i => visit(28 * i, 30, true)))
   prior = Prior.of(markets)
-  known = estimate(markets[0], prior, on_day(336), true).expected_customers
+  known = estimate(markets[0], prior, on_day(336), :morning, true).expected_customers
   expect 14.0 < known < 16.0
-  expect estimate([], prior, on_day(336), true).expected_customers < 1.1 * known
-  expect estimate([], prior, on_day(336), false).expected_customers < 0.5 * known
+  expect estimate([], prior, on_day(336), :morning, true).expected_customers < 1.1 * known
+  expect estimate([], prior, on_day(336), :morning, false).expected_customers < 0.5 * known
 }
 
 test "a rest of the recovery time brings back nine tenths of what was used up" {
@@ -81,20 +81,20 @@ test "a rest of the recovery time brings back nine tenths of what was used up" {
 }
 
 test "with no history, the recovery time is in the middle of the candidates" {
-  expect 7.0 < estimate([], usual, on_day(0), false).recovery_days < 14.0
+  expect 7.0 < estimate([], usual, on_day(0), :morning, false).recovery_days < 14.0
 }
 
 test "fewer lines that last beat more that lapse" {
   loyal = List.filled_by(5, i => Visit { ..visit(10 * i, 10), kept: 9, lost: 1 })
   fickle = List.filled_by(5, i => Visit { ..visit(10 * i, 30), kept: 3, lost: 27 })
-  expect estimate(loyal, usual, on_day(90), false).worth
-    > 2.0 * estimate(fickle, usual, on_day(90), false).worth
+  expect estimate(loyal, usual, on_day(90), :morning, false).worth
+    > 2.0 * estimate(fickle, usual, on_day(90), :morning, false).worth
 }
 
 test "an unreported shift wears a spot, but doesn't count as a bad day" {
-  shown = estimate([visit(0, none)], usual, on_day(1), false)
+  shown = estimate([visit(0, none)], usual, on_day(1), :morning, false)
   expect shown.freshness < 0.9 and (shown.worth - 5.0).abs() < 1e-9
-  expect estimate([visit(0, 0)], usual, on_day(1), false).worth < 1.0
+  expect estimate([visit(0, 0)], usual, on_day(1), :morning, false).worth < 1.0
 }
 
 test "an area's averages count its reported shifts and its judged lines" {
@@ -108,7 +108,7 @@ test "an area's averages count its reported shifts and its judged lines" {
 
 test "a spot's retention counts its area's as ten judged lines" {
   visits = [Visit { ..visit(0, 100), kept: 25, lost: 5 }]
-  expect estimate(visits, usual, on_day(50), false).retention == 0.75
+  expect estimate(visits, usual, on_day(50), :morning, false).retention == 0.75
 }
 
 test "each figure is rounded to two places, and keeps its name" {
@@ -132,7 +132,15 @@ test "each figure is rounded to two places, and keeps its name" {
 }
 
 type Count = u16 where it <= 1_000
-data Step { rest_in_shifts: u8, is_market_day: Bool, kept: Count, lost: Count, pending: Count }
+
+data Step {
+  rest_in_shifts: u8,
+  shift: Shift,
+  is_market_day: Bool,
+  kept: Count,
+  lost: Count,
+  pending: Count,
+}
 
 fn history(steps: [Step], has_pending: Bool) -> List<Visit> {
   var starts = Moment.epoch(), visits = List<Visit>()
@@ -141,6 +149,7 @@ fn history(steps: [Step], has_pending: Bool) -> List<Visit> {
     sign_ups = step.kept + step.lost + (if has_pending { step.pending } else { 0 })
     visits.push(Visit {
       starts,
+      shift: step.shift,
       is_market_day: step.is_market_day,
       sign_ups,
       kept: step.kept,
@@ -151,8 +160,14 @@ fn history(steps: [Step], has_pending: Bool) -> List<Visit> {
   visits
 }
 
-fn estimate_next(visits: List<Visit>) -> Estimate {
-  estimate(visits, Prior.of([visits]), (visits.last()?.starts else Moment.epoch()) + 4h, true)
+fn estimate_next(visits: List<Visit>, shift: Shift = :morning) -> Estimate {
+  estimate(
+    visits,
+    Prior.of([visits]),
+    (visits.last()?.starts else Moment.epoch()) + 4h,
+    shift,
+    true,
+  )
 }
 
 test "pending lines never move a spot's retention" (steps: List<Step>) {
@@ -160,11 +175,21 @@ test "pending lines never move a spot's retention" (steps: List<Step>) {
     == estimate_next(history(steps, false)).retention
 }
 
-test "any history gives sensible numbers" (steps: List<Step>) {
-  shown = estimate_next(history(steps, true))
+test "any history gives sensible numbers" (steps: List<Step>, shift: Shift) {
+  shown = estimate_next(history(steps, true), shift)
   expect 0.0 < shown.retention < 1.0 and 0.0 < shown.freshness < 1.000_001
   expect 0.0 < shown.worth < 1e6 and 0.0 < shown.expected_customers < 1e6
   expect 1.99 < shown.recovery_days < 56.01 and 0.99 < shown.market_boost < 5.01
+}
+
+test "a spot has one crowd, retention, recovery time and boost for all of its shifts" (
+  steps: List<Step>,
+  shift: Shift,
+) {
+  (morning, other) =
+    (estimate_next(history(steps, true)), estimate_next(history(steps, true), shift))
+  expect other
+    == Estimate { ..morning, expected_customers: other.expected_customers, worth: other.worth }
 }
 
 // Every area begins as if it had had one ordinary shift, with ten sign-ups.
@@ -176,13 +201,75 @@ test "on the days that its area was worked, a new spot is expected to bring what
   var expected = 0.0, brought = 0.0
   for visits in histories + [[visit(0, 10)]] {
     for past in visits {
-      shown = estimate([], prior, past.starts, past.is_market_day)
+      shown = estimate([], prior, past.starts, past.shift, past.is_market_day)
       expected += shown.expected_customers / shown.retention
       brought += F64(past.sign_ups else panic("each step is reported"))
     }
   }
 
   expect (expected - brought).abs() < 1e-6
+}
+
+// ## A spot's shifts
+
+fn visit_in(shift: Shift, day: Int, sign_ups: u16?, is_market_day: Bool = false) -> Visit {
+  Visit { starts: on_day(day) + 4h * Int(shift), shift, is_market_day, sign_ups }
+}
+
+fn rested(visits: List<Visit>, shift: Shift) -> Estimate {
+  estimate(visits, usual, on_day(5_000), shift, false)
+}
+
+fn is_within_a_quarter(shown: F64, truth: F64) -> Bool { (shown - truth).abs() <= truth / 4.0 }
+
+test "it finds each shift's worth, whichever are the busy ones" {
+  rates: [u16; 3] = [each(5, 30), each(5, 30), each(5, 30)]
+  visits = List.filled_by(18, i => visit_in(Shift.all[i % 3], 28 * i, rates[i % 3]))
+  for shift in Shift.all {
+    expect is_within_a_quarter(rested(visits, shift).worth, F64(rates[Int(shift)]) / 2.0)
+  }
+}
+
+test "a shift with no reports leans on both the spot's other shifts and its area" {
+  (shift, sign_ups) = (each(Shift.afternoon, Shift.evening), u16(each(0, 40)))
+  visits = List.filled_by(6, i => visit_in(:morning, 28 * i, sign_ups))
+  (area, own) = (5.0, rested(visits, :morning).worth)
+  expect 0.25 < (rested(visits, shift).worth - area) / (own - area) < 0.75
+}
+
+// The spot is never worn, and each quiet evening comes just after a busy morning.
+test "a quiet shift isn't mistaken for wear" {
+  var visits = List<Visit>()
+  for week in 0..8 {
+    visits.push(visit_in(:morning, 7 * week, 30))
+    visits.push(visit_in(:evening, 7 * week, 5))
+    visits.push(visit_in(:morning, 7 * week + 1, 30))
+  }
+
+  next_morning = estimate(visits, usual, on_day(51), :morning, false)
+  expect next_morning.freshness > 0.9 and next_morning.expected_customers > 13.0
+  expect is_within_a_quarter(rested(visits, :evening).worth, 2.5)
+}
+
+// Its shifts are alike, but its mornings are mostly worked on market days, and its evenings never.
+test "a market day isn't mistaken for a busy shift" {
+  visits = List.filled_by(24, i => match i % 6 {
+    0 => visit_in(:morning, 28 * i, 10)
+    1..=3 => visit_in(:morning, 28 * i, 30, is_market_day: true)
+    else => visit_in(:evening, 28 * i, 10)
+  })
+
+  for shift in [Shift.morning, Shift.evening] {
+    expect is_within_a_quarter(rested(visits, shift).worth, 5.0)
+  }
+
+  expect 2.5 < rested(visits, :morning).market_boost < 3.5
+}
+
+test "a morning's work wears the evening" {
+  evening = on_day(0) + 8h
+  expect estimate([visit_in(:morning, 0, none)], usual, evening, :evening, false).expected_customers
+    < 0.9 * estimate([], usual, evening, :evening, false).expected_customers
 }
 
 // ## A season in a made-up town
@@ -235,8 +322,13 @@ fn run_season(seed: u64, strategy: Strategy) -> Int {
     scores = List.filled_by(corners.size, at => match strategy {
       // Every strategy begins by trying each corner three times.
       _ if day < 12 or strategy == :in_turn => if at / 3 == day % 4 { 1.0 } else { 0.0 }
-      :by_estimate =>
-        estimate(known[at], prior, on_day(day), corners[at].has_market(day)).expected_customers
+      :by_estimate => estimate(
+        known[at],
+        prior,
+        on_day(day),
+        :morning,
+        corners[at].has_market(day),
+      ).expected_customers
       :knowing_the_truth => corners[at].sign_ups_on(day) * corners[at].retention
       else => F64(known[at].sum(past => Int(past.sign_ups else 0))) / F64(known[at].size)
     })

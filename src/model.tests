@@ -5,6 +5,7 @@ import json { Json }
 import random
 import time { Date }
 import server/scenarios { kill, Reply, start, TestClient, wait }
+import ./calendar { Shift }
 import ./estimate { Estimate, Prior, Visit }
 import ./scenes {
   add_spot, hire, Hired, log_in, numbers, post_report, post_results, refusal, set_shifts,
@@ -315,6 +316,7 @@ fn Model.visits(self, place: Int, shift: Int) -> List<Visit> {
   earlier.sorted_by(work => (work.day, work.shift)).map(work => {
     wear = Visit {
       starts: start_of(work.day, work.shift),
+      shift: Shift.all[work.shift],
       is_market_day: work.day % @places[place].cycle == 0,
       sign_ups: none,
     }
@@ -338,8 +340,13 @@ fn Model.ranking(self, area: Str, shift: Int) -> List<(Int, Listing)> {
   prior = Prior.of(places.map(place => @visits(place, shift)))
   listings = places.map(place => {
     is_market_day = @today() % @places[place].cycle == 0
-    exact =
-      estimate.estimate(@visits(place, shift), prior, start_of(@today(), shift), is_market_day)
+    exact = estimate.estimate(
+      @visits(place, shift),
+      prior,
+      start_of(@today(), shift),
+      Shift.all[shift],
+      is_market_day,
+    )
     (
       place,
       Listing {
