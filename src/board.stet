@@ -131,13 +131,15 @@ fn history(state: State, spot_id: Str, spot: Spot, slot: Slot, now: Moment) -> L
 
   var visits = List<Visit>()
   latest = state.pitches.all_with_key(it => it.spot, spot_id).reversed()
-  for row in latest.limit(remembered_shifts + warm_up_shifts) {
+  for newer_claims, row in latest.limit(remembered_shifts + warm_up_shifts) {
     pitch = row.value()
     starts = pitch.slot.starts()
     if starts >= slot.starts() { continue }
 
-    // Until a shift has ended, its report may be only part of the count.
-    is_evidence = pitch.is_reported and now >= pitch.slot.ends() and visits.size < remembered_shifts
+    // Until a shift has ended, its report may be only part of the count. Claims for later shifts
+    // count toward the cut too, so that it's in the same place for all of today's.
+    is_evidence =
+      pitch.is_reported and now >= pitch.slot.ends() and newer_claims < remembered_shifts
     var visit = Visit {
       starts,
       shift: pitch.slot.shift,

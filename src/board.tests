@@ -277,6 +277,17 @@ test "a long history is cut, and a shift under way isn't evidence yet" {
   expect visits[358].sign_ups == 5 and visits[359].sign_ups is none
 }
 
+test "each of today's shifts has the same evidence, whichever of them are claimed" {
+  earlier = List.filled_by(500, day_number => pitch_in(slot_on(day_number), 5))
+  pitches = earlier + [pitch_in(slot_on(500, each(Shift.all)), none)]
+  [morning, afternoon, evening] = Shift.all.map(shift => {
+    history_after(pitches, slot_on(500, shift), now: slot_on(500).starts())
+      .filter(visit => visit.sign_ups is not none)
+  }) else panic("there are three")
+
+  expect morning.size == 299 and afternoon == morning and evening == morning
+}
+
 test "a partly judged pitch's pending lines aren't lost" {
   (kept, lost) = (each(0, 3), each(0, 2))
   expect history_after([pitch_in(slot_on(1), 10, kept, lost)], slot_on(50)) == [
