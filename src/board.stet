@@ -5,7 +5,7 @@ import server/http { Request, SignedIn, Staff }
 import server/verbs { Verbs }
 import ./access { Viewer }
 import ./calendar { is_market_day, Shift, Slot }
-import ./estimate { Estimate, Prior, Visit }
+import ./estimate { Estimate, Visit }
 import ./geography { Area }
 import ./placement { Situation }
 import ./state { database, Pitch, Spot, State }
@@ -69,7 +69,7 @@ fn rank(
 
   spots = state.spots.all_with_key(it => it.area, area).to_list()
   histories = spots.map(((id, spot)) => history(state, id, spot, slot, now))
-  prior = Prior.of(histories)
+  priors = estimate.priors_of(histories, spots.map(((_, spot)) => not spot.market_days.is_empty()))
 
   var listings = List<Listing>()
   for at, (id, spot) in spots {
@@ -84,7 +84,7 @@ fn rank(
       longitude: spot.position.longitude(),
       is_untried: state.is_untried(id),
       is_market_day: has_market,
-      estimate: estimate.estimate(histories[at], prior, slot.starts(), slot.shift, has_market),
+      estimate: estimate.estimate(histories[at], priors[at], slot.starts(), slot.shift, has_market),
     })
   }
 

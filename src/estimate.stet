@@ -9,6 +9,7 @@
 // below, and average their answers by how well each explains the reports. Sign-ups are known the
 // same day, so wear shows weeks before results do. The share of lines that last is estimated
 // separately.
+import arrays
 import ./calendar { Shift }
 
 const wear_per_shift = [0.02, 0.1, 0.2, 0.35, 0.5]
@@ -18,8 +19,9 @@ const recovery_days = [2.0, 4.0, 7.0, 14.0, 28.0, 56.0]
 
 const market_boosts = [1.0, 1.5, 2.0, 3.0, 5.0]
 
-// The shifts in a group share a rate. So those that look alike pool their reports, and one with no
-// reports leans partly on the spot's other shifts, and partly on its area.
+// The shifts in a group share a rate, which each multiplies by its usual busyness. So those that
+// look alike pool their reports, and one with no reports leans partly on the spot's other shifts,
+// and partly on its area.
 const groupings: List<List<List<Shift>>> = [
   [[:morning, :afternoon, :evening]],
   [[:morning], [:afternoon, :evening]],
@@ -45,12 +47,70 @@ pub data Visit {
   lost: u16 = 0,
 }
 
-// What to expect of a spot that has no history, on an ordinary day.
-pub data Prior { sign_ups: F64, retention: F64 }
+// A shift on a market day counts as several ordinary ones, since an estimate adds the boost back.
+fn Visit.ordinary_shifts(self) -> F64 {
+  if @is_market_day { usual_boost } else { 1.0 }
+}
 
-// Returns an area's averages, which begin at ten sign-ups a shift, half of which last. A shift
-// on a market day counts as several ordinary ones, since an estimate adds the boost back.
-pub fn Prior.of(histories: [List<Visit>]) -> Prior {
+// What to expect of a spot that has no history, on an ordinary day. `busyness` multiplies
+// `sign_ups` in each shift.
+pub data Prior { sign_ups: F64, retention: F64, busyness: [F64; 3] = [1.0; 3] }
+
+// Returns a prior for each of an area's spots. Those that have market days tend to be busy at other
+// hours than those that don't, so each kind has its own busyness.
+pub fn priors_of(histories: [List<Visit>], are_markets: [Bool]) -> List<Prior> {
+  require are_markets.size == histories.size
+
+  at_markets = usual_busyness(histories, at => are_markets[at])
+  elsewhere = usual_busyness(histories, at => not are_markets[at])
+  patterns = are_markets.map(is_market => if is_market { at_markets } else { elsewhere })
+  area = Prior.of(histories, patterns)
+  patterns.map(busyness => Prior { ..area, busyness })
+}
+
+// Each shift begins as if it had brought this many, and so had the day's average shift.
+const even_sign_ups = 10.0
+
+// This much of a day is always taken to be even. So even if a shift is dead at a thousand spots, a
+// few reports can show that it's busy at one.
+const even_share = 0.2
+
+// A spot's shifts are compared only with each other, and each spot counts once however often it's
+// worked. Otherwise a shift would look busy just because it's the one that a good spot is worked
+// in.
+fn usual_busyness(histories: [List<Visit>], is_included: fn(Int) -> Bool) -> [F64; 3] {
+  var brought = [even_sign_ups; 3], if_alike = [even_sign_ups; 3]
+  for at, visits in histories {
+    if not is_included(at) { continue }
+    averages = shift_averages(visits)
+    if averages.size < 2 { continue }
+    for (shift, sign_ups) in averages {
+      brought[Int(shift)] += sign_ups
+      if_alike[Int(shift)] += averages.sum(((_, other)) => other) / F64(averages.size)
+    }
+  }
+
+  arrays.map([0, 1, 2], shift => even_share + (1.0 - even_share) * brought[shift] / if_alike[shift])
+}
+
+// A spot's sign-ups on an ordinary day, in each shift that has reports.
+fn shift_averages(visits: [Visit]) -> List<(Shift, F64)> {
+  var sign_ups = [0.0; 3], shifts = [0.0; 3]
+  for visit in visits {
+    if visit.sign_ups is some(count) {
+      sign_ups[Int(visit.shift)] += F64(count)
+      shifts[Int(visit.shift)] += visit.ordinary_shifts()
+    }
+  }
+
+  Shift.all
+    .filter(shift => shifts[Int(shift)] > 0.0)
+    .map(shift => (shift, sign_ups[Int(shift)] / shifts[Int(shift)]))
+}
+
+// Returns an area's averages, which begin at ten sign-ups a shift, half of which last. Each spot's
+// busyness is taken out, since an estimate adds that back too.
+fn Prior.of(histories: [List<Visit>], busyness: [[F64; 3]]) -> Prior {
   // Retention is the share of judged lines that were kept.
   spec all_kept = 1 + histories.sum(visits => kept_in(visits))
   spec all_lost = 1 + histories.sum(visits => lost_in(visits))
@@ -69,7 +129,7 @@ pub fn Prior.of(histories: [List<Visit>]) -> Prior {
       kept += visit.kept
       lost += visit.lost
       if visit.sign_ups is some(count) {
-        shifts += if visit.is_market_day { usual_boost } else { 1.0 }
+        shifts += visit.ordinary_shifts() * busyness[done][Int(visit.shift)]
         sign_ups += count
       }
     }
@@ -187,7 +247,13 @@ fn Replay.observe(edit self, sign_ups: F64, shift: Shift, is_market_day: Bool) {
 
 // Shifts that share a rate. That has a gamma prior, so it needn't be searched for. These are the
 // parts of its posterior that don't depend on wear or market days.
-data Group { shifts: List<Shift>, shape: F64, prior_exposure: F64, log_scale: F64 }
+data Group {
+  shifts: List<Shift>,
+  busyness: [F64; 3],
+  shape: F64,
+  prior_exposure: F64,
+  log_scale: F64,
+}
 
 fn Group.of(shifts: List<Shift>, visits: [Visit], prior: Prior) -> Group {
   sign_ups =
@@ -195,7 +261,7 @@ fn Group.of(shifts: List<Shift>, visits: [Visit], prior: Prior) -> Group {
   shape = prior_sign_ups + F64(sign_ups)
   prior_exposure = prior_sign_ups / prior.sign_ups
   log_scale = shape.ln_gamma() - prior_sign_ups.ln_gamma() + prior_sign_ups * prior_exposure.ln()
-  Group { shifts, shape, prior_exposure, log_scale }
+  Group { shifts, busyness: prior.busyness, shape, prior_exposure, log_scale }
 }
 
 // What one combination predicts, and how well it explains the reports.
@@ -221,11 +287,14 @@ fn Replay.fit(
   for group in groups {
     var exposure = group.prior_exposure
     for shift in group.shifts {
-      exposure += @ordinary_exposure[Int(shift)] + boost * @market_exposure[Int(shift)]
+      at = Int(shift)
+      exposure += group.busyness[at] * (@ordinary_exposure[at] + boost * @market_exposure[at])
     }
 
     log_likelihood += group.log_scale - group.shape * exposure.ln()
-    if group.shifts.has(asked) { fresh_sign_ups = group.shape / exposure }
+    if group.shifts.has(asked) {
+      fresh_sign_ups = group.busyness[Int(asked)] * group.shape / exposure
+    }
   }
 
   Fit {
@@ -279,7 +348,10 @@ pub proof fn retention_ignores_pending(
 }
 
 // So is its area's.
-pub proof fn prior_ignores_pending(a: [List<Visit>], b: [List<Visit>]) {
-  require a.size == b.size, every at in 0..a.size { have_same_verdicts(a[at], b[at]) }
-  claim identical(Prior.of(a).retention, Prior.of(b).retention)
+pub proof fn prior_ignores_pending(a: [List<Visit>], b: [List<Visit>], are_markets: [Bool]) {
+  require a.size == b.size == are_markets.size,
+    every at in 0..a.size { have_same_verdicts(a[at], b[at]) }
+  claim every at in 0..a.size {
+    identical(priors_of(a, are_markets)[at].retention, priors_of(b, are_markets)[at].retention)
+  }
 }

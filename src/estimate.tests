@@ -8,6 +8,11 @@ fn visit(day: Int, sign_ups: u16?, is_market_day: Bool = false) -> Visit {
   Visit { starts: on_day(day), shift: :morning, is_market_day, sign_ups }
 }
 
+// The prior for a new spot, in an area whose spots are all of its kind.
+fn prior_beside(histories: List<List<Visit>>) -> Prior {
+  priors_of([List<Visit>()] + histories, List.filled(1 + histories.size, false))[0]
+}
+
 // Six rounds of a week's work and then a longer and longer rest, at a spot that brings 40 when
 // fresh. Each shift takes a quarter of the crowd, and a share of the gap closes every night.
 fn worked_in_bursts(regained_nightly: F64) -> List<Visit> {
@@ -69,7 +74,7 @@ test "it finds how much busier a market day is, and expects that much more of th
 
 test "a new market isn't expected to outdo the known ones, nor a new stop to match them" {
   markets = List.filled(5, List.filled_by(12, i => visit(28 * i, 30, true)))
-  prior = Prior.of(markets)
+  prior = prior_beside(markets)
   known = estimate(markets[0], prior, on_day(336), :morning, true).expected_customers
   expect 14.0 < known < 16.0
   expect estimate([], prior, on_day(336), :morning, true).expected_customers < 1.1 * known
@@ -98,12 +103,12 @@ test "an unreported shift wears a spot, but doesn't count as a bad day" {
 }
 
 test "an area's averages count its reported shifts and its judged lines" {
-  expect Prior.of([]) == usual
+  expect prior_beside([]) == usual
   histories: List<List<Visit>> = [
     [Visit { ..visit(0, 30), kept: 10, lost: 2 }, visit(1, none)],
     [visit(0, 0), Visit { ..visit(1, 20), kept: 1, lost: 1 }],
   ]
-  expect Prior.of(histories) == Prior { sign_ups: 15.0, retention: 0.75 }
+  expect prior_beside(histories) == Prior { sign_ups: 15.0, retention: 0.75 }
 }
 
 test "a spot's retention counts its area's as ten judged lines" {
@@ -163,7 +168,7 @@ fn history(steps: [Step], has_pending: Bool) -> List<Visit> {
 fn estimate_next(visits: List<Visit>, shift: Shift = :morning) -> Estimate {
   estimate(
     visits,
-    Prior.of([visits]),
+    prior_beside([visits]),
     (visits.last()?.starts else Moment.epoch()) + 4h,
     shift,
     true,
@@ -193,15 +198,15 @@ test "a spot has one crowd, retention, recovery time and boost for all of its sh
 }
 
 // Every area begins as if it had had one ordinary shift, with ten sign-ups.
-test "on the days that its area was worked, a new spot is expected to bring what they did" (
-  spots: List<List<Step>>,
+test "in the shifts that its area was worked, new spots are expected to bring what they did" (
+  spots: List<(List<Step>, Bool)>,
 ) {
-  histories = spots.map(steps => history(steps, true))
-  prior = Prior.of(histories)
-  var expected = 0.0, brought = 0.0
-  for visits in histories + [[visit(0, 10)]] {
+  histories = spots.map(((steps, _)) => history(steps, true))
+  priors = priors_of(histories, spots.map(((_, is_market)) => is_market))
+  var expected = priors.first()?.sign_ups else 10.0, brought = 10.0
+  for at, visits in histories {
     for past in visits {
-      shown = estimate([], prior, past.starts, past.shift, past.is_market_day)
+      shown = estimate([], priors[at], past.starts, past.shift, past.is_market_day)
       expected += shown.expected_customers / shown.retention
       brought += F64(past.sign_ups else panic("each step is reported"))
     }
@@ -237,6 +242,41 @@ test "a shift with no reports leans on both the spot's other shifts and its area
   expect 0.25 < (rested(visits, shift).worth - area) / (own - area) < 0.75
 }
 
+fn worked_all_day(rates: [u16; 3]) -> List<Visit> {
+  List.filled_by(9, i => visit_in(Shift.all[i % 3], 28 * i, rates[i % 3]))
+}
+
+test "a new spot is expected to be busy when its area's spots of the same kind are" {
+  histories: List<List<Visit>> = [[], []]
+    + List.filled(5, worked_all_day([30, 20, 5]))
+    + List.filled(5, worked_all_day([5, 10, 30]))
+  priors = priors_of(histories, [true, false] + List.filled(5, true) + List.filled(5, false))
+  market = Shift.all.map(shift => estimate([], priors[0], on_day(500), shift, false).worth)
+  stop = Shift.all.map(shift => estimate([], priors[1], on_day(500), shift, false).worth)
+  expect market[0] > market[1] > market[2] > 2.5 and 2.5 < stop[0] < stop[1] < stop[2]
+}
+
+test "a spot's own reports outweigh its area's busy shifts" {
+  own = worked_all_day([5, 20, 30])
+  prior = prior_beside([own] + List.filled(20, worked_all_day([30, 20, 5])))
+  for (shift, truth) in [(Shift.morning, 2.5), (Shift.afternoon, 10.0), (Shift.evening, 15.0)] {
+    expect is_within_a_quarter(estimate(own, prior, on_day(500), shift, false).worth, truth)
+  }
+}
+
+test "a night market isn't written off, however many others are dead at night" {
+  own = worked_all_day([5, 5, 30])
+  prior = prior_beside([own] + List.filled(999, worked_all_day([30, 20, 0])))
+  expect is_within_a_quarter(estimate(own, prior, on_day(500), :evening, false).worth, 15.0)
+  expect estimate([], prior, on_day(500), :evening, false).worth > 1.0
+}
+
+test "a shift doesn't look busy just because it's when the best spot is worked" {
+  best = List.filled_by(20, i => visit_in(:morning, 28 * i, 40)) + [visit_in(:evening, 600, none)]
+  poor = List.filled_by(20, i => visit_in(:evening, 28 * i, 4))
+  expect prior_beside([best, poor]).busyness == [1.0; 3]
+}
+
 // The spot is never worn, and each quiet evening comes just after a busy morning.
 test "a quiet shift isn't mistaken for wear" {
   var visits = List<Visit>()
@@ -249,6 +289,23 @@ test "a quiet shift isn't mistaken for wear" {
   next_morning = estimate(visits, usual, on_day(51), :morning, false)
   expect next_morning.freshness > 0.9 and next_morning.expected_customers > 13.0
   expect is_within_a_quarter(rested(visits, :evening).worth, 2.5)
+}
+
+// Its shifts are alike, but it's worked all day, so its evenings always bring the least.
+test "wear isn't mistaken for a quiet shift" {
+  var visits = List<Visit>(), crowd = 40.0
+  for day in 0..84 {
+    for shift in Shift.all {
+      if day % 14 >= 2 { continue }
+      visits.push(visit_in(shift, day, u16(crowd.round().to_int_clamped(0, 40))))
+      crowd *= 0.75
+    }
+
+    crowd += (40.0 - crowd) * 0.3
+  }
+
+  shown = estimate(visits, prior_beside([visits]), on_day(500), each(Shift.all), false)
+  expect is_within_a_quarter(shown.worth, 20.0)
 }
 
 // Its shifts are alike, but its mornings are mostly worked on market days, and its evenings never.
@@ -318,7 +375,7 @@ fn run_season(seed: u64, strategy: Strategy) -> Int {
   var histories = List.filled(corners.size, List<Visit>()), customers = 0
   for day in 0..150 {
     known = histories.map(visits => known_on(day, visits))
-    prior = Prior.of(known)
+    prior = prior_beside(known)
     scores = List.filled_by(corners.size, at => match strategy {
       // Every strategy begins by trying each corner three times.
       _ if day < 12 or strategy == :in_turn => if at / 3 == day % 4 { 1.0 } else { 0.0 }

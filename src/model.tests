@@ -6,7 +6,7 @@ import random
 import time { Date }
 import server/scenarios { kill, Reply, start, TestClient, wait }
 import ./calendar { Shift }
-import ./estimate { Estimate, Prior, Visit }
+import ./estimate { Estimate, Visit }
 import ./scenes {
   add_spot, hire, Hired, log_in, numbers, post_report, post_results, refusal, set_shifts,
   with_server,
@@ -16,16 +16,18 @@ with scenarios
 
 data Person { name: Text, area: Text, hired: Hired }
 
-// Its market meets on the days that `cycle` divides.
+// Its market, if it has one, meets on the days that `cycle` divides.
 data Place {
   id: Text,
   name: Text,
   area: Text,
   meters: Int,
-  cycle: Int,
+  cycle: Int?,
   is_open: Bool = true,
   open_shifts: List<Int> = [0, 1, 2],
 }
+
+fn Place.has_market(self, day: Int) -> Bool { @cycle is some(days) and day % days == 0 }
 
 // Day 0 is March 1, and shift 0 is the morning.
 data Work {
@@ -143,11 +145,14 @@ fn Model.add_place(edit self, area: Str, meters: Int) {
     name,
     area,
     meters,
-    cycle: 2 + @places.size,
+    cycle: if @places.size % 3 == 1 { none } else { 2 + @places.size },
   }
 
-  cycles = "[\{\"every_days\":{place.cycle},\"from\":\"2027-03-01\"}]"
-  expect @office.patch("/spots/{place.id}", "\{\"market_days\":{cycles}}").status() == 200
+  if place.cycle is some(days) {
+    cycles = "[\{\"every_days\":{days},\"from\":\"2027-03-01\"}]"
+    expect @office.patch("/spots/{place.id}", "\{\"market_days\":{cycles}}").status() == 200
+  }
+
   @places.push(place)
 }
 
@@ -317,7 +322,7 @@ fn Model.visits(self, place: Int, shift: Int) -> List<Visit> {
     wear = Visit {
       starts: start_of(work.day, work.shift),
       shift: Shift.all[work.shift],
-      is_market_day: work.day % @places[place].cycle == 0,
+      is_market_day: @places[place].has_market(work.day),
       sign_ups: none,
     }
 
@@ -337,12 +342,14 @@ data Listings is Json { spots: List<Listing> }
 // Every spot in an area, best first.
 fn Model.ranking(self, area: Str, shift: Int) -> List<(Int, Listing)> {
   places = @place_numbers().filter(place => @places[place].area == area)
-  prior = Prior.of(places.map(place => @visits(place, shift)))
-  listings = places.map(place => {
-    is_market_day = @today() % @places[place].cycle == 0
+  histories = places.map(place => @visits(place, shift))
+  priors = estimate.priors_of(histories, places.map(place => @places[place].cycle is not none))
+  listings = List.filled_by(places.size, at => {
+    place = places[at]
+    is_market_day = @places[place].has_market(@today())
     exact = estimate.estimate(
-      @visits(place, shift),
-      prior,
+      histories[at],
+      priors[at],
       start_of(@today(), shift),
       Shift.all[shift],
       is_market_day,

@@ -2,7 +2,7 @@
 // with the best estimate, and model.tests checks that the board is in that order.
 import random
 import ./calendar { Shift }
-import ./estimate { Prior, Visit }
+import ./estimate { Visit }
 
 // `busyness` multiplies the rate in each shift. A spot that isn't a market has no `cycle`.
 data Corner {
@@ -81,11 +81,17 @@ fn scores_of(
   }
 
   known = histories.map(visits => visits.map(past => known_on(day, past)))
-  prior = Prior.of(known)
+  priors = estimate.priors_of(known, corners.map(corner => corner.cycle is not none))
   asked = if strategy == :by_shift { shift } else { :morning }
   List.filled_by(corners.size, at => {
     has_market = corners[at].has_market(day)
-    estimate.estimate(known[at], prior, start_of(day, shift), asked, has_market).expected_customers
+    estimate.estimate(
+      known[at],
+      priors[at],
+      start_of(day, shift),
+      asked,
+      has_market,
+    ).expected_customers
   })
 }
 
