@@ -1,4 +1,4 @@
-// The routes that rank spots: a promoter's board, and the office's view of a whole area.
+// The routes that rank spots: a promoter's boards, and the office's view of a whole area.
 import json { Json }
 import time { Date }
 import server/http { Request, SignedIn, Staff }
@@ -12,6 +12,7 @@ import ./state { database, Pitch, Spot, State }
 
 pub fn add_routes(edit router: http.Router<Text>) {
   router.read("GET /board", show_board)
+  router.read("GET /board/day", show_day_board)
   router.read("GET /estimates", show_estimates)
 }
 
@@ -28,22 +29,65 @@ data Listing is Json {
 data Board is Json { date: Date, shift: Shift, is_reserved: Bool, spots: List<Listing> }
 data BoardWanted is http.Query { shift: Shift }
 
-// The spots that the caller could claim now.
 fn show_board(caller: SignedIn<Text>, request: Request, wanted: BoardWanted) -> Board {
   now = Clock.now()
-  slot = Slot { date: calendar.date_at(now), shift: wanted.shift }
   database.read(request, state => {
     area = Viewer(caller.id, caller.role).as_promoter(state).area
-    situation = Situation(state, caller.id, area, slot, now)
-    spots = rank(
-      state,
-      area,
-      slot,
-      now,
-      (id, spot) => situation.refusal(spot, state.is_untried(id)) is none,
-    )
-    Board { date: slot.date, shift: slot.shift, is_reserved: situation.is_reserved, spots }
+    board_for(state, caller.id, area, wanted.shift, now)
   })
+}
+
+// The spots that the promoter could claim now, in one of today's shifts.
+fn board_for(state: State, promoter_id: Str, area: Area, shift: Shift, now: Moment) -> Board {
+  slot = Slot { date: calendar.date_at(now), shift }
+  situation = Situation(state, promoter_id, area, slot, now)
+  spots = rank(
+    state,
+    area,
+    slot,
+    now,
+    (id, spot) => situation.refusal(spot, state.is_untried(id)) is none,
+  )
+  Board { date: slot.date, shift, is_reserved: situation.is_reserved, spots }
+}
+
+// A listing, with the shift whose board it's from.
+data DayListing is Json {
+  shift: Shift,
+  spot_id: Text,
+  name: Text,
+  latitude: F64,
+  longitude: F64,
+  is_untried: Bool,
+  is_market_day: Bool,
+  estimate: Estimate,
+}
+
+fn Listing.in_shift(self, shift: Shift) -> DayListing {
+  Listing { spot_id, name, latitude, longitude, is_untried, is_market_day, estimate } = self
+  DayListing { shift, spot_id, name, latitude, longitude, is_untried, is_market_day, estimate }
+}
+
+data DayBoard is Json { date: Date, reserved_shifts: List<Shift>, options: List<DayListing> }
+
+// All three boards are made in one read, so they're of the same moment.
+fn show_day_board(caller: SignedIn<Text>, request: Request) -> DayBoard {
+  now = Clock.now()
+  database.read(request, state => {
+    area = Viewer(caller.id, caller.role).as_promoter(state).area
+    merge(
+      calendar.date_at(now),
+      Shift.all.map(shift => board_for(state, caller.id, area, shift, now)),
+    )
+  })
+}
+
+// The sort is stable and the figures are already rounded, so ties keep the order of `boards`.
+fn merge(date: Date, boards: [Board]) -> DayBoard {
+  var options = boards.flat_map(board => board.spots.map(listing => listing.in_shift(board.shift)))
+  options.sort_by(option => -option.estimate.expected_customers)
+  reserved_shifts = boards.filter(board => board.is_reserved).map(board => board.shift)
+  DayBoard { date, reserved_shifts, options }
 }
 
 data Estimates is Json { date: Date, shift: Shift, spots: List<Listing> }

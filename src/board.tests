@@ -1,4 +1,4 @@
-import server/scenarios { day, Reply, wait }
+import server/scenarios { anonymous, day, Reply, wait }
 import ./pay { Terms }
 import ./scenes {
   add_spot, hire, Hired, log_in, numbers, post_results, refusal, set_shifts, wait_until,
@@ -124,6 +124,87 @@ test "the board marks untried spots and market days, and shows each figure under
   })
 }
 
+// ## The day's board
+
+// Each is like "Market morning".
+fn options_of(promoter: Hired) -> List<Text> {
+  board = promoter.client.get("/board/day")
+  List.filled_by(board.int_at("options.size"), at => {
+    "{board.text_at("options.{at}.name")} {board.text_at("options.{at}.shift")}"
+  })
+}
+
+fn reserved_shifts_of(promoter: Hired) -> Text {
+  promoter.client.get("/board/day").json_at("reserved_shifts")
+}
+
+test "the day's board has all that can be claimed, and ties go to the earlier shift"
+    with scenarios {
+  with_server(() => {
+    office = log_in("office")
+    (ada, bola) = (hire(office, "ada"), hire(office, "bola"))
+    (a, _, c) = (add_spot(office, "A", 0), add_spot(office, "B", 100), add_spot(office, "C", 1_100))
+    wait_until("03-02", "07:00:00")
+    expect options_of(ada) == [
+      "A morning", "B morning", "C morning",
+      "A afternoon", "B afternoon", "C afternoon",
+      "A evening", "B evening", "C evening",
+    ]
+
+    board = ada.client.get("/board/day")
+    for at in 0..9 {
+      expect board.json_at("options.{at}.estimate.expected_customers") == "5"
+    }
+
+    expect board.json_at("options.3").replace(`"shift":"afternoon",`, "")
+      == ada.client.get("/board?shift=afternoon").json_at("spots.0")
+
+    expect bola.claim_pitch(a, "afternoon").status() == 201
+    expect options_of(ada) == [
+      "A morning", "B morning", "C morning", "C afternoon", "B evening", "C evening", "A evening",
+    ]
+    expect ada.claim_pitch(c, "morning").status() == 201
+    expect options_of(ada).size == 4
+
+    wait_until("03-02", "13:00:00")
+    expect options_of(ada).size == 3
+    wait_until("03-02", "17:00:00")
+    expect ada.client.get("/board/day").body
+      == `{"date":"2027-03-02","reserved_shifts":[],"options":[]}`
+
+    expect refusal(office.get("/board/day")) == "403 not_a_promoter"
+    expect anonymous().get("/board/day").status() == 401
+    expect ada.client.get("/board").status() == 400
+  })
+}
+
+test "the day's board names the reserved shifts, and has only untried spots in them"
+    with scenarios {
+  with_server(() => {
+    office = log_in("office")
+    (ada, tried) = (hire(office, "ada"), add_spot(office, "Old", 0))
+    for _ in 0..7 {
+      expect ada.claim_pitch(tried, "morning").status() == 201
+      wait(day)
+    }
+
+    untried = add_spot(office, "New", 1_000)
+    wait_until("03-09", "07:00:00")
+    expect reserved_shifts_of(ada) == `["morning","afternoon","evening"]`
+
+    set_shifts(office, untried, ["evening"])
+    expect reserved_shifts_of(ada) == `["evening"]`
+    expect options_of(ada).sorted() == ["New evening", "Old afternoon", "Old morning"]
+    expect refusal(ada.claim_pitch(untried, "morning")) == "409 off_hours"
+    expect refusal(ada.claim_pitch(tried, "evening")) == "409 reserved"
+
+    expect ada.claim_pitch(tried, "morning").json_at("is_exploratory") == "false"
+    expect reserved_shifts_of(ada) == `["evening"]`
+    expect ada.claim_pitch(untried, "evening").json_at("is_exploratory") == "true"
+    expect reserved_shifts_of(ada) == "[]" and options_of(ada) == ["Old afternoon"]
+  })
+}
+
 // ## Each spot's busy shifts
 
 const shifts = ["morning", "afternoon", "evening"]
@@ -180,6 +261,10 @@ test "a market leads in the morning, and a stop in the evening" with scenarios {
 
     expect shifts.map(shift => names_on(ada.client.get("/board?shift={shift}"))[0])
       == ["Market", "Market", "Stop"]
+
+    options = options_of(ada)
+    expect options.size == 6 and options[2] == "Market afternoon"
+    expect options[..2].sorted() == ["Market morning", "Stop evening"]
   })
 }
 

@@ -386,6 +386,39 @@ fn Model.check_board(self, person: Int, shift: Int) {
   expect listings_in(board) == offered.map(((_, listing)) => listing)
 }
 
+data Choice is Json {
+  shift: Text,
+  spot_id: Text,
+  is_untried: Bool,
+  is_market_day: Bool,
+  estimate: Estimate,
+}
+
+data Choices is Json { date: Date, reserved_shifts: List<Text>, options: List<Choice> }
+
+fn Model.check_day_board(self, person: Int) {
+  var ranked = List<((F64, Int, Int), Choice)>(), reserved_shifts = List<Text>()
+  for shift in 0..3 {
+    if @is_reserved(person, shift) { reserved_shifts.push(shifts[shift]) }
+    for rank, (place, listing) in @ranking(@people[person].area, shift) {
+      if @refusal(person, place, shift) is not none { continue }
+      choice = Choice {
+        shift: shifts[shift],
+        spot_id: listing.spot_id,
+        is_untried: listing.is_untried,
+        is_market_day: listing.is_market_day,
+        estimate: listing.estimate,
+      }
+
+      ranked.push(((-listing.estimate.expected_customers, shift, rank), choice))
+    }
+  }
+
+  options = ranked.sorted_by(((order, _)) => order).map(((_, choice)) => choice)
+  expect json.try_decode<Choices>(@people[person].hired.client.get("/board/day").body)
+    == Choices { date: date_of(@today()), reserved_shifts, options }
+}
+
 fn Model.check_roster(self, shift: Int) {
   roster = @office.get("/roster?date={date_of(@today())}&shift={shifts[shift]}")
   placed = @work.filter(work => work.day == @today() and work.shift == shift)
@@ -496,6 +529,7 @@ fn Model.take_random_step(edit self, edit rng: random.Rng) {
   }
 
   @check_board(person, shift)
+  if shift == 0 { @check_day_board(person) }  // It's as much work as three boards.
   @check_roster(shift)
   @check_earnings(person)
   @check_due_list()
@@ -506,7 +540,7 @@ fn Model.take_random_step(edit self, edit rng: random.Rng) {
 const refusals_to_meet = ["off_hours", "taken", "reserved", "claims_closed", "reports_closed"]
 
 test "the server agrees with a plain model" {
-  set_time_limit(120s)
+  set_time_limit(5m)
   var rng = random.new(u64(each(1..=8)))
   with_server(() => {
     var model = Model()
@@ -524,6 +558,7 @@ test "the server agrees with a plain model" {
       model.pay_out(person)
       model.check_earnings(person)
       model.check_board(person, 2)
+      model.check_day_board(person)
     }
 
     for work in model.work { model.check_pitch(work) }

@@ -13,6 +13,7 @@ data Session is Json { token: Text }
 data Saved is Json { id: Text }
 data Listing is Json { spot_id: Text }
 data Board is Json { spots: List<Listing> }
+data DayBoard is Json { options: List<Listing> }
 data Pitch is Json { sign_ups: Int, pending: Int, earned: Int }
 data Receipt is Json { too_recent: List<Text>, unknown: List<Text> }
 
@@ -85,6 +86,9 @@ fn work_shift(shift: Str, has_begun: Bool) -> (Text, Int) {
   ada = log_in("ada")
   board = ada.get_json<Board>("/board?shift={shift}")
   check(board.spots.size == 1_000, "the board has every spot")
+  options = ada.get_json<DayBoard>("/board/day").options
+  shifts_left = if shift == "morning" { 3 } else if shift == "afternoon" { 2 } else { 1 }
+  check(options.size == 1_000 * shifts_left, "the day's board has every spot in each shift left")
   wanted = json.object().put("spot_id", board.spots[0].spot_id).put("shift", shift)
   id = ada.post_json<Saved>("/pitches", wanted.finish()).id
   if not has_begun {
