@@ -179,8 +179,9 @@ pub fn estimate(
   candidates = groupings.map(grouping => grouping.map(shifts => Group.of(shifts, visits, prior)))
   var fits = List<Fit>()
   for days in recovery_days {
+    unrecovered = unrecovered_after(visits, days, starts)
     for wear in wear_per_shift {
-      replayed = replay(visits, wear, days, starts)
+      replayed = replay(visits, wear, unrecovered)
       for boost in market_boosts {
         for groups in candidates {
           fits.push(replayed.fit(groups, days, boost, shift, is_market_day))
@@ -219,17 +220,25 @@ type Replay {
   log_freshness: F64 = 0.0,  // summed over every sign-up
 }
 
-fn replay(visits: [Visit], wear: F64, days: F64, until: Moment) -> Replay {
+// For each visit, the share of what's been used up that's still missing after the rest that
+// follows.
+fn unrecovered_after(visits: [Visit], days: F64, until: Moment) -> List<F64> {
   recovery_per_second = F64(10).ln() / (days * 86_400.0)
+  List.filled_by(visits.size, at => {
+    rest = (visits.get(at + 1)?.starts else until) - visits[at].starts
+    (-rest.float_seconds() * recovery_per_second).exp()
+  })
+}
+
+fn replay(visits: [Visit], wear: F64, unrecovered: [F64]) -> Replay {
   var replayed = Replay {}
   for at, visit in visits {
     if visit.sign_ups is some(count) {
       replayed.observe(F64(count), visit.shift, visit.is_market_day)
     }
 
-    rest = (visits.get(at + 1)?.starts else until) - visit.starts
     used_up = 1.0 - replayed.freshness * (1.0 - wear)
-    replayed.freshness = 1.0 - used_up * (-rest.float_seconds() * recovery_per_second).exp()
+    replayed.freshness = 1.0 - used_up * unrecovered[at]
   }
 
   replayed

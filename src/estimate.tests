@@ -82,7 +82,9 @@ test "a new market isn't expected to outdo the known ones, nor a new stop to mat
 }
 
 test "a rest of the recovery time brings back nine tenths of what was used up" {
-  expect (replay([visit(0, none)], 0.5, 7.0, on_day(7)).freshness - 0.95).abs() < 1e-9
+  visits = [visit(0, none)]
+  expect (replay(visits, 0.5, unrecovered_after(visits, 7.0, on_day(7))).freshness - 0.95).abs()
+    < 1e-9
 }
 
 test "with no history, the recovery time is in the middle of the candidates" {
