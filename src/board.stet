@@ -84,10 +84,40 @@ fn show_day_board(caller: SignedIn<Text>, request: Request) -> DayBoard {
 
 // The sort is stable and the figures are already rounded, so ties keep the order of `boards`.
 fn merge(date: Date, boards: [Board]) -> DayBoard {
+  // It has all that each board has, and nothing else.
+  claim result.options.size == boards.sum(board => board.spots.size)
+  claim every board in boards {
+    every listing in board.spots {
+      any option in result.options { is_same_listing(option, listing, board.shift) }
+    }
+  }
+
+  claim every option in result.options {
+    any board in boards {
+      any listing in board.spots { is_same_listing(option, listing, board.shift) }
+    }
+  }
+
+  claim every shift: Shift {
+    result.reserved_shifts.has(shift)
+      == boards.any(board => board.shift == shift and board.is_reserved)
+  }
+
   var options = boards.flat_map(board => board.spots.map(listing => listing.in_shift(board.shift)))
   options.sort_by(option => -option.estimate.expected_customers)
   reserved_shifts = boards.filter(board => board.is_reserved).map(board => board.shift)
   DayBoard { date, reserved_shifts, options }
+}
+
+spec fn is_same_listing(option: DayListing, listing: Listing, shift: Shift) -> Bool {
+  option.shift == shift
+    and option.spot_id == listing.spot_id
+    and option.name == listing.name
+    and identical(option.latitude, listing.latitude)
+    and identical(option.longitude, listing.longitude)
+    and option.is_untried == listing.is_untried
+    and option.is_market_day == listing.is_market_day
+    and identical(option.estimate, listing.estimate)
 }
 
 data Estimates is Json { date: Date, shift: Shift, spots: List<Listing> }

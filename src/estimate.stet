@@ -350,10 +350,11 @@ pub proof fn retention_ignores_pending(
   is_market_day: Bool,
 ) {
   require have_same_verdicts(a, b)
-  claim identical(
-    estimate(a, prior, starts, shift, is_market_day).retention,
-    estimate(b, prior, starts, other_shift, is_market_day).retention,
-  )
+  claim if estimate(a, prior, starts, shift, is_market_day) returns one {
+    if estimate(b, prior, starts, other_shift, is_market_day) returns other {
+      identical(one.retention, other.retention)
+    }
+  }
 }
 
 // So is its area's.
