@@ -71,4 +71,7 @@ None.
 - A spot has one crowd, retention, recovery time and market boost. A shift's estimate uses only
   earlier shifts, so the office's figures for one that has ended leave out that day's later reports
   and its own, and can differ from those for a shift still to come.
-- In an area's average of sign-ups, a shift on a market day counts as 2.5 ordinary ones.
+- In an area's average of sign-ups, a shift on a market day counts as 2.5 ordinary ones, and a busy
+  shift as more than a quiet one.
+- An area's busy shifts are learned only from spots with reports in two or more shifts. Giving a spot
+  its first market days, or taking away its last, changes which of the area's spots it leans on.

@@ -58,12 +58,20 @@ That makes a new account, and shuts out every earlier one for good: its tokens g
   (12–16) or `evening` (16–20), Nigerian time. Promoters claim today's shifts in their own area,
   until an hour into each: 09:00, 13:00 and 17:00. A later claim gets 409 `claims_closed`, or once
   the shift has ended, `shift_over`. Spots within 300 m are neighbors.
+- **Opening shifts.** A spot is open for all three shifts unless the office gives it `shifts`, such
+  as `["morning","evening"]`. An empty list, a repeat or an unknown name gets 400. A claim for any
+  other shift gets 409 `off_hours`, and that shift's board leaves the spot out, though the office's
+  estimates list it. Changing a spot's shifts leaves its pitches standing, and its reports still count.
+- **The day's board.** `GET /board/day` has `date`, `reserved_shifts` and `options`, which are the
+  listings from all three shifts' boards, each with its `shift`. The highest `expected_customers`, as
+  shown, comes first. Ties go to the earlier shift, and then keep that shift's order.
 - **Reports.** A promoter can report on a pitch until 08:00 on the day after its date, and then gets
   409 `reports_closed`. The office can report on any begun pitch at any time, as when a phone fails.
 - **Results.** A line can be judged 30 days after it's reported. It's `pending` until the office
   posts it as in use (`kept`) or lapsed (`lost`).
 - **Exploring.** A spot is untried for its first three shifts, which are exploratory. After four
-  regular shifts in a row, a promoter's next is reserved for an untried spot, if one is free.
+  regular shifts in a row, a promoter's next is reserved for an untried spot, if one is free and open
+  for that shift.
 - **Pay** is in whole naira, on the terms of the time of the claim. Each kept line earns commission,
   and an exploratory shift is topped up to the guarantee. That's due when the shift ends, and later
   commission adds only what's over it.
@@ -73,7 +81,12 @@ That makes a new account, and shuts out every earlier one for good: its tokens g
 Each spot on the board has an `estimate`, which leans on its area's averages until it has a history
 of its own. src/estimate.stet describes the model.
 
-An untried spot is rated as its area's average shift, worn or not, so **its `worth` can be
+`worth` and `expected_customers` are for the shift that's asked about, as learned from the spot's
+reports in each shift. A shift with no reports leans on the spot's other shifts, and on the hours
+when its area's spots of the same kind are busy: those with market days, or those without. A spot
+has one crowd, so a morning's work wears its evening, and one retention, recovery time and boost.
+
+An untried spot is rated from its area's average shift, worn or not, so **its `worth` can be
 understated.** Where spots are worked hard, it can be under half that of a like spot that's known.
 
 | Field | Meaning |
@@ -108,6 +121,7 @@ Check before posting a line as in use, since its commission can't then be taken 
 | `POST /logout`, `GET /terms` | signed in | |
 | `POST /password` | signed in | `password`, `new_password` |
 | `GET /board` | a promoter | `?shift=` |
+| `GET /board/day` | a promoter | |
 | `POST /pitches` | a promoter | `spot_id`, `shift` |
 | `GET`, `DELETE /pitches/:id` | its promoter or the office | |
 | `GET`, `POST /pitches/:id/sign-ups` | its promoter or the office | `lines`, up to 1,000 a pitch |
@@ -116,8 +130,8 @@ Check before posting a line as in use, since its commission can't then be taken 
 | `GET`, `POST /promoters` | office | `name`, `password`, `area` |
 | `PATCH /promoters/:id` | office | `area`, `is_active` |
 | `PUT /promoters/:id/password` | office | `password` |
-| `GET`, `POST /spots` | office | `name`, `area`, `latitude`, `longitude`, `market_days`; up to 1,000 an area |
-| `PATCH /spots/:id` | office | `name`, `market_days`, `is_open` |
+| `GET`, `POST /spots` | office | `name`, `area`, `latitude`, `longitude`, `market_days`, `shifts`; up to 1,000 an area |
+| `PATCH /spots/:id` | office | `name`, `market_days`, `is_open`, `shifts` |
 | `GET /estimates` | office | `?area=&shift=` |
 | `GET /roster` | office | `?date=&shift=` |
 | `GET /results/due` | office | |
@@ -128,8 +142,8 @@ A long list has `items` and `next`, and takes `?from=` (the last `next`) and `?l
 an `error` code and a `message`. A write that repeats an `Idempotency-Key` header within a day isn't
 done twice.
 
-All rows stay in memory. With 380,000 pitches and 1.1 million lines, we measured 420 MB, and a board
-took 16 ms for 50 spots and 230 ms for 1,000.
+All rows stay in memory. With 380,000 pitches and 1.1 million lines, we measured 420 MB. With that
+many pitches at 1,000 spots, a shift's board took under 0.5 s, and the day's board 1.2 s.
 
 ## What's proved, and what's tested
 
@@ -138,6 +152,9 @@ The proofs take the store and sign-in on trust.
 **Proved for every route,** and also checked on each change as the server runs:
 - No two pitches in one shift are at the same or neighboring spots.
 - Nobody gets a pitch when an hour or more of its shift has gone.
+- Nobody gets a pitch at a spot that's closed, or that isn't open for that shift.
+- A change to a spot, such as to its shifts, changes no pitch, and so no pitch's pay. That the pitch
+  can then still be reported on and paid is only tested.
 - No line is marked lost by a check dated under 30 days after its report, or in the future, and a
   pitch counts as lost only the lines that are marked so.
 - A stored line stays with the pitch that first reported it, which counts it once. That different
@@ -156,15 +173,20 @@ and time, and sends what they return, is only tested.
 - On a flat map, spots within 300 m are neighbors and those over 310 m apart aren't. That this holds
   on the globe is only tested.
 - Once there are terms, and until an hour into a shift, a promoter with no pitch in it may have any
-  open spot in their area that nobody's near, unless the shift is reserved and the spot isn't untried.
-  A reserved shift always has an untried spot that they may have. Whose turn it is is only tested.
+  spot in their area that's open for it and that nobody's near, unless the shift is reserved and the
+  spot isn't untried. A reserved shift always has an untried spot that's open for it, and that they
+  may have. Whose turn it is is only tested.
 - A promoter is refused a shift that began an hour or more ago or that they're already placed in, a
-  spot that's closed or in another area, and in a reserved shift, a spot that isn't untried.
+  spot that's closed, in its off hours or in another area, and in a reserved shift, a spot that isn't
+  untried.
+- The day's board has every listing of the boards that it's made from, with the same figures and its
+  shift, and no others. It names just the reserved ones. That those are the caller's three boards at
+  that moment, and its order, are only tested.
 - A check that's in time gives a pending line its verdict, and keeps any line that it finds in use.
-- A spot's history is in order of time, and has only its own earlier shifts, each with the market
-  day of its own date. A shift has counts only if it's over and reported, and they're its pitch's,
-  so a pending line is never passed on as lost. That no recent shift or report is left out or
-  repeated, and that each spot's estimate is given its own history, is only tested.
+- A spot's history is in order of time, and has only its own earlier shifts, each with its time of
+  day and the market day of its own date. A shift has counts only if it's over and reported, and
+  they're its pitch's, so a pending line is never passed on as lost. That no recent shift or report
+  is left out or repeated, and that each spot's estimate is given its own history, is only tested.
 - Pending lines make no difference to a spot's `retention`, or its area's. The other figures, their
   rounding and the board's order are only tested.
 - The board's `is_untried` and `is_market_day` come from the spot that's listed. Counting a spot's
@@ -179,10 +201,13 @@ and time, and sends what they return, is only tested.
 
 **Only tested:**
 - The figures in replies. src/model.tests compares weeks of random work with a plain model of the
-  rules, and covers the board, claims, reserved shifts, reports, results, the due list and pay.
+  rules, and covers the boards, claims, reserved shifts, reports, results, the due list and pay.
 - Who may call each route, and that no other reply gives away a colleague's numbers, pay or pitches.
   NOTES.md says what the board and a saved report do give away.
 - That a new office account shuts out the earlier ones, and that no other start shuts out anyone, even
   if the start crashes.
 - Pages, idempotency keys, and surviving races, crashes and disk faults.
-- The estimates, on made-up histories and seasons, and not on real data.
+- The estimates, on made-up histories and seasons, and not on real data. In towns whose spots have
+  busy and quiet shifts, they bring about 95% of the lasting customers that knowing the truth would.
+  Where all shifts are alike, they do about as well as rating a spot alike all day.
+- That data from before spots had shifts opens with all three on each spot.
