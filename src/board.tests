@@ -209,8 +209,7 @@ test "the day's board names the reserved shifts, and has only untried spots in t
 
 const shifts = ["morning", "afternoon", "evening"]
 
-// Ada works a spot's shift, and its report has this many lines. It's 07:00 on the day after when
-// this returns.
+// Ada works a shift, and reports this many new lines, if any. It takes from 07:00 to 07:00.
 fn work(ada: Hired, spot: Str, shift: Int, sign_ups: Int?, edit lines: Int) {
   pitch = ada.claim_pitch(spot, shifts[shift]).text_at("id")
   wait(13h, jumps: 1)

@@ -9,7 +9,6 @@
 // below, and average their answers by how well each explains the reports. Sign-ups are known the
 // same day, so wear shows weeks before results do. The share of lines that last is estimated
 // separately.
-import arrays
 import ./calendar { Shift }
 
 const wear_per_shift = [0.02, 0.1, 0.2, 0.35, 0.5]
@@ -90,7 +89,12 @@ fn usual_busyness(histories: [List<Visit>], is_included: fn(Int) -> Bool) -> [F6
     }
   }
 
-  arrays.map([0, 1, 2], shift => even_share + (1.0 - even_share) * brought[shift] / if_alike[shift])
+  var busyness = [even_share; 3]
+  for shift in 0..3 {
+    busyness[shift] += (1.0 - even_share) * brought[shift] / if_alike[shift]
+  }
+
+  busyness
 }
 
 // A spot's sign-ups on an ordinary day, in each shift that has reports.
