@@ -1,7 +1,11 @@
 # Notes
 
 ## Open questions about the spec
-None.
+- **What should happen when a correction would put two promoters side by side?** Today's pitches go
+  with a corrected spot, and none may be canceled (rule 13), but that could break rule 1. We kept
+  rule 1, so that PATCH gets 409 `taken` and changes nothing. The office can cancel one of the pitches
+  if its shift hasn't begun, or send the correction again once that shift has ended. Until then the
+  spot keeps its wrong position.
 
 ## Rules that must always hold
 1. I'm never placed at the same spot as another promoter, or at a neighboring one, during the same
@@ -20,6 +24,8 @@ None.
 11. Changing a spot's shifts never changes a pitch that I already have, or its pay.
 12. The day's board offers me exactly what the three shifts' boards do at that moment, with the same
     figures.
+13. Correcting a spot never cancels my pitch, or changes its shift, its terms or its pay.
+14. A corrected spot keeps all of its history, and never gets its trials back.
 
 ## Other rules
 - Nobody can claim a pitch until the office has set its terms.
@@ -45,7 +51,11 @@ None.
 - An exploratory shift pays its guarantee even with no report.
 - On empty data, a start with no `OFFICE_NAME` runs with no account, until a later start makes one.
 - Where older data has several office accounts, they all work until a start makes a new one.
-- A spot can't be moved or put in another area. Close it and add another.
+- A spot can't be put in another area. Close it and add another.
+- A correction takes along the spot's pitches whose shifts haven't ended, even one that's under way.
+  Their old place is then free. A pitch whose shift has ended stays put, and blocks no correction.
+- A correction may make two spots neighbors, so long as they don't both have a pitch in one shift
+  that hasn't ended. That's the only limit on how far it goes, within Nigeria.
 - Closing a spot, changing its shifts, or moving or shutting out a promoter, leaves their pitches
   standing. A promoter who is shut out is still paid.
 - Reports are taken from the start of the shift, and each adds to the earlier ones.
