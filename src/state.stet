@@ -42,7 +42,7 @@ pub type LineCount = Int where 0 <= it <= max_lines_per_pitch
 pub data Pitch {
   promoter_id: Text,
   spot_id: Text,
-  position: Position,
+  position: Position,  // its spot's, which it follows until the shift ends
   slot: Slot,
   terms: Terms,
   is_exploratory: Bool,

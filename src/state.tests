@@ -55,16 +55,18 @@ fn edit_first(edit state: State, make_edit: fn(edit Pitch)) {
   expect state.pitches.update("first", make_edit)
 }
 
-test "only the office changes terms, spots and promoters, and it can't move a spot" {
+test "only the office changes terms, spots and promoters, and it can't remove a spot or change its area" {
   expect broken_rule("ada", state => state.terms = none).contains("office")
   expect broken_rule("office", state => state.spots.insert("new", spot_at(7_000_000))) == ""
   expect broken_rule("ada", state => state.spots.insert("new", spot_at(7_000_000)))
     .contains("office")
   expect broken_rule("ada", state => state.promoters.put("ada", Promoter { area: "yaba" }))
     .contains("office")
-  expect broken_rule("office", state => state.spots.put("stop", spot_at(7_000_000)))
-    .contains("moved")
-  expect broken_rule("office", state => state.spots.remove("stop")).contains("moved")
+  expect broken_rule("office", state => state.spots.put("stop", spot_at(7_000_000))) == ""
+  expect broken_rule("ada", state => state.spots.put("stop", spot_at(7_000_000))).contains("office")
+  elsewhere = Spot { ..spot_at(6_700_000), area: "yaba" }
+  expect broken_rule("office", state => state.spots.put("stop", elsewhere)).contains("area")
+  expect broken_rule("office", state => state.spots.remove("stop")).contains("removed")
 }
 
 test "a promoter changes only their own pitches" {
@@ -126,6 +128,66 @@ test "changing a spot's shifts leaves its pitches standing" {
     set_shifts(edit state, "market", [:evening])
     state.pitches.remove("first")
   }).contains("standing")
+}
+
+// Corrects the market, and takes Ada's pitch along.
+fn move_market(edit state: State, north: Int) {
+  state.spots.put("market", spot_at(north))
+  edit_first(edit state, pitch => pitch.position = spot_at(north).position)
+}
+
+test "a corrected spot takes its pitches along until their shifts end, and not after" {
+  (going, ended) = (each(0s, noon - 1ms), noon)
+  moved = spot_at(7_000_000)
+  expect broken_rule("office", state => move_market(edit state, 7_000_000), later: going) == ""
+  expect broken_rule("office", state => state.spots.put("market", moved), later: going)
+    .contains("takes along")
+  expect broken_rule("office", state => state.spots.put("market", moved), later: ended) == ""
+  expect broken_rule("office", state => move_market(edit state, 7_000_000), later: ended)
+    .contains("keeps its place")
+}
+
+test "a correction can't put a pitch beside another in its shift" {
+  var same_shift = sample(), other_shift = sample()
+  place_bola(edit same_shift, "stop", :morning)
+  place_bola(edit other_shift, "stop", :evening)
+  north = each(6_700_000, 6_701_000)
+  expect broken_rule("office", state => move_market(edit state, north), same_shift)
+    .contains("clear")
+  expect broken_rule("office", state => move_market(edit state, north), other_shift) == ""
+}
+
+test "a correction changes nothing about a pitch but its position" {
+  first = Pitch {
+    ..pitch_at(sample(), "ada", "market", :morning),
+    position: spot_at(7_000_000).position,
+  }
+
+  edited = each(
+    Pitch { ..first, slot: Slot { date: monday, shift: :evening } },
+    Pitch { ..first, terms: Terms { ..offer, guarantee: 1 } },
+    Pitch { ..first, is_exploratory: false },
+    Pitch { ..first, is_reported: true },
+  )
+  expect broken_rule("office", state => {
+    move_market(edit state, 7_000_000)
+    state.pitches.put("first", edited)
+  }).contains("standing")
+
+  expect broken_rule("office", state => {
+    move_market(edit state, 7_000_000)
+    state.pitches.remove("first")
+  }).contains("standing")
+}
+
+test "a corrected spot doesn't get its trials back" {
+  var tried = sample()
+  place_bola(edit tried, "market", :afternoon)
+  tried.pitches.insert("third", pitch_at(tried, "bola", "market", :evening))
+  expect broken_rule("office", state => {
+    state.spots.put("market", spot_at(7_000_000))
+    state.pitches.remove("first")
+  }, tried, 24h).contains("untried")
 }
 
 test "a pitch can be canceled only before its shift" {

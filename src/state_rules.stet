@@ -30,15 +30,36 @@ pub State is saved_state.Stored {
 
     // Where promoters stand.
 
-    spots_stay = spots.all_changes(before.spots, (_, was, spot) => {
-      was is none or was?.position == spot?.position
-    })
+    spots_stay =
+      spots.all_changes(before.spots, (_, was, spot) => { was is none or was?.area == spot?.area })
 
-    kept_spots_stay = tx.keeps_rule("a spot is never moved or removed", spots_stay)
+    kept_spots_stay = tx.keeps_rule("a spot is never removed or put in another area", spots_stay)
     proved require kept_spots_stay
 
+    pitches_follow = spots.all_changes(before.spots, (id, was, spot) => {
+      was is none or was?.position == spot?.position or after.has_pitches_in_place(id, tx.now)
+    })
+
+    kept_pitches_follow =
+      tx.keeps_rule("a corrected spot takes along its pitches that haven't ended", pitches_follow)
+    proved require kept_pitches_follow
+
+    places_stay = pitches.all_changes(before.pitches, (_, was, now) => {
+      earlier = was else return true
+      pitch = now else return true
+      is_corrected = spots.get(pitch.spot_id)?.position != before.spots.get(pitch.spot_id)?.position
+      pitch.position == earlier.position or (is_corrected and tx.now < pitch.slot.ends())
+    })
+
+    kept_places_stay = tx.keeps_rule(
+      "a pitch keeps its place, unless its spot is corrected before its shift ends",
+      places_stay,
+    )
+    proved require kept_places_stay
+
     placed_apart = pitches.all_changes(before.pitches, (id, was, now) => {
-      if was is none and now is some(pitch) { after.is_placed_apart(id, pitch) } else { true }
+      pitch = now else return true
+      was?.position == pitch.position or after.is_placed_apart(id, pitch)
     })
 
     kept_apart = tx.keeps_rule("a pitch is placed clear of others in its shift", placed_apart)
@@ -52,9 +73,16 @@ pub State is saved_state.Stored {
       tx.keeps_rule("a pitch is claimed only in a shift that its spot is open for", spot_was_open)
     proved require kept_spot_was_open
 
+    trials_stay = spots.all_changes(before.spots, (id, _, _) => {
+      before.is_untried(id) or not after.is_untried(id)
+    })
+
+    kept_trials_stay = tx.keeps_rule("changing a spot never makes it untried again", trials_stay)
+    proved require kept_trials_stay
+
     // A pitch's pay is worked out from its own row, so this covers that too.
     pitches_stand = spots.all_changes(before.spots, (_, _, _) => false)
-      or pitches.all_changes(before.pitches, (_, _, _) => false)
+      or pitches.all_changes(before.pitches, (_, was, now) => is_only_moved(was, now))
     kept_pitches_stand = tx.keeps_rule("changing a spot leaves every pitch standing", pitches_stand)
     proved require kept_pitches_stand
 
@@ -237,15 +265,28 @@ fn State.is_placed_apart(self, id: Str, pitch: Pitch) -> Bool {
     )
 }
 
+// Whether each of a spot's pitches is where the spot is, unless its shift has ended.
+fn State.has_pitches_in_place(self, spot_id: Str, now: Moment) -> Bool {
+  position = @spots.get(spot_id)?.position
+  pitches = @pitches.all_with_key(it => it.spot, spot_id).values()
+  pitches.all(pitch => now >= pitch.slot.ends() or position == pitch.position)
+}
+
+fn is_only_moved(was: Pitch?, now: Pitch?) -> Bool {
+  was is some(earlier)
+    and now is some(pitch)
+    and pitch == Pitch { ..earlier, position: pitch.position }
+}
+
 fn State.is_open_for(self, pitch: Pitch) -> Bool {
   @spots.get(pitch.spot_id) is some(spot) and spot.is_open and spot.shifts.has(pitch.slot.shift)
 }
 
-// Whether all that was settled when the pitch was claimed is still the same.
+// Whether all that was settled when the pitch was claimed is still the same. Its position has a
+// rule of its own.
 fn Pitch.is_same_claim(self, was: Pitch) -> Bool {
   @promoter_id == was.promoter_id
     and @spot_id == was.spot_id
-    and @position == was.position
     and @slot == was.slot
     and @terms == was.terms
     and @is_exploratory == was.is_exploratory
