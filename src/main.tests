@@ -2,7 +2,9 @@
 import server/access_test { Customer }
 import server/request_search
 import server/scenarios { day, wait }
-import ./scenes { add_spot, hire, log_in, numbers, post_results, set_shifts, with_server }
+import ./scenes {
+  add_spot, correct_spot, hire, log_in, numbers, post_results, set_shifts, with_server,
+}
 
 with scenarios
 
@@ -33,6 +35,7 @@ fn set_up_customer(name: Str) -> Customer {
   _ = office.post("/promoters/{promoter.id}/payouts", "")
   _ = promoter.claim_pitch(spot, "afternoon")
   _ = promoter.client.delete("/pitches/{promoter.claim_pitch(spot, "evening").text_at("id")}")
+  expect correct_spot(office, spot, 1_000 * place + 100).status() == 200
   _ = post_results(office, "2027-03-31", numbers(place, place + 1), numbers(place + 1, place + 2))
   _ = promoter.client.get("/board?shift=evening")
   _ = office.get("/estimates?area={name}&shift=evening")

@@ -84,6 +84,26 @@ pub fn Situation.refusal(self, spot: Spot, is_untried: Bool) -> Refusal? {
   none
 }
 
+// Takes a corrected spot's pitches to its new position, except for those whose shifts have ended.
+// Promoters are never placed side by side, and a correction cancels nobody's pitch, so one that
+// would put a pitch beside another has to be refused.
+pub fn move_pitches(edit state: State, spot_id: Str, position: Position, now: Moment) {
+  for (id, pitch) in state.pitches.all_with_key(it => it.spot, spot_id).to_list() {
+    if now >= pitch.slot.ends() { continue }
+    others = state.pitches.all_with_key(it => it.slot, pitch.slot.key()).to_list()
+    if others.any(
+      ((other_id, other)) => other_id != id and are_neighbors(other.position, position)
+    ) {
+      fail error.conflict(
+        "That would put two promoters side by side in the {pitch.slot.shift} shift.",
+        code: "taken",
+      )
+    }
+
+    state.pitches.put(id, Pitch { ..pitch, position })
+  }
+}
+
 // Until an hour into a shift, a promoter who has no pitch in it is never turned away from a spot in
 // their area that's open for it and that nobody's near, unless there's an untried one that they
 // could have.

@@ -41,14 +41,22 @@ pub fn log_in(name: Str) -> TestClient {
 // Returns a refusal's status and code, as in "409 area_full".
 pub fn refusal(reply: Reply) -> Text { "{reply.status()} {reply.text_at("error")}" }
 
-// Adds a spot that's about `meters` north of one in Lagos, and returns its id.
+// About `meters` north of a place in Lagos.
+fn latitude_at(meters: Int) -> F64 { 6.6 + F64(meters) / 110_600.0 }
+
+// Returns the new spot's id.
 pub fn add_spot(office: TestClient, name: Str, meters: Int, area: Str = "ikeja") -> Text {
   spot = json.object()
     .put("name", name)
     .put("area", area)
-    .put("latitude", 6.6 + F64(meters) / 110_600.0)
+    .put("latitude", latitude_at(meters))
     .put("longitude", 3.35)
   office.post("/spots", spot.finish()).text_at("id")
+}
+
+pub fn correct_spot(office: TestClient, spot_id: Str, meters: Int) -> Reply {
+  position = json.object().put("latitude", latitude_at(meters)).put("longitude", 3.35)
+  office.patch("/spots/{spot_id}", position.finish())
 }
 
 pub fn set_shifts(office: TestClient, spot_id: Str, shifts: List<Text>) {

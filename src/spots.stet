@@ -6,6 +6,7 @@ import server/verbs { Verbs }
 import ./calendar { Cycle, MarketDays, OpenShifts, Shift }
 import ./geography { Area, Latitude, Longitude, Position }
 import ./paging { Page, Wanted }
+import ./placement
 import ./state { database, Spot, SpotName }
 
 pub fn add_routes(edit router: http.Router<Text>) {
@@ -77,21 +78,30 @@ fn list(_: Staff<Text>, request: Request, wanted: Wanted) -> Page<SpotView> {
   })
 }
 
-// A spot can't be moved, since that could put promoters who are already placed side by side.
 data Amendment is Json {
   name: SpotName?,
   market_days: MarketDays?,
   is_open: Bool?,
   shifts: OpenShifts?,
+  latitude: Latitude?,
+  longitude: Longitude?,
 }
+  where (latitude is none) == (longitude is none),
+    "must have both latitude and longitude, or neither"
 
 fn amend(office: Staff<Text>, request: Request, id: Str, amendment: Amendment) -> Response {
-  database.write(request, office, (state, _) => {
+  database.write(request, office, (state, tx) => {
     var spot = error.found(state.spots.get(id))
     if amendment.name is some(name) { spot.name = name }
     if amendment.market_days is some(market_days) { spot.market_days = market_days }
     if amendment.is_open is some(is_open) { spot.is_open = is_open }
     if amendment.shifts is some(shifts) { spot.shifts = shifts }
+    if amendment.latitude is some(latitude) and amendment.longitude is some(longitude) {
+      position = Position.at(latitude, longitude)
+      if position != spot.position { placement.move_pitches(edit state, id, position, tx.now) }
+      spot.position = position
+    }
+
     state.spots.put(id, spot)
     http.json_of(200, view(id, spot))
   })

@@ -46,7 +46,7 @@ test "a full area takes no more spots, but another area does" {
   })
 }
 
-test "the office sets a spot's market days and closes it, but can't move it" {
+test "the office sets a spot's market days and closes it, but can't send half a position" {
   with_server(() => {
     office = log_in("office")
     id = add_spot(office, "Oshodi", 0)

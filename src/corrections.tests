@@ -1,0 +1,196 @@
+// Tests of correcting a spot's position, by PATCH /spots/:id.
+import json
+import server/scenarios { Reply, start, TestClient }
+import ./scenes { hire, Hired, log_in, numbers, refusal, wait_until, with_server }
+
+with scenarios
+
+// The kiosk is 100 m from the market, and the stop is over 2 km from both.
+data Town { office: TestClient, ada: Hired, bola: Hired, market: Text, kiosk: Text, stop: Text }
+
+fn add_spot_at(office: TestClient, name: Str, latitude: F64, area: Str = "ikeja") -> Text {
+  spot = json.object().put("name", name).put("area", area).put("latitude", latitude)
+  office.post("/spots", spot.put("longitude", 3.35).finish()).text_at("id")
+}
+
+// Begins at 07:00 on March 2.
+fn with_town(scene: fn(Town)) {
+  with_server(() => {
+    wait_until("03-02", "07:00:00")
+    office = log_in("office")
+    scene(Town {
+      office,
+      ada: hire(office, "ada"),
+      bola: hire(office, "bola"),
+      market: add_spot_at(office, "Market", 6.5),
+      kiosk: add_spot_at(office, "Kiosk", 6.5009),
+      stop: add_spot_at(office, "Stop", 6.52),
+    })
+  })
+}
+
+fn Town.patch_market(self, body: Str) -> Reply { @office.patch("/spots/{@market}", body) }
+
+fn Town.correct_market(self, latitude: F64, longitude: F64) -> Reply {
+  @patch_market(json.object().put("latitude", latitude).put("longitude", longitude).finish())
+}
+
+fn Town.roster(self, shift: Str) -> Text {
+  @office.get("/roster?date=2027-03-02&shift={shift}").json_at("items")
+}
+
+// Returns each position that a reply's list gives the market, as in "6.5 3.35".
+fn market_positions(reply: Reply, list: Str) -> List<Text> {
+  List
+    .filled_by(reply.int_at("{list}.size"), at => "{list}.{at}")
+    .filter(item => reply.text_at("{item}.name") == "Market")
+    .map(item => "{reply.json_at("{item}.latitude")} {reply.json_at("{item}.longitude")}")
+}
+
+fn Town.expect_market_shown_at(self, position: Text) {
+  expect market_positions(@office.get("/spots"), "items") == [position]
+  expect market_positions(@ada.client.get("/board?shift=morning"), "spots") == [position]
+  expect market_positions(@ada.client.get("/board/day"), "options") == List.filled(3, position)
+  expect market_positions(@office.get("/estimates?area=ikeja&shift=morning"), "spots") == [position]
+}
+
+test "a correction is shown everywhere at once, outlasts a restart and can be sent again" {
+  with_town(town => {
+    _ = town.patch_market(`{"market_days":[{"every_days":4,"from":"2027-03-02"}]}`)
+    before = town.office.get("/spots").json_at("items.0")
+    town.expect_market_shown_at("6.5 3.35")
+
+    corrected = town.correct_market(6.51, 3.36)
+    expect corrected.status() == 200
+    expect corrected.body
+      == before.replace(`"latitude":6.5,"longitude":3.35`, `"latitude":6.51,"longitude":3.36`)
+    town.expect_market_shown_at("6.51 3.36")
+    start([])
+    town.expect_market_shown_at("6.51 3.36")
+
+    again = town.correct_market(6.51, 3.36)
+    expect again.status() == 200 and again.body == corrected.body
+  })
+}
+
+test "a correction needs the office, a spot and a whole position in Nigeria" {
+  with_town(town => {
+    listed = town.office.get("/spots").body
+    for bad in [
+      `"latitude":6.51`,
+      `"longitude":3.36`,
+      `"latitude":6.51,"longitude":null`,
+      `"latitude":3.9,"longitude":3.36`,
+      `"latitude":6.51,"longitude":15.1`,
+      `"latitude":6.51,"longitude":3.36,"shifts":[]`,
+      `"latitude":6.51,"longitude":3.36,"area":"yaba"`,
+    ] {
+      expect town.patch_market("\{\"name\":\"New\",{bad}}").status() == 400
+    }
+
+    good = `{"latitude":6.51,"longitude":3.36}`
+    expect town.ada.client.patch("/spots/{town.market}", good).status() == 403
+    expect town.office.patch("/spots/nowhere", good).status() == 404
+    expect town.office.get("/spots").body == listed
+
+    expect town.patch_market(`{"name":"New"}`).status() == 200
+    expect town.office.get("/spots").body == listed.replace("Market", "New")
+    for (latitude, longitude) in [(4.0, 2.0), (14.0, 15.0)] {
+      expect town.correct_market(latitude, longitude).status() == 200
+    }
+  })
+}
+
+test "a corrected spot keeps its reports, its estimates and the trials that it has used" {
+  with_town(town => {
+    for week, date in ["03-02", "03-09", "03-16"] {
+      wait_until(date, "08:30:00")
+      pitch = town.ada.claim_pitch(town.market, "morning").text_at("id")
+      expect town.ada.report(pitch, numbers(10 * week, 10 * week + 10)).int_at("added.size") == 10
+    }
+
+    wait_until("03-23", "07:00:00")
+    before = town.office.get("/estimates?area=ikeja&shift=morning").body
+    pitches = town.ada.client.get("/promoters/{town.ada.id}/pitches").body
+    expect town.correct_market(6.51, 3.36).status() == 200
+
+    expect town.office.get("/estimates?area=ikeja&shift=morning").body == before.replace(
+      `"latitude":6.5,"longitude":3.35,"is_untried":false`,
+      `"latitude":6.51,"longitude":3.36,"is_untried":false`,
+    )
+    town.expect_market_shown_at("6.51 3.36")
+    expect town.ada.client.get("/promoters/{town.ada.id}/pitches").body == pitches
+    expect town.ada.client.get("/promoters/{town.ada.id}/earnings").int_at("earned") == 3_000
+    expect town.ada.claim_pitch(town.market, "morning").json_at("is_exploratory") == "false"
+  })
+}
+
+test "a corrected spot blocks its new neighbors and not its old, whenever it was claimed" {
+  is_claimed_first = each(false, true)
+  with_town(town => {
+    if not is_claimed_first { expect town.correct_market(6.5209, 3.35).status() == 200 }
+    expect town.ada.claim_pitch(town.market, "morning").status() == 201
+    if is_claimed_first { expect town.correct_market(6.5209, 3.35).status() == 200 }
+
+    expect refusal(town.bola.claim_pitch(town.market, "morning")) == "409 taken"
+    expect refusal(town.bola.claim_pitch(town.stop, "morning")) == "409 taken"
+    expect town.bola.claim_pitch(town.kiosk, "morning").status() == 201
+  })
+}
+
+test "a pitch stands, and is paid, when its spot is corrected" {
+  with_town(town => {
+    claimed = town.ada.claim_pitch(town.market, "evening")
+    pitch = claimed.text_at("id")
+    wait_until("03-02", "10:00:00")
+    expect town.correct_market(6.51, 3.36).status() == 200
+    expect town.ada.client.get("/pitches/{pitch}").body == claimed.body
+    expect town.roster("evening") == "[{claimed.body}]"
+
+    wait_until("03-02", "16:30:00")
+    expect town.ada.report(pitch, numbers(0, 2)).int_at("added.size") == 2
+    wait_until("03-02", "20:00:00")
+    expect town.ada.client.get("/promoters/{town.ada.id}/earnings").int_at("earned") == 1_000
+  })
+}
+
+test "a correction that would put promoters side by side changes nothing, even across areas" {
+  with_town(town => {
+    over_the_road = add_spot_at(town.office, "Over the road", 6.52, area: "yaba")
+    chi = hire(town.office, "chi", area: "yaba")
+    for shift in ["morning", "evening"] {
+      expect town.ada.claim_pitch(town.market, shift).status() == 201
+    }
+
+    in_the_way = chi.claim_pitch(over_the_road, "evening").text_at("id")
+    (listed, roster) = (town.office.get("/spots").body, town.roster("evening"))
+    body = `{"name":"New","is_open":false,"latitude":6.5209,"longitude":3.35}`
+    refused = town.patch_market(body)
+    expect refusal(refused) == "409 taken" and refused.contains("evening")
+    expect town.office.get("/spots").body == listed and town.roster("evening") == roster
+
+    // Ada's morning pitch had room to move, but hasn't.
+    expect refusal(town.bola.claim_pitch(town.kiosk, "morning")) == "409 taken"
+    expect town.bola.claim_pitch(town.stop, "afternoon").status() == 201
+
+    expect town.office.delete("/pitches/{in_the_way}").status() == 204
+    expect town.patch_market(body).status() == 200
+  })
+}
+
+test "a pitch blocks a correction until its shift ends" {
+  with_town(town => {
+    expect town.ada.claim_pitch(town.market, "morning").status() == 201
+    expect town.bola.claim_pitch(town.stop, "morning").status() == 201
+
+    // She isn't in her own way.
+    for _ in 0..2 { expect town.correct_market(6.5001, 3.35).status() == 200 }
+
+    wait_until("03-02", "11:59:59")
+    expect refusal(town.correct_market(6.5209, 3.35)) == "409 taken"
+    wait_until("03-02", "12:00:00")
+    roster = town.roster("morning")
+    expect town.correct_market(6.5209, 3.35).status() == 200
+    expect town.roster("morning") == roster
+  })
+}
