@@ -1,6 +1,8 @@
 // Tests of correcting a spot's position, by PATCH /spots/:id.
 import json
+import tasks
 import server/scenarios { Reply, start, TestClient }
+import ./main
 import ./scenes { hire, Hired, log_in, numbers, refusal, wait_until, with_server }
 
 with scenarios
@@ -192,5 +194,66 @@ test "a pitch blocks a correction until its shift ends" {
     roster = town.roster("morning")
     expect town.correct_market(6.5209, 3.35).status() == 200
     expect town.roster("morning") == roster
+  })
+}
+
+test "when a correction races a claim beside its new position, just one gets through" {
+  with_town(town => {
+    expect town.ada.claim_pitch(town.market, "morning").status() == 201
+    (corrected, claimed) = simulate(only: [], () => {
+      tasks.all(
+        () => town.correct_market(6.5209, 3.35),
+        () => town.bola.claim_pitch(town.stop, "morning"),
+      )
+    })
+
+    if corrected.status() == 200 {
+      expect refusal(claimed) == "409 taken"
+    } else {
+      expect refusal(corrected) == "409 taken" and claimed.status() == 201
+    }
+  })
+}
+
+test "a claim that races its spot's correction ends up at the corrected place" {
+  with_town(town => {
+    (corrected, claimed) = simulate(only: [], () => {
+      tasks.all(
+        () => town.correct_market(6.5209, 3.35),
+        () => town.ada.claim_pitch(town.market, "morning"),
+      )
+    })
+
+    expect corrected.status() == 200 and claimed.status() == 201
+    expect refusal(town.bola.claim_pitch(town.stop, "morning")) == "409 taken"
+    expect town.bola.claim_pitch(town.kiosk, "morning").status() == 201
+  })
+}
+
+// The last release before corrections wrote these files. They have the town's three spots, and the
+// market is closed and has only mornings. A test can't check a real password's hash, so the scene
+// makes a new office account.
+const data_before_corrections = embed "data_before_corrections/"
+
+test "a closed spot in older data can be corrected, alone or with its other fields" {
+  settings = ["OFFICE_NAME=office2", "OFFICE_PASSWORD=office2 password"]
+  scenarios.run(main.main, autostart: false, settings: settings, () => {
+    for (name, bytes) in data_before_corrections { scenarios.write_file("data/{name}", bytes) }
+    start([])
+    office = log_in("office2")
+    path = "/spots/{office.get("/spots").text_at("items.0.id")}"
+    fields = ["name", "latitude", "longitude", "is_open", "shifts"]
+
+    corrected = office.patch(path, `{"latitude":6.51,"longitude":3.36}`)
+    expect corrected.status() == 200
+    expect fields.map(field => corrected.json_at(field))
+      == [`"Market"`, "6.51", "3.36", "false", `["morning"]`]
+
+    body = `{"name":"New","is_open":true,"latitude":6.505,"longitude":3.355}`
+    expect office.patch(path, body).status() == 200
+    start([])
+    listed = office.get("/spots")
+    expect fields.map(field => listed.json_at("items.0.{field}"))
+      == [`"New"`, "6.505", "3.355", "true", `["morning"]`]
   })
 }

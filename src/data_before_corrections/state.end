@@ -1,0 +1,2 @@
+
+2295671894 5937 12 2 4420
