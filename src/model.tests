@@ -8,8 +8,8 @@ import server/scenarios { kill, Reply, start, TestClient, wait }
 import ./calendar { Shift }
 import ./estimate { Estimate, Visit }
 import ./scenes {
-  add_spot, hire, Hired, log_in, numbers, post_report, post_results, refusal, set_shifts,
-  with_server,
+  add_spot, correct_spot, hire, Hired, log_in, numbers, post_report, post_results, refusal,
+  set_shifts, with_server,
 }
 
 with scenarios
@@ -118,6 +118,18 @@ fn Model.refusal(self, person: Int, place: Int, shift: Int) -> Text? {
   if @is_reserved(person, shift) and not @is_untried(place) { "reserved" } else { none }
 }
 
+// Whether anyone who's still to finish at this place would be beside a colleague if it moved there.
+fn Model.would_crowd(self, place: Int, meters: Int) -> Bool {
+  unfinished = @work.filter(work => not @has_ended(work))
+  unfinished.any(own => {
+    own.place == place and unfinished.any(other => {
+      other.place != place
+        and (other.day, other.shift) == (own.day, own.shift)
+        and (@places[other.place].meters - meters).abs() <= 300
+    })
+  })
+}
+
 fn Model.place_numbers(self) -> List<Int> { List.filled_by(@places.size, place => place) }
 
 fn Model.has_ended(self, work: Work) -> Bool { @hour >= first_hour(work.day, work.shift) + 4 }
@@ -145,7 +157,7 @@ fn Model.add_place(edit self, area: Str, meters: Int) {
     name,
     area,
     meters,
-    cycle: if @places.size % 3 == 1 { none } else { 2 + @places.size },
+    cycle: if @places.size % 3 == 1 { none } else { 2 + @places.size % 30 },  // 31 days at most
   }
 
   if place.cycle is some(days) {
@@ -165,6 +177,26 @@ fn Model.set_open(edit self, place: Int, is_open: Bool) {
 fn Model.set_open_shifts(edit self, place: Int, open_shifts: List<Int>) {
   set_shifts(@office, @places[place].id, open_shifts.map(shift => "{shifts[shift]}"))
   @places[place].open_shifts = open_shifts
+}
+
+// Work has no position of its own, so it goes wherever its place does.
+fn Model.correct_place(edit self, place: Int, meters: Int) {
+  reply = correct_spot(@office, @places[place].id, meters)
+  if @would_crowd(place, meters) {
+    expect refusal(reply) == "409 taken"
+    @refusals_met.add("crowding")
+    return
+  }
+
+  expect reply.status() == 200
+  @places[place].meters = meters
+}
+
+// Puts one place just where another is and then back, so that they don't all end up together.
+fn Model.try_on_top(edit self, place: Int, other: Int) {
+  meters = @places[place].meters
+  @correct_place(place, @places[other].meters)
+  @correct_place(place, meters)
 }
 
 fn Model.move_person(edit self, person: Int, area: Str) {
@@ -498,7 +530,7 @@ fn Model.take_random_step(edit self, edit rng: random.Rng) {
   (person, shift) = (rng.below(3), rng.below(3))
   place = rng.below(if rng.below(8) == 0 { @places.size } else { 4 })
   at = if rng.below(4) == 0 { rng.below(@work.size + 1) - 1 } else { @work.size - 1 - rng.below(4) }
-  match rng.below(67) {
+  match rng.below(73) {
     0 => @set_open(place, rng.below(3) > 0)
     1 => @move_person(person, if rng.below(4) == 0 { "yaba" } else { "ikeja" })
     2 => @set_terms(100 + rng.below(900), 1 + rng.below(1_500))
@@ -525,6 +557,13 @@ fn Model.take_random_step(edit self, edit rng: random.Rng) {
       open_shifts.truncate(1 + rng.below(3))
       @set_open_shifts(if rng.below(2) == 0 { place } else { @places.size - 1 }, open_shifts)
     }
+    // No two places are ever about 300 m apart, where rounding would decide.
+    41..=43 => @correct_place(place, [-600, -150, 0, 200, 450, 650, 1_200][rng.below(7)])
+    44..=46 => if copy @work.last() is some(latest) {
+      for other in @work.last_items(4).filter(work => work.person != latest.person) {
+        @try_on_top(latest.place, other.place)
+      }
+    }
     else => @claim_pitch(person, place, shift)
   }
 
@@ -537,7 +576,9 @@ fn Model.take_random_step(edit self, edit rng: random.Rng) {
 }
 
 // Some of these are rare, so a run goes on until it has met them all.
-const refusals_to_meet = ["off_hours", "taken", "reserved", "claims_closed", "reports_closed"]
+const refusals_to_meet = [
+  "off_hours", "taken", "reserved", "claims_closed", "reports_closed", "crowding",
+]
 
 test "the server agrees with a plain model" {
   set_time_limit(5m)
