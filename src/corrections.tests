@@ -1,7 +1,7 @@
 // Tests of correcting a spot's position, by PATCH /spots/:id.
 import json
 import tasks
-import server/scenarios { Reply, start, TestClient }
+import server/scenarios { move_clock, Reply, start, TestClient }
 import ./main
 import ./scenes { hire, Hired, log_in, numbers, refusal, wait_until, with_server }
 
@@ -194,6 +194,21 @@ test "a pitch blocks a correction until its shift ends" {
     roster = town.roster("morning")
     expect town.correct_market(6.5209, 3.35).status() == 200
     expect town.roster("morning") == roster
+  })
+}
+
+test "a pitch that a correction left behind still has its spot if the clock is set back" {
+  with_town(town => {
+    expect town.ada.claim_pitch(town.market, "morning").status() == 201
+    wait_until("03-02", "12:00:00")
+    expect town.correct_market(6.5209, 3.35).status() == 200
+    move_clock(-5h)
+    for spot in [town.market, town.kiosk, town.stop] {
+      expect refusal(town.bola.claim_pitch(spot, "morning")) == "409 taken"
+    }
+
+    expect town.bola.client.get("/board?shift=morning").json_at("spots") == "[]"
+    expect town.correct_market(6.5209, 3.35).status() == 200
   })
 }
 

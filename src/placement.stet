@@ -36,6 +36,14 @@ pub fn Situation.new(
   now: Moment,
 ) -> Situation {
   pitches = state.pitches.all_with_key(it => it.slot, slot.key()).values()
+
+  // A correction leaves behind a pitch whose shift has ended. If the clock is then set back into
+  // that shift, the pitch holds its spot's new position too.
+  corrected = pitches.filter_map(pitch => {
+    position = try state.spots.get(pitch.spot_id)?.position
+    if position == pitch.position { none } else { position }
+  })
+
   var situation = Situation {
     area,
     shift: slot.shift,
@@ -43,7 +51,7 @@ pub fn Situation.new(
     is_over: now >= slot.ends(),
     is_too_late: now >= slot.claims_close(),
     is_placed: pitches.any(pitch => pitch.promoter_id == promoter_id),
-    taken: pitches.map(pitch => pitch.position),
+    taken: pitches.map(pitch => pitch.position) + corrected,
   }
 
   // With no untried spot to go to, the promoter works as usual, and their turn waits.
@@ -121,7 +129,11 @@ pub proof fn free_spot_is_offered(
     spot.shifts.has(slot.shift)
   require every id: Text {
     if state.pitches.row(id) is some(pitch) and pitch.slot == slot {
-      pitch.promoter_id != promoter_id and not are_neighbors(pitch.position, spot.position)
+      pitch.promoter_id != promoter_id
+        and not are_neighbors(pitch.position, spot.position)
+        and if state.spots.row(pitch.spot_id) is some(own) {
+          not are_neighbors(own.position, spot.position)
+        }
     }
   }
 

@@ -157,6 +157,13 @@ test "a correction can't put a pitch beside another in its shift" {
   expect broken_rule("office", state => move_market(edit state, north), other_shift) == ""
 }
 
+test "a pitch that a correction left behind still can't share its spot" {
+  var before = sample()
+  before.spots.put("market", spot_at(7_000_000))
+  expect broken_rule("bola", state => place_bola(edit state, "market", :morning), before)
+    .contains("clear")
+}
+
 test "a correction changes nothing about a pitch but its position" {
   first = Pitch {
     ..pitch_at(sample(), "ada", "market", :morning),

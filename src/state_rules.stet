@@ -259,10 +259,10 @@ spec fn State.overpays_no_pitch(self) -> Bool {
 
 fn State.is_placed_apart(self, id: Str, pitch: Pitch) -> Bool {
   others = @pitches.all_with_key(it => it.slot, pitch.slot.key()).to_list()
-  @spots.get(pitch.spot_id)?.position == pitch.position
-    and others.all(
-      ((other_id, other)) => other_id == id or not are_neighbors(other.position, pitch.position)
-    )
+  @spots.get(pitch.spot_id)?.position == pitch.position and others.all(((other_id, other)) => {
+    other_id == id
+      or (other.spot_id != pitch.spot_id and not are_neighbors(other.position, pitch.position))
+  })
 }
 
 // Whether each of a spot's pitches is where the spot is, unless its shift has ended.
