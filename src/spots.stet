@@ -7,7 +7,7 @@ import ./calendar { Cycle, MarketDays, OpenShifts, Shift }
 import ./geography { Area, Latitude, Longitude, Position }
 import ./paging { Page, Wanted }
 import ./placement
-import ./state { database, Spot, SpotName }
+import ./state { database, Spot, SpotName, State }
 
 pub fn add_routes(edit router: http.Router<Text>) {
   router.write("POST /spots", add)
@@ -91,6 +91,7 @@ data Amendment is Json {
 
 fn amend(office: Staff<Text>, request: Request, id: Str, amendment: Amendment) -> Response {
   database.write(request, office, (state, tx) => {
+    spec at_first = state
     var spot = error.found(state.spots.get(id))
     if amendment.name is some(name) { spot.name = name }
     if amendment.market_days is some(market_days) { spot.market_days = market_days }
@@ -98,11 +99,24 @@ fn amend(office: Staff<Text>, request: Request, id: Str, amendment: Amendment) -
     if amendment.shifts is some(shifts) { spot.shifts = shifts }
     if amendment.latitude is some(latitude) and amendment.longitude is some(longitude) {
       position = Position.at(latitude, longitude)
-      if position != spot.position { placement.move_pitches(edit state, id, position, tx.now) }
+      if position != spot.position { take_pitches_along(edit state, id, position, tx.now) }
       spot.position = position
     }
 
     state.spots.put(id, spot)
+    prove state.pitches.sum_change(at_first.pitches, pitch => pitch.paid) == 0
+    prove identical(state.payouts, at_first.payouts)
     http.json_of(200, view(id, spot))
   })
+}
+
+fn take_pitches_along(edit state: State, spot_id: Str, position: Position, now: Moment) {
+  if placement.crowded_shift(state, spot_id, position, now) is some(shift) {
+    fail error.conflict(
+      "That would put two promoters side by side in the {shift} shift.",
+      code: "taken",
+    )
+  }
+
+  placement.move_pitches(edit state, spot_id, position, now)
 }

@@ -213,6 +213,7 @@ pub State is saved_state.Stored {
     // The rules above are about one change. This is about everything that's stored.
     if not tx.skips_proof {
       proved require if before.keeps_promoters_apart() { after.keeps_promoters_apart() }
+      proved require if before.has_no_stray_pitch(tx.now) { after.has_no_stray_pitch(tx.now) }
       proved require if before.loses_no_recent_line() { after.loses_no_recent_line() }
       proved require if before.overpays_no_pitch() { after.overpays_no_pitch() }
     }
@@ -221,23 +222,49 @@ pub State is saved_state.Stored {
 
 pub proof fn new_state_is_valid() {
   claim State {}.keeps_promoters_apart()
+  claim every now: Moment { State {}.has_no_stray_pitch(now) }
   claim State {}.loses_no_recent_line()
   claim State {}.overpays_no_pitch()
 }
 
-// Every pitch stands at its spot, and no two in one shift are neighbors.
+// No two pitches in one shift have the same spot, or stand side by side.
 spec fn State.keeps_promoters_apart(self) -> Bool {
-  (every id: Text {
-    if @pitches.row(id) is some(pitch) { @spots.row(pitch.spot_id)?.position == pitch.position }
-  })
-    and every one: Text, other: Text {
-      if one != other
-          and @pitches.row(one) is some(a)
-          and @pitches.row(other) is some(b)
-          and a.slot == b.slot {
-        not are_neighbors(a.position, b.position)
-      }
+  every one: Text, other: Text {
+    if one != other
+        and @pitches.row(one) is some(a)
+        and @pitches.row(other) is some(b)
+        and a.slot == b.slot {
+      a.spot_id != b.spot_id and not are_neighbors(a.position, b.position)
     }
+  }
+}
+
+// Every pitch has a spot, and stands at it until its shift ends.
+spec fn State.has_no_stray_pitch(self, now: Moment) -> Bool {
+  every id: Text {
+    if @pitches.row(id) is some(pitch) {
+      @spots.row(pitch.spot_id) is some(spot)
+        and (now >= pitch.slot.ends() or spot.position == pitch.position)
+    }
+  }
+}
+
+// Promoters go where the board says that their spots are. However those have been corrected, two
+// who are still to finish the same shift aren't sent to neighboring ones.
+pub proof fn nobody_is_sent_beside_a_colleague(state: State, changed_at: Moment, now: Moment) {
+  require state.keeps_promoters_apart(), state.has_no_stray_pitch(changed_at), changed_at <= now
+  claim state.has_no_stray_pitch(now)
+  claim every one: Text, other: Text {
+    if one != other
+        and state.pitches.row(one) is some(a)
+        and state.pitches.row(other) is some(b)
+        and a.slot == b.slot
+        and now < a.slot.ends() {
+      state.spots.row(a.spot_id) is some(here)
+        and state.spots.row(b.spot_id) is some(there)
+        and not are_neighbors(here.position, there.position)
+    }
+  }
 }
 
 spec fn State.loses_no_recent_line(self) -> Bool {
