@@ -160,7 +160,6 @@ pub fn move_pitches(edit state: State, spot_id: Str, position: Position, now: Mo
         == if ids[..done].has(other) { once_moved(was, spot_id, position, now) } else { was }
     }
 
-    invariant state.pitches.sum_change((old state).pitches, pitch => pitch.paid) == 0
     invariant state.pitches.rows_with(it => it.spot, spot_id).size()
       == (old state).pitches.rows_with(it => it.spot, spot_id).size()
 

@@ -104,6 +104,8 @@ fn amend(office: Staff<Text>, request: Request, id: Str, amendment: Amendment) -
     }
 
     state.spots.put(id, spot)
+
+    // These are for the stored rule that payouts add up.
     prove state.pitches.sum_change(at_first.pitches, pitch => pitch.paid) == 0
     prove identical(state.payouts, at_first.payouts)
     http.json_of(200, view(id, spot))
