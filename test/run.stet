@@ -11,9 +11,10 @@ import web
 data Login is Json { name: Text, password: Text }
 data Session is Json { token: Text }
 data Saved is Json { id: Text }
-data Listing is Json { spot_id: Text }
+data Listing is Json { spot_id: Text, longitude: F64 }
 data Board is Json { spots: List<Listing> }
 data DayBoard is Json { options: List<Listing> }
+data Claim is Json { spot_id: Text }
 data Pitch is Json { sign_ups: Int, pending: Int, earned: Int }
 data Receipt is Json { too_recent: List<Text>, unknown: List<Text> }
 
@@ -109,11 +110,19 @@ fn post_full_batch(office: web.Client) -> Receipt {
   office.post_json<Receipt>("/results", results.finish())
 }
 
+// Moves the pitch's spot east of all the others.
+fn correct_spot_of(office: web.Client, pitch_id: Str) {
+  spot_id = office.get_json<Claim>("/pitches/{pitch_id}").spot_id
+  position = `{"latitude":6.5,"longitude":4}`
+  _ = office.request("/spots/{spot_id}", web.Request { method: "PATCH", body: :json(position) })
+}
+
 fn main() {
   var server = start()
   office = log_in("office")
   set_up_full_area(office)
   worked = open_shift().map(((shift, has_begun)) => work_shift(shift, has_begun))
+  if worked is some((id, _)) { correct_spot_of(office, id) }
   receipt = post_full_batch(office)
   check(receipt.too_recent.size + receipt.unknown.size == 10_000, "no new line is judged")
 
@@ -125,6 +134,7 @@ fn main() {
   if worked is some((id, lines)) {
     saved = office.get_json<Pitch>("/pitches/{id}")
     check(saved == Pitch { sign_ups: lines, pending: lines, earned: 3_000 }, "the pitch is kept")
+    check(estimates.spots.count(spot => spot.longitude == 4.0) == 1, "the correction is kept")
   } else {
     Log.line("Today's claims have closed in Nigeria, so claiming and reporting weren't tried.")
   }
