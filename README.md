@@ -35,6 +35,23 @@ The office posts results. This check is too early, so the line is listed as `too
 
     call $office /results --json '{"checked_on":"'$(date -u +%F)'","lapsed":["+2348031234567"]}'
 
+## Correcting a spot's position
+
+Send both coordinates, alone or with the spot's other fields, even if it's closed:
+
+    call $office /spots/$spot -X PATCH --json '{"latitude":6.5565,"longitude":3.3446}'
+
+One without the other, or one outside Nigeria (latitude 4 to 14, longitude 2 to 15), gets 400. The
+boards and later claims go by the new position at once. The spot keeps its id, area, reports,
+estimates and used trials. Its pitches whose shifts haven't ended go with it, on the same terms, and
+those that have ended stay as they are.
+
+**A correction that would put two promoters side by side gets 409 `taken`,** and the PATCH changes
+nothing. That's when the spot has a pitch in a shift that hasn't ended, and another pitch in that
+shift is within 300 m of the new position. The message names the shift, and `GET /roster` lists its
+pitches. Cancel one of the two if the shift hasn't begun, or send the correction again once it has
+ended. Closing the spot meanwhile stops new claims there.
+
 ## Replacing the office's account
 
 If the account is stolen or its password is lost, restart on the same data with a name that no
@@ -131,7 +148,7 @@ Check before posting a line as in use, since its commission can't then be taken 
 | `PATCH /promoters/:id` | office | `area`, `is_active` |
 | `PUT /promoters/:id/password` | office | `password` |
 | `GET`, `POST /spots` | office | `name`, `area`, `latitude`, `longitude`, `market_days`, `shifts`; up to 1,000 an area |
-| `PATCH /spots/:id` | office | `name`, `market_days`, `is_open`, `shifts` |
+| `PATCH /spots/:id` | office | `name`, `market_days`, `is_open`, `shifts`; `latitude` with `longitude` |
 | `GET /estimates` | office | `?area=&shift=` |
 | `GET /roster` | office | `?date=&shift=` |
 | `GET /results/due` | office | |
@@ -150,11 +167,16 @@ many pitches at 1,000 spots, a shift's board took under 0.5 s, and the day's boa
 The proofs take the store and sign-in on trust.
 
 **Proved for every route,** and also checked on each change as the server runs:
-- No two pitches in one shift are at the same or neighboring spots.
+- No two pitches in one shift are at the same spot, or at neighboring positions, even after a
+  correction. A pitch's position is its spot's until its shift ends, and then never changes. That
+  last sentence assumes that the clock isn't set back.
 - Nobody gets a pitch when an hour or more of its shift has gone.
 - Nobody gets a pitch at a spot that's closed, or that isn't open for that shift.
-- A change to a spot, such as to its shifts, changes no pitch, and so no pitch's pay. That the pitch
+- A change to a spot, such as to its shifts or its position, cancels no pitch, and changes nothing
+  about one but its position, and so no pitch's pay. Only a correction moves a pitch. That the pitch
   can then still be reported on and paid is only tested.
+- A spot is never removed or put in another area, and changing it never makes it untried again. That
+  a correction leaves its estimates as they were is only tested.
 - No line is marked lost by a check dated under 30 days after its report, or in the future, and a
   pitch counts as lost only the lines that are marked so.
 - A stored line stays with the pitch that first reported it, which counts it once. That different
@@ -179,6 +201,8 @@ and time, and sends what they return, is only tested.
 - A promoter is refused a shift that began an hour or more ago or that they're already placed in, a
   spot that's closed, in its off hours or in another area, and in a reserved shift, a spot that isn't
   untried.
+- A correction is found to crowd a shift just when one of the spot's pitches that haven't ended would
+  be beside another in that shift, or share its spot. Which shift the refusal names is only tested.
 - The day's board has every listing of the boards that it's made from, with the same figures and its
   shift, and no others. It names just the reserved ones. That those are the caller's three boards at
   that moment, and its order, are only tested.
@@ -210,4 +234,6 @@ and time, and sends what they return, is only tested.
 - The estimates, on made-up histories and seasons, and not on real data. In towns whose spots have
   busy and quiet shifts, they bring about 95% of the lasting customers that knowing the truth would.
   Where all shifts are alike, they do about as well as rating a spot alike all day.
-- That data from before spots had shifts opens with all three on each spot.
+- That a PATCH saves the position that was sent, and that the lists and boards then show it.
+- That data from before spots had shifts opens with all three on each spot, and that a spot saved
+  before corrections can be corrected.
