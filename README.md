@@ -166,15 +166,17 @@ many pitches at 1,000 spots, a shift's board took under 0.5 s, and the day's boa
 
 The proofs take the store and sign-in on trust.
 
-**Proved for every route,** and also checked on each change as the server runs:
+**Proved for every route,** and also checked on each change as the server runs. These say what can
+never be saved. That a good claim, report, result or correction is accepted and saved is only tested.
 - No two pitches in one shift are at the same spot, or at neighboring positions, even after a
-  correction. A pitch's position is its spot's until its shift ends, and then never changes. That
-  last sentence assumes that the clock isn't set back.
+  correction. That's about the positions on record. A pitch doesn't show its position, so **the
+  office has to tell a promoter whose spot it corrects.**
+- A pitch is at its spot's position until its shift ends, and never moves after that, so long as the
+  clock isn't set back.
 - Nobody gets a pitch when an hour or more of its shift has gone.
 - Nobody gets a pitch at a spot that's closed, or that isn't open for that shift.
-- A change to a spot, such as to its shifts or its position, cancels no pitch, and changes nothing
-  about one but its position, and so no pitch's pay. Only a correction moves a pitch. That the pitch
-  can then still be reported on and paid is only tested.
+- Changing a spot never cancels a pitch or changes its pay. All that it can change is the pitch's
+  position, and only a correction does that.
 - A spot is never removed or put in another area, and changing it never makes it untried again. That
   a correction leaves its estimates as they were is only tested.
 - No line is marked lost by a check dated under 30 days after its report, or in the future, and a
@@ -187,30 +189,29 @@ The proofs take the store and sign-in on trust.
   change, and a promoter's add up to what their own pitches were paid.
 - A promoter can't change another's pitches, or give a line a verdict.
 - From 08:00 on the day after a pitch's date, only the office can change it or add a line to it. That
-  reports are taken until then, and that the refusal is the same for any numbers, is only tested.
+  the refusal is the same for any numbers is only tested.
 
-**Proved of the functions that the routes call.** That each route passes them the right caller, rows
-and time, and sends what they return, is only tested.
+**Proved of the functions that the routes call.** That each route gives them the right caller, rows,
+time and parts of the request, and saves or sends their answer, is only tested.
 - Shifts keep their hours and never overlap, and the date changes at midnight in Nigeria.
 - On a flat map, spots within 300 m are neighbors and those over 310 m apart aren't. That this holds
   on the globe is only tested.
-- Once there are terms, and until an hour into a shift, a promoter with no pitch in it may have any
-  spot in their area that's open for it and that nobody's near, unless the shift is reserved and the
-  spot isn't untried. A reserved shift always has an untried spot that's open for it, and that they
-  may have. Whose turn it is is only tested.
-- A promoter is refused a shift that began an hour or more ago or that they're already placed in, a
-  spot that's closed, in its off hours or in another area, and in a reserved shift, a spot that isn't
-  untried.
-- A correction is found to crowd a shift just when one of the spot's pitches that haven't ended would
-  be beside another in that shift, or share its spot. Which shift the refusal names is only tested.
-- The day's board has every listing of the boards that it's made from, with the same figures and its
-  shift, and no others. It names just the reserved ones. That those are the caller's three boards at
-  that moment, and its order, are only tested.
-- A check that's in time gives a pending line its verdict, and keeps any line that it finds in use.
-- A spot's history is in order of time, and has only its own earlier shifts, each with its time of
-  day and the market day of its own date. A shift has counts only if it's over and reported, and
-  they're its pitch's, so a pending line is never passed on as lost. That no recent shift or report
-  is left out or repeated, and that each spot's estimate is given its own history, is only tested.
+- A promoter may have any spot in their area that's open for the shift and that nobody's near. That
+  needs the office to have set its terms, the shift's claims to be open, and the promoter to have no
+  pitch in it yet.
+- The one exception is a reserved shift, in which they may have only an untried spot. There's then
+  always one that they may have. That a shift is reserved after four regular ones, and at no other
+  time, is only tested.
+- A promoter is refused a spot in another area, and a second pitch in one shift.
+- A correction is refused as `taken` only if it would put two promoters side by side in a shift that
+  hasn't ended. Which shift the refusal names is only tested.
+- The day's board has just the listings of the shifts' boards, each with its shift and the same
+  figures, and it names just the reserved shifts. Its order is only tested.
+- Once a line is 30 days old, a check gives it a verdict, and keeps it if it's in use.
+- The history that a spot is rated on has only its own earlier shifts, in order of time, each with the
+  right time of day and market day. It has counts only from shifts that are over and reported, and
+  never counts a pending line as lost. That no recent shift or report is left out or repeated, and
+  that each spot is rated on its own history, is only tested.
 - Pending lines make no difference to a spot's `retention`, or its area's. The other figures, their
   rounding and the board's order are only tested.
 - The board's `is_untried` and `is_market_day` come from the spot that's listed. Counting a spot's
@@ -220,8 +221,8 @@ and time, and sends what they return, is only tested.
   add up to its amount. Which pitch each payment names is only tested.
 - Earnings add up a promoter's shifts that have ended, each once. `earned` is `commission` plus
   `top_up`, and also `paid` plus `due`.
-- A promoter can look up only their own pitches, lines, earnings and payouts. The checks that guard
-  those give the same 404 for a colleague's as for one that doesn't exist.
+- A promoter can look up only their own pitches, lines, earnings and payouts. A colleague's get the
+  same 404 as ones that don't exist.
 
 **Only tested:**
 - The figures in replies. src/model.tests compares weeks of random work with a plain model of the
@@ -233,7 +234,10 @@ and time, and sends what they return, is only tested.
 - Pages, idempotency keys, and surviving races, crashes and disk faults.
 - The estimates, on made-up histories and seasons, and not on real data. In towns whose spots have
   busy and quiet shifts, they bring about 95% of the lasting customers that knowing the truth would.
-  Where all shifts are alike, they do about as well as rating a spot alike all day.
-- That a PATCH saves the position that was sent, and that the lists and boards then show it.
+  Where all shifts are alike, they do about as well as rating a spot alike all day. In those towns a
+  market day is 2.5 times as busy, and every spot recovers with rest. **The board does much worse with
+  a market that's nearly empty on other days, or a spot that doesn't recover,** as REVIEWS.md shows.
+- That a new or corrected spot is saved at the position that was sent, and that the lists and boards
+  then show it.
 - That data from before spots had shifts opens with all three on each spot, and that a spot saved
   before corrections can be corrected.
