@@ -73,3 +73,77 @@ I saw each of these. Most are deliberate, but they could hurt someone.
    300, only 72 were, and the rest got 429, 503 or 504. Claims stayed quick.
 9. **Is the data backed up?** After a kill, I cut its log in half. The server started without the later
    records, with just a line in its own log about an incomplete entry. README.md says nothing of backups.
+
+## 2027-01-09, second review, at 7f43a61
+
+The code is the same as above, so I looked elsewhere, and go on with its numbering. I ran the built
+server over HTTP, with its clock moved by hand. I tried:
+- Seasons of up to 500 days, with histories past 300 shifts, freak days, and spots that change.
+- Names and passwords with Yoruba accents, password guessing, and null or repeated fields.
+- Requests still arriving as a promoter is shut out, a password is reset or claims close.
+- Paging the due list while posting results, across midnight and a kill, and a clock a year ahead.
+- A second server on the same data, and data reached through a link or swapped while in use. After a
+  swap, one more write was saved in the old folder, and the rest got 503.
+- 5,000 promoters in 50 areas, 64 at a time. All had a board and a pitch in 15 s, and were paid once
+  when each payout was sent twice. One promoter's 40,000 idempotency keys held nobody up.
+
+I found one new bug, in the estimates, and another way into bug 2. I found none in placement, pay or
+privacy.
+
+### Bugs
+
+These have the same Market, Stop, first day and way of posting results as bugs 1 and 2.
+
+**3. After 300 shifts, a hard-worked spot is taken for a poor one, and rest doesn't bring it back.**
+- Input: Market behaves just as README.md describes. It brings 100 sign-ups when fresh, rounded, and
+  each shift uses up a fifth of what's left. Nine tenths of what's used up comes back in 28 days. For
+  110 days Ada works all three shifts there, while Bola works Stop's mornings, and on the first day its
+  other shifts too. Stop always brings 30. From 2027-06-19, Ada alone works, at the first spot on her
+  morning board.
+- Right answer: Market's `worth` stays near 50, its `freshness` near 0.14 while it's worked, and its
+  `recovery_days` near 28, since nothing about it has changed. After a few days' rest it leads again.
+  SPEC.md says that the service estimates worth and recovery time, and allows for places that wear out.
+  NOTES.md gives the limit of 300 shifts, but not that a steady spot's figures go wrong at it.
+- What it did: on 2027-06-10 those three were 52.87, 0.14 and 28. Four days later they were **12.66,
+  0.62 and 3.66**, though every day's reports were the same: 14, 12 and 11. Market then led on none of
+  the 90 days from 2027-06-19. On 2027-07-17 it would have brought 91 sign-ups, or about 45 lasting
+  customers, but had `expected_customers` 12.72, to Stop's 14.99.
+- With 90 days' work in place of 110, Market led again on the fourth day, and Ada signed up 2,887 in
+  the next 90 days and not 2,700. Three runs with Poisson noise all showed the bug. With one shift a
+  day, `worth` fell from 50.01 to 20.46 between days 300 and 311. With Sundays off it fell to about 22,
+  but Market did lead again after a rest.
+
+**Bug 2 again: one freak day keeps a poor spot leading for months.**
+- Input: Market brings 200 sign-ups on the first day, as at a festival, and 5 on every later one. Stop
+  always brings 10. Ada follows her morning board.
+- Right answer: Stop leads once Market has brought 5 a few times.
+- What it did: Market led on 52 of the next 120 days, including 10 of the last 30. On 2027-06-27 it had
+  `worth` 24.7, to Stop's 5.36. With a first day of 60 it led on 19, and with no freak day it never led
+  Stop. A cure for bug 2 should be tried on this too.
+
+### For the owner to decide
+
+I saw each of these. Most follow from rules in NOTES.md or README.md, but they could hurt someone.
+
+10. **Should new market days apply to past shifts?** That suits a typo, but not a market that moves.
+    Market brought 40 on Mondays and 10 on other days, and Stop 15. After 12 weeks it moved to Thursdays,
+    and the office patched `market_days`. On the first Monday it was rated 19.19 customers and brought 5.
+    It led on 32 of the next 103 days with no market, and on none when it hadn't moved.
+11. **Should a market get a trial on its market day, and a poor spot a second look?** A Saturday market
+    that brings 80, and none on other days, had its trials from Monday to Wednesday. It then led on none
+    of 17 Saturdays, rated 0.95 to the 4.98 of a stop that brings 10. A spot that grew from 5 to 40 after
+    its trials never led that stop in 170 days. Reserved shifts go only to untried spots.
+12. **Will promoters send empty reports?** They earn nothing by it, and README.md doesn't ask them to.
+    Market brought 30 for ten days and then nobody, and Ada sent nothing on those days. It led on 108 of
+    the next 110, and was still rated 14.03, to Stop's 5.5.
+13. **Should a payout refuse an amount?** `POST /promoters/:id/payouts` with `{"amount":5000}` got 201
+    and recorded ₦1,004,000 as paid, for good. Routes that take a body refuse unknown fields.
+14. **Should mistyped terms be reversible?** That sum came from a guarantee of 1000000 in place of 1000.
+    Ada claimed a trial at 08:10, so the office couldn't cancel it, and no payout can leave it out.
+15. **Are lapsed numbers sold again?** Bola reported a number a year after Ada's line on it had lapsed,
+    and got `already_reported`. When the office posted it as in use, the commission was Ada's.
+16. **Should the same place be added twice?** A second spot at Market's exact position was accepted. It
+    led the board as untried, with `freshness` 1 beside Market's 0.18, and offered a new guarantee.
+17. **Should recent results count for more?** Market's lines went from 90% lasting to 10%, and Stop's
+    stayed at 60%, with 20 sign-ups at each. Ninety days later, after two months of those results, Market
+    still led, with `retention` 0.66.
