@@ -139,14 +139,21 @@ fn in_eight_towns(are_shifts_alike: Bool, strategy: Strategy) -> Int {
   List.filled_by(8, town => run_season(town, are_shifts_alike, strategy)).sum()
 }
 
+// What the board brought in these towns when it took every spot to recover with rest, as all of
+// theirs do. Allowing for those that don't may cost 2% of that.
+const usual_with_busy_shifts = 137_070
+const usual_with_shifts_alike = 104_192
+
 test "where spots have busy shifts, the board brings nine tenths of what the truth would" {
   set_time_limit(5m)
   (customers, best) = (in_eight_towns(false, :by_shift), in_eight_towns(false, :knowing_the_truth))
   expect 100 * customers >= 90 * best
+  expect 100 * customers >= 98 * usual_with_busy_shifts
 }
 
 test "where shifts are alike, telling them apart costs under 2%" {
   set_time_limit(5m)
   (customers, before) = (in_eight_towns(true, :by_shift), in_eight_towns(true, :alike_all_day))
   expect 100 * customers >= 98 * before
+  expect 100 * customers >= 98 * usual_with_shifts_alike
 }
