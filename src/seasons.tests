@@ -1,0 +1,128 @@
+// Seasons on the real server, in which Ada follows her morning board between a market and a stop.
+import time { Date }
+import server/scenarios { move_clock, Reply, TestClient, wait }
+import ./scenes { add_spot, hire, Hired, log_in, numbers, post_results, with_new_server }
+
+with scenarios
+
+// A run of `numbers`. Day 0 is Monday, March 1.
+data Report { day: Int, first: Int, end: Int }
+
+type Season {
+  office: TestClient,
+  ada: Hired,
+  market: Text,
+  stop: Text,
+  day: Int = 0,
+  reports: List<Report> = [],
+}
+
+// Begins at 07:00 on day 0.
+fn with_season(scene: fn(edit Season)) {
+  with_new_server(() => {
+    move_clock(-1h)
+    office = log_in("office")
+    expect office.put("/terms", `{"commission_per_line":200,"guarantee":3000}`).status() == 200
+    var season = Season {
+      office,
+      ada: hire(office, "ada"),
+      market: add_spot(office, "Market", 0),
+      stop: add_spot(office, "Stop", 2_200),
+    }
+
+    scene(edit season)
+  })
+}
+
+fn Season.report(edit self, promoter: Hired, pitch: Reply, sign_ups: Int) {
+  first = @reports.last()?.end else 0
+  end = first + sign_ups
+  expect promoter.report(pitch.text_at("id"), numbers(first, end)).status() == 200
+  @reports.push(Report { day: @day, first, end })
+}
+
+// After 31 days, the office posts every other line of each report as in use.
+fn Season.end_day(edit self, night: Duration) {
+  var in_use = List<Text>(), lapsed = List<Text>()
+  for report in @reports.filter(report => report.day == @day - 31) {
+    for at, number in numbers(report.first, report.end) {
+      if at % 2 == 0 { in_use.push(number) } else { lapsed.push(number) }
+    }
+  }
+
+  today = Date { year: 2027, month: 3, day: 1 }.plus_days(@day) else panic("that's a date")
+  expect post_results(@office, "{today}", in_use, lapsed).status() == 200
+  wait(night, jumps: 1)
+  @day += 1
+  if @day % 20 == 0 {  // before their sessions run out
+    @office = log_in("office")
+    @ada.client = log_in("ada")
+  }
+}
+
+// A morning on which the market led, and what it brought.
+data Lead { day: Int, sign_ups: Int }
+
+// `market` is given the day and how many shifts Ada has worked there in this call.
+fn Season.follow_board(edit self, days: Int, market: fn(Int, Int) -> Int) -> List<Lead> {
+  var leads = List<Lead>()
+  for _ in 0..days {
+    first = @ada.client.get("/board?shift=morning").text_at("spots.0.spot_id")
+    pitch = @ada.claim_pitch(first, "morning")
+    sign_ups = if first == @market { market(@day, leads.size) } else { 10 }
+    if first == @market { leads.push(Lead { day: @day, sign_ups }) }
+
+    wait(5h + 30m, jumps: 1)
+    @report(copy @ada, pitch, sign_ups)
+    @end_day(18h + 30m)
+  }
+
+  leads
+}
+
+// ## Slumps
+
+const april_10 = 40
+
+test "a spot that has dried up soon stops leading" {
+  set_time_limit(2m)
+  with_season(season => {
+    leads = season.follow_board(160, (day, _) => if day < april_10 { 30 } else { 0 })
+    expect leads.count(lead => lead.day >= april_10) <= 15
+  })
+}
+
+test "a spot that fades for good soon stops leading" {
+  set_time_limit(2m)
+  with_season(season => {
+    leads = season.follow_board(120, (_, shifts) => {
+      (40.0 * F64(0.9).powi(shifts)).floor().to_int() else panic("it's under 40")
+    })
+
+    expect leads.count(lead => lead.sign_ups < 10) <= 20
+  })
+}
+
+test "one festival day doesn't keep a poor spot leading" {
+  set_time_limit(2m)
+  with_season(season => {
+    leads = season.follow_board(120, (_, shifts) => if shifts == 0 { 200 } else { 5 })
+    expect leads[1..].size <= 10
+  })
+}
+
+test "one rainy day doesn't write off a good spot" {
+  set_time_limit(2m)
+  with_season(season => {
+    leads = season.follow_board(120, (day, _) => if day == april_10 { 0 } else { 30 })
+    expect leads.count(lead => lead.day > april_10) >= 70
+  })
+}
+
+test "a spot that shuts for ten days is found again" {
+  set_time_limit(2m)
+  with_season(season => {
+    leads = season.follow_board(160, (day, _) => if 0 <= day - april_10 < 10 { 0 } else { 30 })
+    expect leads.count(lead => lead.day >= 100) >= 50
+  })
+}
