@@ -115,6 +115,23 @@ understated.** Where spots are worked hard, it can be under half that of a like 
 | `recovery_days` | The rest that brings back nine tenths of what's been used up |
 | `market_boost` | How many times busier a market day is |
 
+### When a spot dries up
+
+A report is poor if it's more than one sign-up short of three quarters of what the spot's earlier
+reports promised, allowing for wear. **Three poor reports in a row are a slump.** The spot is then
+expected to bring no more than the better of its last two, however it rests. Any report that isn't
+poor ends the slump. Each shift has its own slumps, and market days are kept apart from other days.
+
+**A spot gets another look once it has rested for as long as its slump has lasted,** from the first
+poor report to the latest, but for at least one week and at most eight. It's then rated on all of its
+reports again, so a dead spot can lead with its old figures until its next report. A spot that dries
+up costs about seven shifts in the first four months, and then one every eight weeks at most, in each
+shift that it's worked in.
+
+The limit is that a spot that reopens can go unnoticed for up to eight weeks. A look is also an
+ordinary shift, with no guarantee, and comes only if the spot's average still tops the board. So a spot
+that shuts just after it's added, or that was barely the best, may never be found again.
+
 ## Checking where a line was sold
 
 The service can't know where a line was really sold. A promoter can still move one to another pitch
@@ -236,7 +253,7 @@ time and parts of the request, and saves or sends their answer, is only tested.
   busy and quiet shifts, they bring about 95% of the lasting customers that knowing the truth would.
   Where all shifts are alike, they do about as well as rating a spot alike all day. In those towns a
   market day is 2.5 times as busy, and every spot recovers with rest. **The board does much worse with
-  a market that's nearly empty on other days, or a spot that doesn't recover,** as REVIEWS.md shows.
+  a market that's nearly empty on other days,** as REVIEWS.md shows.
 - That a new or corrected spot is saved at the position that was sent, and that the lists and boards
   then show it.
 - That data from before spots had shifts opens with all three on each spot, and that a spot saved

@@ -8,8 +8,9 @@
 // We try every combination of wear, recovery time, boost and grouping of shifts from the lists
 // below, and average their answers by how well each explains the reports. Sign-ups are known the
 // same day, so wear shows weeks before results do. The share of lines that last is estimated
-// separately.
+// separately. A spot may also stop behaving as it did, so a slump puts a ceiling on the answer.
 import ./calendar { Shift }
+import ./slump
 
 const wear_per_shift = [0.02, 0.1, 0.2, 0.35, 0.5]
 
@@ -185,7 +186,7 @@ pub fn estimate(
   for days in recovery_days {
     unrecovered = unrecovered_after(visits, days, starts)
     for wear in wear_per_shift {
-      replayed = replay(visits, wear, unrecovered)
+      replayed = Replay.of(visits, wear, unrecovered)
       for boost in market_boosts {
         for groups in candidates {
           fits.push(replayed.fit(groups, days, boost, shift, is_market_day))
@@ -194,17 +195,51 @@ pub fn estimate(
     }
   }
 
-  weights = weights_of(fits)
+  best = fits.max_by(fit => fit.log_likelihood) else panic("there's always a candidate")
+  weights = weights_of(fits, best)
+  var expected_sign_ups = average(fits, weights, fit => fit.expected_sign_ups)
+  var fresh_sign_ups = average(fits, weights, fit => fit.fresh_sign_ups)
+
+  (ordinary_reports, market_reports) = reports_in(shift, visits, best)
+  if slump.ceiling(if is_market_day { market_reports } else { ordinary_reports }, starts)
+      is some(most) {
+    expected_sign_ups = min(expected_sign_ups, most)
+  }
+
+  if slump.ceiling(ordinary_reports, starts) is some(most) {
+    fresh_sign_ups = min(fresh_sign_ups, most)
+  }
+
   retention = retention_of(visits, prior)
   Estimate {
-    expected_customers: retention * average(fits, weights, fit => fit.expected_sign_ups),
-    worth: retention * average(fits, weights, fit => fit.fresh_sign_ups),
+    expected_customers: retention * expected_sign_ups,
+    worth: retention * fresh_sign_ups,
     retention,
     freshness: average(fits, weights, fit => fit.freshness),
     // The candidates double, so a plain average would lean toward the longest.
     recovery_days: average(fits, weights, fit => fit.recovery_days.ln()).exp(),
     market_boost: average(fits, weights, fit => fit.boost),
   }
+}
+
+// One shift's reports on ordinary days and on market days, each with the wear that this fit gives
+// it.
+fn reports_in(shift: Shift, visits: [Visit], fit: Fit) -> (List<slump.Report>, List<slump.Report>) {
+  var ordinary = List<slump.Report>(), market = List<slump.Report>()
+  until = visits.last()?.starts else return (ordinary, market)
+  _ = replay(
+    visits,
+    fit.wear,
+    unrecovered_after(visits, fit.recovery_days, until),
+    (visit, freshness) => {
+      if visit.shift == shift and visit.sign_ups is some(count) {
+        edit reports = if visit.is_market_day { market } else { ordinary }
+        reports.push(slump.Report { starts: visit.starts, sign_ups: F64(count), freshness })
+      }
+    },
+  )
+
+  (ordinary, market)
 }
 
 // Only lines that have a verdict count, so a pending one is neither kept nor lost.
@@ -217,6 +252,7 @@ fn retention_of(visits: [Visit], prior: Prior) -> F64 {
 // A spot's history under one guess at its wear and recovery time. An exposure is the sum of the
 // reported visits' freshness, and there's one for each shift.
 type Replay {
+  wear: F64,
   freshness: F64 = 1.0,
   ordinary_exposure: [F64; 3] = [0.0; 3],
   market_exposure: [F64; 3] = [0.0; 3],
@@ -234,27 +270,35 @@ fn unrecovered_after(visits: [Visit], days: F64, until: Moment) -> List<F64> {
   })
 }
 
-fn replay(visits: [Visit], wear: F64, unrecovered: [F64]) -> Replay {
-  var replayed = Replay {}
+// Gives `observe` each visit with the share of the crowd that it found, and returns the share
+// that's left after the last one's rest.
+fn replay(visits: [Visit], wear: F64, unrecovered: [F64], observe: fn(Visit, F64)) -> F64 {
+  var freshness = 1.0
   for at, visit in visits {
-    if visit.sign_ups is some(count) {
-      replayed.observe(F64(count), visit.shift, visit.is_market_day)
-    }
-
-    used_up = 1.0 - replayed.freshness * (1.0 - wear)
-    replayed.freshness = 1.0 - used_up * unrecovered[at]
+    observe(visit, freshness)
+    used_up = 1.0 - freshness * (1.0 - wear)
+    freshness = 1.0 - used_up * unrecovered[at]
   }
 
-  replayed
+  freshness
 }
 
-fn Replay.observe(edit self, sign_ups: F64, shift: Shift, is_market_day: Bool) {
-  @log_freshness += sign_ups * @freshness.ln()
-  if is_market_day {
+fn Replay.of(visits: [Visit], wear: F64, unrecovered: [F64]) -> Replay {
+  var replayed = Replay { wear }
+  freshness = replay(visits, wear, unrecovered, (visit, found) => {
+    if visit.sign_ups is some(count) { replayed.observe(visit, F64(count), found) }
+  })
+
+  Replay { ..replayed, freshness }
+}
+
+fn Replay.observe(edit self, visit: Visit, sign_ups: F64, freshness: F64) {
+  @log_freshness += sign_ups * freshness.ln()
+  if visit.is_market_day {
     @market_sign_ups += sign_ups
-    @market_exposure[Int(shift)] += @freshness
+    @market_exposure[Int(visit.shift)] += freshness
   } else {
-    @ordinary_exposure[Int(shift)] += @freshness
+    @ordinary_exposure[Int(visit.shift)] += freshness
   }
 }
 
@@ -283,6 +327,7 @@ data Fit {
   fresh_sign_ups: F64,
   expected_sign_ups: F64,
   freshness: F64,
+  wear: F64,
   recovery_days: F64,
   boost: F64,
 }
@@ -315,14 +360,14 @@ fn Replay.fit(
     fresh_sign_ups,
     expected_sign_ups: fresh_sign_ups * @freshness * (if is_market_day { boost } else { 1.0 }),
     freshness: @freshness,
+    wear: @wear,
     recovery_days: days,
     boost,
   }
 }
 
 // Each is relative to the best fit, so that they can't all round to zero.
-fn weights_of(fits: [Fit]) -> List<F64> {
-  best = fits.max_by(fit => fit.log_likelihood) else panic("there's always a candidate")
+fn weights_of(fits: [Fit], best: Fit) -> List<F64> {
   fits.map(fit => (fit.log_likelihood - best.log_likelihood).exp())
 }
 

@@ -83,7 +83,7 @@ test "a new market isn't expected to outdo the known ones, nor a new stop to mat
 
 test "a rest of the recovery time brings back nine tenths of what was used up" {
   visits = [visit(0, none)]
-  expect (replay(visits, 0.5, unrecovered_after(visits, 7.0, on_day(7))).freshness - 0.95).abs()
+  expect (Replay.of(visits, 0.5, unrecovered_after(visits, 7.0, on_day(7))).freshness - 0.95).abs()
     < 1e-9
 }
 
