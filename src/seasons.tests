@@ -1,6 +1,8 @@
 // Seasons on the real server, in which Ada follows her morning board between a market and a stop.
+import json { Json }
 import time { Date }
 import server/scenarios { move_clock, Reply, TestClient, wait }
+import ./estimate { Estimate }
 import ./scenes { add_spot, hire, Hired, log_in, numbers, post_results, with_new_server }
 
 with scenarios
@@ -58,6 +60,18 @@ fn Season.end_day(edit self, night: Duration) {
     @office = log_in("office")
     @ada.client = log_in("ada")
   }
+}
+
+data Listing is Json { spot_id: Text, estimate: Estimate }
+data Listings is Json { spots: List<Listing> }
+
+fn Season.market_estimate(self) -> Estimate {
+  listed = json.decode<Listings>(@office.get("/estimates?area=ikeja&shift=morning").body).spots
+  listed.first_where(it => it.spot_id == @market)?.estimate else panic("every spot is listed")
+}
+
+fn Season.set_market_days(self, market_days: Str) {
+  expect @office.patch("/spots/{@market}", "\{\"market_days\":{market_days}}").status() == 200
 }
 
 // A morning on which the market led, and what it brought.
@@ -124,5 +138,22 @@ test "a spot that shuts for ten days is found again" {
   with_season(season => {
     leads = season.follow_board(160, (day, _) => if 0 <= day - april_10 < 10 { 0 } else { 30 })
     expect leads.count(lead => lead.day >= 100) >= 50
+  })
+}
+
+// ## Market days
+
+test "a market that's nearly empty on other days leads on just its own, and is rated near the truth" {
+  set_time_limit(2m)
+  (busy, quiet) = each((80, 0), (60, 2))
+  with_season(season => {
+    season.set_market_days(`[{"every_days":4,"from":"2027-03-01"}]`)
+    var leads = season.follow_board(116, (day, _) => if day % 4 == 0 { busy } else { quiet })
+    on_last_market_day = season.market_estimate()
+    leads += season.follow_board(4, (day, _) => if day % 4 == 0 { busy } else { quiet })
+
+    expect leads.count(lead => lead.day % 4 != 0) <= 8
+    expect leads.count(lead => lead.day % 4 == 0) >= 28
+    expect (on_last_market_day.expected_customers / F64(busy / 2) - 1.0).abs() <= 0.15
   })
 }
