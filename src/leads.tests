@@ -100,3 +100,50 @@ test "one rainy day doesn't cost a good spot the lead, even if it's worked in ev
 
   expect corner.leads(known_days + 1, shift)
 }
+
+// ## Market days
+
+type Count = Int where 0 <= it <= 500
+type Cycle = Int where 2 <= it <= 31
+
+fn is_near(shown: F64, truth: Int) -> Bool { (shown - F64(truth)).abs() <= 0.15 * F64(truth) + 2.0 }
+
+test "whatever each kind of day brings, it's rated near that" (
+  on_market_days: Count,
+  on_others: Count,
+  cycle: Cycle,
+  shift: Shift,
+) {
+  var corner = Corner { cycle }
+  days = 8 * cycle
+  for day in 0..days {
+    corner.work(day, shift, if corner.has_market(day) { on_market_days } else { on_others })
+  }
+
+  expect is_near(corner.expected_sign_ups(days, shift), on_market_days)
+  corner.work(days, shift, on_market_days)
+  expect is_near(corner.expected_sign_ups(days + 1, shift), on_others)
+}
+
+test "one rainy day doesn't write off a market's other days, or its own" (
+  good: Good,
+  is_own: Bool,
+) {
+  var corner = Corner { cycle: 2 }
+  for week in 0..8 {
+    corner.work(14 * week + (if is_own { 1 } else { 0 }), :morning, 3 * good)
+  }
+
+  rainy_day = if is_own { 120 } else { 121 }
+  for shift in Shift.all { corner.work(rainy_day, shift, 0) }
+  expect corner.leads(rainy_day + 28, :morning)
+}
+
+test "a market's empty days don't make its unworked shifts look huge" (good: Good, cycle: Cycle) {
+  var corner = Corner { cycle }
+  for day in 0..8 * cycle {
+    corner.work(day, :morning, if day % cycle == 0 { good } else { 0 })
+  }
+
+  expect corner.expected_sign_ups(8 * cycle, :evening) <= F64(max(good, 50))
+}
