@@ -81,6 +81,8 @@
 - A spot has one crowd, retention, recovery time and market boost. A shift's estimate uses only
   earlier shifts, so the office's figures for one that has ended leave out that day's later reports
   and its own, and can differ from those for a shift still to come.
+- A market day is taken to be 1 to 5 times as busy as another, until the quieter kind of day has
+  reports from two dates. Then each kind is rated on what it has brought, however little.
 - In an area's average of sign-ups, a shift on a market day counts as 2.5 ordinary ones, and a busy
   shift as more than a quiet one.
 - An area's busy shifts are learned only from spots with reports in two or more shifts. Giving a spot

@@ -113,7 +113,7 @@ understated.** Where spots are worked hard, it can be under half that of a like 
 | `retention` | The share of its judged lines that last |
 | `freshness` | How much of its crowd is left for this shift, from 0 to 1 |
 | `recovery_days` | The rest that brings back nine tenths of what's been used up |
-| `market_boost` | How many times busier a market day is |
+| `market_boost` | How many times busier a market day is. It can be in the hundreds, or under 1 |
 
 ### When a spot dries up
 
@@ -252,8 +252,7 @@ time and parts of the request, and saves or sends their answer, is only tested.
 - The estimates, on made-up histories and seasons, and not on real data. In towns whose spots have
   busy and quiet shifts, they bring about 95% of the lasting customers that knowing the truth would.
   Where all shifts are alike, they do about as well as rating a spot alike all day. In those towns a
-  market day is 2.5 times as busy, and every spot recovers with rest. **The board does much worse with
-  a market that's nearly empty on other days,** as REVIEWS.md shows.
+  market day is 2.5 times as busy, and every spot recovers with rest.
 - That a new or corrected spot is saved at the position that was sent, and that the lists and boards
   then show it.
 - That data from before spots had shifts opens with all three on each spot, and that a spot saved

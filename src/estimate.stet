@@ -17,6 +17,7 @@ const wear_per_shift = [0.02, 0.1, 0.2, 0.35, 0.5]
 // The days of rest that bring back nine tenths of what was used up.
 const recovery_days = [2.0, 4.0, 7.0, 14.0, 28.0, 56.0]
 
+// These are tried at every spot, along with whatever boost its own reports show.
 const market_boosts = [1.0, 1.5, 2.0, 3.0, 5.0]
 
 // The shifts in a group share a rate, which each multiplies by its usual busyness. So those that
@@ -50,6 +51,10 @@ pub data Visit {
 // A shift on a market day counts as several ordinary ones, since an estimate adds the boost back.
 fn Visit.ordinary_shifts(self) -> F64 {
   if @is_market_day { usual_boost } else { 1.0 }
+}
+
+fn Visit.is_report_from(self, is_market_day: Bool) -> Bool {
+  @sign_ups is not none and @is_market_day == is_market_day
 }
 
 // What to expect of a spot that has no history, on an ordinary day. `busyness` multiplies
@@ -182,14 +187,15 @@ pub fn estimate(
   )
 
   candidates = groupings.map(grouping => grouping.map(shifts => Group.of(shifts, visits, prior)))
+  settled = Settled.of(visits)
   var fits = List<Fit>()
   for days in recovery_days {
     unrecovered = unrecovered_after(visits, days, starts)
     for wear in wear_per_shift {
       replayed = Replay.of(visits, wear, unrecovered)
-      for boost in market_boosts {
+      for rhythm in replayed.rhythms(prior, settled) {
         for groups in candidates {
-          fits.push(replayed.fit(groups, days, boost, shift, is_market_day))
+          fits.push(replayed.fit(groups, days, rhythm, shift, is_market_day))
         }
       }
     }
@@ -256,6 +262,7 @@ type Replay {
   freshness: F64 = 1.0,
   ordinary_exposure: [F64; 3] = [0.0; 3],
   market_exposure: [F64; 3] = [0.0; 3],
+  ordinary_sign_ups: F64 = 0.0,
   market_sign_ups: F64 = 0.0,
   log_freshness: F64 = 0.0,  // summed over every sign-up
 }
@@ -298,8 +305,53 @@ fn Replay.observe(edit self, visit: Visit, sign_ups: F64, freshness: F64) {
     @market_sign_ups += sign_ups
     @market_exposure[Int(visit.shift)] += freshness
   } else {
+    @ordinary_sign_ups += sign_ups
     @ordinary_exposure[Int(visit.shift)] += freshness
   }
+}
+
+// What a spot's rate is multiplied by on each kind of day.
+data Rhythm { ordinary: F64, market: F64 }
+
+// Whether each kind of day has reports from more than one date, so that rain can't explain them.
+data Settled { ordinary: Bool, market: Bool }
+
+fn Settled.of(visits: [Visit]) -> Settled {
+  Settled { ordinary: spans_dates(visits, false), market: spans_dates(visits, true) }
+}
+
+fn spans_dates(visits: [Visit], is_market_day: Bool) -> Bool {
+  first = visits.first_where(visit => visit.is_report_from(is_market_day)) else return false
+  date = calendar.date_at(first.starts)
+  visits.any(
+    visit => visit.is_report_from(is_market_day) and calendar.date_at(visit.starts) != date
+  )
+}
+
+fn Replay.rhythms(self, prior: Prior, settled: Settled) -> List<Rhythm> {
+  var rhythms = market_boosts.map(boost => Rhythm { ordinary: 1.0, market: boost })
+  if @own_boost(prior) is some(boost)
+      and (if boost > 1.0 { settled.ordinary } else { settled.market }) {
+    // A large boost is taken to mean that the other days are empty. Otherwise, a shift with no
+    // reports would be expected to bring that many times its area's average.
+    market = min(boost, usual_boost)
+    rhythms.push(Rhythm { ordinary: market / boost, market })
+  }
+
+  rhythms
+}
+
+// How many times busier the reported market days were than the others. Each kind of day is given
+// one more sign-up, since it may have had none.
+fn Replay.own_boost(self, prior: Prior) -> F64? {
+  var ordinary = 0.0, market = 0.0
+  for at, busyness in prior.busyness {
+    ordinary += busyness * @ordinary_exposure[at]
+    market += busyness * @market_exposure[at]
+  }
+
+  if ordinary == 0.0 or market == 0.0 { return none }
+  ((@market_sign_ups + 1.0) / market) / ((@ordinary_sign_ups + 1.0) / ordinary)
 }
 
 // Shifts that share a rate. That has a gamma prior, so it needn't be searched for. These are the
@@ -337,21 +389,26 @@ fn Replay.fit(
   self,
   groups: [Group],
   days: F64,
-  boost: F64,
+  rhythm: Rhythm,
   asked: Shift,
   is_market_day: Bool,
 ) -> Fit {
-  var log_likelihood = @log_freshness + @market_sign_ups * boost.ln(), fresh_sign_ups = 0.0
+  boost = rhythm.market / rhythm.ordinary
+  var fresh_sign_ups = 0.0
+  var log_likelihood = @log_freshness
+    + @ordinary_sign_ups * rhythm.ordinary.ln()
+    + @market_sign_ups * rhythm.market.ln()
   for group in groups {
     var exposure = group.prior_exposure
     for shift in group.shifts {
       at = Int(shift)
-      exposure += group.busyness[at] * (@ordinary_exposure[at] + boost * @market_exposure[at])
+      exposure += group.busyness[at]
+        * (rhythm.ordinary * @ordinary_exposure[at] + rhythm.market * @market_exposure[at])
     }
 
     log_likelihood += group.log_scale - group.shape * exposure.ln()
     if group.shifts.has(asked) {
-      fresh_sign_ups = group.busyness[Int(asked)] * group.shape / exposure
+      fresh_sign_ups = rhythm.ordinary * group.busyness[Int(asked)] * group.shape / exposure
     }
   }
 
