@@ -75,7 +75,7 @@ fn Season.set_market_days(self, market_days: Str) {
 }
 
 // A morning on which the market led, and what it brought.
-data Lead { day: Int, sign_ups: Int }
+data Lead { day: Int, sign_ups: Int, is_exploratory: Bool }
 
 // `market` is given the day and how many shifts Ada has worked there in this call.
 fn Season.follow_board(edit self, days: Int, market: fn(Int, Int) -> Int) -> List<Lead> {
@@ -84,7 +84,8 @@ fn Season.follow_board(edit self, days: Int, market: fn(Int, Int) -> Int) -> Lis
     first = @ada.client.get("/board?shift=morning").text_at("spots.0.spot_id")
     pitch = @ada.claim_pitch(first, "morning")
     sign_ups = if first == @market { market(@day, leads.size) } else { 10 }
-    if first == @market { leads.push(Lead { day: @day, sign_ups }) }
+    is_exploratory = pitch.json_at("is_exploratory") == "true"
+    if first == @market { leads.push(Lead { day: @day, sign_ups, is_exploratory }) }
 
     wait(5h + 30m, jumps: 1)
     @report(copy @ada, pitch, sign_ups)
@@ -155,5 +156,17 @@ test "a market that's nearly empty on other days leads on just its own, and is r
     expect leads.count(lead => lead.day % 4 != 0) <= 8
     expect leads.count(lead => lead.day % 4 == 0) >= 28
     expect (on_last_market_day.expected_customers / F64(busy / 2) - 1.0).abs() <= 0.15
+  })
+}
+
+test "a market whose trials miss its market day still leads on that day" {
+  set_time_limit(2m)
+  saturday = 5
+  with_season(season => {
+    season.set_market_days(`[{"every_days":7,"from":"2027-03-06"}]`)
+    leads = season.follow_board(120, (day, _) => if day % 7 == saturday { 80 } else { 0 })
+    expect leads.count(lead => lead.day % 7 == saturday) >= 15
+    expect leads.count(lead => lead.day % 7 != saturday) <= 10
+    expect leads.count(lead => lead.is_exploratory) == 3
   })
 }
