@@ -202,6 +202,39 @@ test "a spot has one crowd, retention, recovery time and boost for all of its sh
     == Estimate { ..morning, expected_customers: other.expected_customers, worth: other.worth }
 }
 
+test "whatever its other days bring, a rested market is as good as a new one until its own day is reported" (
+  steps: List<Step>,
+  neighbors: List<Step>,
+  shift: Shift,
+) {
+  visits = history(steps, true).map(past => if past.is_market_day {
+    Visit { ..past, sign_ups: none, kept: 0, lost: 0 }
+  } else {
+    past
+  })
+
+  prior = priors_of([copy visits, history(neighbors, true)], [true, true])[0]
+  (own, untried) = (
+    estimate(visits, prior, on_day(50_000), shift, true),
+    estimate([], prior, on_day(50_000), shift, true),
+  )
+  expect own.expected_customers / own.retention
+    > untried.expected_customers / untried.retention - 1e-9
+}
+
+test "a market that's yet to be seen on its day can still be worn, and one report from it counts" {
+  empty = [visit(0, 0), visit(1, 0), visit(2, 0)]
+  expect estimate(empty, usual, on_day(3), :morning, true).expected_customers < 12.0
+  expect estimate(empty, usual, on_day(500), :morning, false).expected_customers < 1.0
+  expect estimate(
+    empty + [visit(5, 0, true)],
+    usual,
+    on_day(500),
+    each(Shift.all),
+    true,
+  ).expected_customers < 12.0
+}
+
 // Every area begins as if it had had one ordinary shift, with ten sign-ups.
 test "in the shifts that its area was worked, new spots are expected to bring what they did" (
   spots: List<(List<Step>, Bool)>,
