@@ -106,6 +106,10 @@ has one crowd, so a morning's work wears its evening, and one retention, recover
 An untried spot is rated from its area's average shift, worn or not, so **its `worth` can be
 understated.** Where spots are worked hard, it can be under half that of a like spot that's known.
 
+Other days can't say what a market day brings. So until a spot with market days has a report from
+one, it's expected to bring at least as many sign-ups on them, when rested, as an untried market in its
+area. That raises only its `expected_customers`, and earns it no more trials.
+
 | Field | Meaning |
 |-|-|
 | `expected_customers` | Lasting customers from this shift. The board is sorted by it |

@@ -216,12 +216,20 @@ pub fn estimate(
     fresh_sign_ups = min(fresh_sign_ups, most)
   }
 
+  // Other days can't say what a market day brings, so until one is reported it's at least as good
+  // as an untried market's.
+  freshness = average(fits, weights, fit => fit.freshness)
+  if is_market_day and not visits.any(visit => visit.is_report_from(is_market_day)) {
+    untried = prior.sign_ups * prior.busyness[Int(shift)] * usual_boost
+    expected_sign_ups = max(expected_sign_ups, untried * freshness)
+  }
+
   retention = retention_of(visits, prior)
   Estimate {
     expected_customers: retention * expected_sign_ups,
     worth: retention * fresh_sign_ups,
     retention,
-    freshness: average(fits, weights, fit => fit.freshness),
+    freshness,
     // The candidates double, so a plain average would lean toward the longest.
     recovery_days: average(fits, weights, fit => fit.recovery_days.ln()).exp(),
     market_boost: average(fits, weights, fit => fit.boost),
