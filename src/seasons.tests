@@ -78,12 +78,17 @@ fn Season.set_market_days(self, market_days: Str) {
 data Lead { day: Int, sign_ups: Int, is_exploratory: Bool }
 
 // `market` is given the day and how many shifts Ada has worked there in this call.
-fn Season.follow_board(edit self, days: Int, market: fn(Int, Int) -> Int) -> List<Lead> {
+fn Season.follow_board(
+  edit self,
+  days: Int,
+  market: fn(Int, Int) -> Int,
+  stop: Int = 10,
+) -> List<Lead> {
   var leads = List<Lead>()
   for _ in 0..days {
     first = @ada.client.get("/board?shift=morning").text_at("spots.0.spot_id")
     pitch = @ada.claim_pitch(first, "morning")
-    sign_ups = if first == @market { market(@day, leads.size) } else { 10 }
+    sign_ups = if first == @market { market(@day, leads.size) } else { stop }
     is_exploratory = pitch.json_at("is_exploratory") == "true"
     if first == @market { leads.push(Lead { day: @day, sign_ups, is_exploratory }) }
 
@@ -168,5 +173,48 @@ test "a market whose trials miss its market day still leads on that day" {
     expect leads.count(lead => lead.day % 7 == saturday) >= 15
     expect leads.count(lead => lead.day % 7 != saturday) <= 10
     expect leads.count(lead => lead.is_exploratory) == 3
+  })
+}
+
+// ## Hard work
+
+// It brings 100 when fresh. A shift uses up a fifth, and nine tenths of that is back in 28 days.
+type Crowd { freshness: F64 = 1.0, hour: Int = 0 }
+
+fn Crowd.work(edit self, day: Int, shift: Int) -> Int {
+  hour = 24 * day + 4 * shift
+  found = 1.0 - (1.0 - @freshness) * F64(0.1).pow(F64(hour - @hour) / (24.0 * 28.0))
+  self = Crowd { freshness: 0.8 * found, hour }
+  (100.0 * found).round().to_int() else panic("it's at most 100")
+}
+
+const all_shifts = ["morning", "afternoon", "evening"]
+
+test "a hard-worked spot keeps its figures past 300 shifts, and leads again after a rest" {
+  set_time_limit(5m)
+  days = each(110, 200)
+  with_season(season => {
+    var bola = hire(season.office, "bola"), crowd = Crowd {}
+    for day in 0..days {
+      if day >= days - 20 {
+        shown = season.market_estimate()
+        expect 40.0 <= shown.worth <= 65.0 and 0.1 <= shown.freshness <= 0.2
+        expect 14.0 <= shown.recovery_days <= 56.0
+      }
+
+      if day % 20 == 0 { bola.client = log_in("bola") }
+      at_market = all_shifts.map(shift => season.ada.claim_pitch(season.market, shift))
+      at_stop = all_shifts.first_items(if day == 0 { 3 } else { 1 })
+        .map(shift => bola.claim_pitch(season.stop, shift))
+      wait(13h + 30m, jumps: 1)
+      for shift, pitch in at_market {
+        season.report(copy season.ada, pitch, crowd.work(day, shift))
+      }
+
+      for pitch in at_stop { season.report(bola, pitch, 30) }
+      season.end_day(10h + 30m)
+    }
+
+    expect not season.follow_board(7, (day, _) => crowd.work(day, 0), stop: 30).is_empty()
   })
 }
