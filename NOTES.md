@@ -76,8 +76,10 @@
 - A kept line stays kept. A lost one becomes kept if the office later posts it as in use.
 - Earnings cover the shifts that have ended. A payout is a record, and moves no money.
 - An unreported shift wears its spot, but isn't taken as a shift with no sign-ups. An empty report is.
-- Estimates use a spot's latest 300 shifts, including those that it's no longer open for, and its
-  current market days. They tell mornings, afternoons and evenings apart, but not promoters.
+- What a spot brings, its retention and its slumps come from its latest 300 shifts, and its wear and
+  recovery time from all of them. So a market whose last market-day report is older has none.
+- Estimates include the shifts that a spot is no longer open for, and use its current market days.
+  They tell mornings, afternoons and evenings apart, but not promoters.
 - A spot has one crowd, retention, recovery time and market boost. A shift's estimate uses only
   earlier shifts, so the office's figures for one that has ended leave out that day's later reports
   and its own, and can differ from those for a shift still to come.

@@ -180,13 +180,10 @@ spec fn is_true_listing(listing: Listing, state: State, area: Str, slot: Slot) -
     and listing.is_market_day == is_market_day(spot.market_days, slot.date)
 }
 
-// Places change, so only a spot's latest shifts are evidence. That's over three months of them even
-// at three a day, which leaves time for results to arrive.
+// Places change, so only a spot's latest shifts say what it brings and how many of those last.
+// That's over three months of them even at three a day, which leaves time for results to arrive.
+// Older ones say only how it wears and recovers.
 const remembered_shifts = 300
-
-// This many before those are kept for their wear alone. Without them, a spot that has been worn out
-// for years would seem to have been fresh when its history was cut.
-const warm_up_shifts = 60
 
 // Returns a spot's shifts before this slot, oldest first. One that's claimed for earlier today
 // counts as wear, even if it hasn't been worked yet.
@@ -205,15 +202,13 @@ fn history(state: State, spot_id: Str, spot: Spot, slot: Slot, now: Moment) -> L
 
   var visits = List<Visit>()
   latest = state.pitches.all_with_key(it => it.spot, spot_id).reversed()
-  for newer_claims, row in latest.limit(remembered_shifts + warm_up_shifts) {
+  for newer_claims, row in latest {
     pitch = row.value()
     starts = pitch.slot.starts()
     if starts >= slot.starts() { continue }
 
-    // Until a shift has ended, its report may be only part of the count. Claims for later shifts
-    // count toward the cut too, so that it's in the same place for all of today's.
-    is_evidence =
-      pitch.is_reported and now >= pitch.slot.ends() and newer_claims < remembered_shifts
+    // Until a shift has ended, its report may be only part of the count.
+    is_evidence = pitch.is_reported and now >= pitch.slot.ends()
     var visit = Visit {
       starts,
       shift: pitch.slot.shift,
@@ -221,7 +216,11 @@ fn history(state: State, spot_id: Str, spot: Spot, slot: Slot, now: Moment) -> L
       sign_ups: none,
     }
 
-    if is_evidence {
+    // Claims for later shifts count toward the cut too, so that it's in the same place for all of
+    // today's.
+    if is_evidence and newer_claims >= remembered_shifts {
+      visit.old_sign_ups = u16(pitch.sign_ups)
+    } else if is_evidence {
       visit = Visit {
         ..visit,
         sign_ups: u16(pitch.sign_ups),
@@ -252,5 +251,8 @@ spec fn is_account_of(visit: Visit, pitch: Pitch, spot: Spot, now: Moment) -> Bo
         and visit.lost == pitch.lost
     } else {
       visit.kept == 0 and visit.lost == 0
+    }
+    and if visit.old_sign_ups is some(sign_ups) {
+      pitch.is_reported and now >= pitch.slot.ends() and sign_ups == pitch.sign_ups
     }
 }

@@ -353,12 +353,13 @@ fn history_after(pitches: [Pitch], slot: Slot, now: Moment = slot_on(999).starts
   history(state, "stop", stop(), slot, now)
 }
 
-test "a long history is cut, and a shift under way isn't evidence yet" {
+test "only the latest 300 shifts say what a spot brings, and one under way isn't evidence yet" {
   pitches = List.filled_by(500, day_number => pitch_in(slot_on(day_number), 5))
   visits = history_after(pitches, slot_on(500), now: slot_on(499).starts())
-  expect visits.size == 360 and visits[0].starts == slot_on(140).starts()
-  expect visits[59].sign_ups is none and visits[60].sign_ups == 5
-  expect visits[358].sign_ups == 5 and visits[359].sign_ups is none
+  expect visits.size == 500 and visits[0].starts == slot_on(0).starts()
+  expect visits[..200].all(visit => visit.sign_ups is none and visit.old_sign_ups == 5)
+  expect visits[200..499].all(visit => visit.sign_ups == 5 and visit.old_sign_ups is none)
+  expect visits[499].sign_ups is none and visits[499].old_sign_ups is none
 }
 
 test "each of today's shifts has the same evidence, whichever of them are claimed" {

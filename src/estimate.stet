@@ -46,6 +46,9 @@ pub data Visit {
   sign_ups: u16?,
   kept: u16 = 0,
   lost: u16 = 0,
+  // The count of a shift that's too old to say what the spot brings now. It still shows how it
+  // wears.
+  old_sign_ups: u16? = none,
 }
 
 // A shift on a market day counts as several ordinary ones, since an estimate adds the boost back.
@@ -263,16 +266,16 @@ fn retention_of(visits: [Visit], prior: Prior) -> F64 {
   (F64(kept) + prior.retention * prior_judged_lines) / (F64(kept + lost) + prior_judged_lines)
 }
 
-// A spot's history under one guess at its wear and recovery time. An exposure is the sum of the
-// reported visits' freshness, and there's one for each shift.
+// Reports from one kind of day, by shift. An exposure is the sum of the freshness that they found.
+data Tally { sign_ups: [F64; 3] = [0.0; 3], exposure: [F64; 3] = [0.0; 3] }
+
+// A spot's history under one guess at its wear and recovery time.
 type Replay {
   wear: F64,
   freshness: F64 = 1.0,
-  ordinary_exposure: [F64; 3] = [0.0; 3],
-  market_exposure: [F64; 3] = [0.0; 3],
-  ordinary_sign_ups: F64 = 0.0,
-  market_sign_ups: F64 = 0.0,
-  log_freshness: F64 = 0.0,  // summed over every sign-up
+  ordinary: Tally = Tally {},
+  market: Tally = Tally {},
+  log_likelihood: F64 = 0.0,  // the part that depends on nothing but that guess
 }
 
 // For each visit, the share of what's been used up that's still missing after the rest that
@@ -298,24 +301,44 @@ fn replay(visits: [Visit], wear: F64, unrecovered: [F64], observe: fn(Visit, F64
   freshness
 }
 
+// Under steady work, a large crowd that's worn out brings just what a small, fresh one does. Only
+// the reports from when it was rested tell them apart, so old ones count toward this guess for
+// good.
 fn Replay.of(visits: [Visit], wear: F64, unrecovered: [F64]) -> Replay {
-  var replayed = Replay { wear }
+  var replayed = Replay { wear }, old_ordinary = Tally {}, old_market = Tally {}
   freshness = replay(visits, wear, unrecovered, (visit, found) => {
-    if visit.sign_ups is some(count) { replayed.observe(visit, F64(count), found) }
+    count = (visit.sign_ups else visit.old_sign_ups) else return
+    replayed.log_likelihood += F64(count) * found.ln()
+    edit tally = match (visit.sign_ups is none, visit.is_market_day) {
+      (false, false) => replayed.ordinary
+      (false, true) => replayed.market
+      (true, false) => old_ordinary
+      (true, true) => old_market
+    }
+
+    tally.sign_ups[Int(visit.shift)] += F64(count)
+    tally.exposure[Int(visit.shift)] += found
   })
 
+  replayed.log_likelihood += replayed.ordinary.support_from(old_ordinary)
+    + replayed.market.support_from(old_market)
   Replay { ..replayed, freshness }
 }
 
-fn Replay.observe(edit self, visit: Visit, sign_ups: F64, freshness: F64) {
-  @log_freshness += sign_ups * freshness.ln()
-  if visit.is_market_day {
-    @market_sign_ups += sign_ups
-    @market_exposure[Int(visit.shift)] += freshness
-  } else {
-    @ordinary_sign_ups += sign_ups
-    @ordinary_exposure[Int(visit.shift)] += freshness
+// What old reports add to the log-likelihood, with each shift at whatever rate suits it best. That
+// rate is then forgotten, so they favor a wear and a recovery time, but no worth.
+fn Tally.support_from(self, older: Tally) -> F64 {
+  var support = 0.0
+  for at in 0..3 {
+    support += at_best_rate(@sign_ups[at] + older.sign_ups[at], @exposure[at] + older.exposure[at])
+      - at_best_rate(@sign_ups[at], @exposure[at])
   }
+
+  support
+}
+
+fn at_best_rate(sign_ups: F64, exposure: F64) -> F64 {
+  if sign_ups > 0.0 { -sign_ups * exposure.ln() } else { 0.0 }
 }
 
 // What a spot's rate is multiplied by on each kind of day.
@@ -354,12 +377,12 @@ fn Replay.rhythms(self, prior: Prior, settled: Settled) -> List<Rhythm> {
 fn Replay.own_boost(self, prior: Prior) -> F64? {
   var ordinary = 0.0, market = 0.0
   for at, busyness in prior.busyness {
-    ordinary += busyness * @ordinary_exposure[at]
-    market += busyness * @market_exposure[at]
+    ordinary += busyness * @ordinary.exposure[at]
+    market += busyness * @market.exposure[at]
   }
 
   if ordinary == 0.0 or market == 0.0 { return none }
-  ((@market_sign_ups + 1.0) / market) / ((@ordinary_sign_ups + 1.0) / ordinary)
+  ((@market.sign_ups.sum() + 1.0) / market) / ((@ordinary.sign_ups.sum() + 1.0) / ordinary)
 }
 
 // Shifts that share a rate. That has a gamma prior, so it needn't be searched for. These are the
@@ -403,15 +426,15 @@ fn Replay.fit(
 ) -> Fit {
   boost = rhythm.market / rhythm.ordinary
   var fresh_sign_ups = 0.0
-  var log_likelihood = @log_freshness
-    + @ordinary_sign_ups * rhythm.ordinary.ln()
-    + @market_sign_ups * rhythm.market.ln()
+  var log_likelihood = @log_likelihood
+    + @ordinary.sign_ups.sum() * rhythm.ordinary.ln()
+    + @market.sign_ups.sum() * rhythm.market.ln()
   for group in groups {
     var exposure = group.prior_exposure
     for shift in group.shifts {
       at = Int(shift)
       exposure += group.busyness[at]
-        * (rhythm.ordinary * @ordinary_exposure[at] + rhythm.market * @market_exposure[at])
+        * (rhythm.ordinary * @ordinary.exposure[at] + rhythm.market * @market.exposure[at])
     }
 
     log_likelihood += group.log_scale - group.shape * exposure.ln()

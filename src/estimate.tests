@@ -104,6 +104,13 @@ test "an unreported shift wears a spot, but doesn't count as a bad day" {
   expect estimate([visit(0, 0)], usual, on_day(1), :morning, false).worth < 1.0
 }
 
+test "old reports don't say what a spot brings now, or its area" {
+  recent = List.filled_by(300, i => visit(28 * (100 + i), 20))
+  older = List.filled_by(100, i => Visit { ..visit(28 * i, none), old_sign_ups: 40 })
+  expect prior_beside([older + recent]) == prior_beside([recent])
+  expect 9.5 < estimate(older + recent, usual, on_day(28 * 400), :morning, false).worth < 12.5
+}
+
 test "an area's averages count its reported shifts and its judged lines" {
   expect prior_beside([]) == usual
   histories: List<List<Visit>> = [
