@@ -156,6 +156,54 @@ test "a pitch stands, and is paid, when its spot is corrected" {
   })
 }
 
+// As in "6.5 3.35". `path` is empty, or ends in a dot.
+fn position_in(reply: Reply, path: Str = "") -> Text {
+  "{reply.json_at("{path}latitude")} {reply.json_at("{path}longitude")}"
+}
+
+fn Town.expect_evening_pitch_at(self, id: Str, position: Str) {
+  expect position_in(@ada.client.get("/pitches/{id}")) == position
+  expect position_in(@ada.client.get("/promoters/{@ada.id}/pitches"), "items.0.") == position
+  expect position_in(@office.get("/roster?date=2027-03-02&shift=evening"), "items.0.") == position
+}
+
+test "a pitch shows where it is, and follows a correction until its shift ends" {
+  with_town(town => {
+    wait_until("03-02", "13:30:00")
+    claimed = town.ada.claim_pitch(town.market, "evening")
+    pitch = claimed.text_at("id")
+    expect position_in(claimed) == "6.5 3.35"
+
+    expect town.correct_market(6.4865, 3.35).status() == 200
+    town.expect_evening_pitch_at(pitch, "6.4865 3.35")
+    start([])
+    town.expect_evening_pitch_at(pitch, "6.4865 3.35")
+
+    wait_until("03-02", "20:30:00")
+    expect town.correct_market(6.49, 3.36).status() == 200
+    town.expect_evening_pitch_at(pitch, "6.4865 3.35")
+    expect town.bola.client.get("/pitches/{pitch}").status() == 404
+  })
+}
+
+// If the first reply was lost, this is the only one that she sees.
+test "a claim that's sent again with its key gets the first reply, but with the corrected position" {
+  with_town(town => {
+    keyed = Hired { ..town.ada, client: town.ada.client.with_header("Idempotency-Key", "tuesday") }
+    first = keyed.claim_pitch(town.market, "evening")
+    expect keyed.claim_pitch(town.market, "evening").body == first.body
+
+    expect town.patch_market(`{"name":"New","latitude":6.4865,"longitude":3.36}`).status() == 200
+    again = keyed.claim_pitch(town.market, "evening")
+    expect again.status() == 201 and position_in(again) == "6.4865 3.36"
+    expect again.body.replace(`6.4865,"longitude":3.36`, `6.5,"longitude":3.35`) == first.body
+
+    expect town.ada.client.delete("/pitches/{first.text_at("id")}").status() == 204
+    expect keyed.claim_pitch(town.market, "evening").body == first.body
+    expect town.roster("evening") == "[]"
+  })
+}
+
 test "a correction that would put promoters side by side changes nothing, even across areas" {
   with_town(town => {
     over_the_road = add_spot_at(town.office, "Over the road", 6.52, area: "yaba")

@@ -114,6 +114,8 @@ test "older data opens with all three shifts on every spot, and its pitches, lin
     pitch = office.get("/roster?date=2027-03-01&shift=morning")
     figures = ["sign_ups", "kept", "lost", "earned", "paid"]
     expect figures.map(field => pitch.int_at("items.0.{field}")) == [10, 7, 2, 1_400, 1_400]
+    expect ["latitude", "longitude"].map(field => pitch.json_at("items.0.{field}"))
+      == ["6.6", "3.35"]
     lines = office.get("/pitches/{pitch.text_at("items.0.id")}/sign-ups")
     expect [6, 7, 9].map(at => lines.text_at("items.{at}.verdict")) == ["kept", "lost", "pending"]
     expect office.get("/promoters/{pitch.text_at("items.0.promoter_id")}/earnings").body
