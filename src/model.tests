@@ -8,8 +8,8 @@ import server/scenarios { kill, Reply, start, TestClient, wait }
 import ./calendar { Shift }
 import ./estimate { Estimate, Visit }
 import ./scenes {
-  add_spot, correct_spot, hire, Hired, log_in, numbers, post_report, post_results, refusal,
-  set_shifts, with_server,
+  add_spot, correct_spot, hire, Hired, latitude_at, log_in, numbers, post_report, post_results,
+  refusal, set_shifts, with_server,
 }
 
 with scenarios
@@ -34,6 +34,7 @@ data Work {
   id: Text,
   person: Int,
   place: Int,
+  meters: Int,  // where its promoter is told to stand
   day: Int,
   shift: Int,
   is_exploratory: Bool,
@@ -179,7 +180,7 @@ fn Model.set_open_shifts(edit self, place: Int, open_shifts: List<Int>) {
   @places[place].open_shifts = open_shifts
 }
 
-// Work has no position of its own, so it goes wherever its place does.
+// Work goes wherever its place does, until its shift ends.
 fn Model.correct_place(edit self, place: Int, meters: Int) {
   reply = correct_spot(@office, @places[place].id, meters)
   if @would_crowd(place, meters) {
@@ -190,6 +191,9 @@ fn Model.correct_place(edit self, place: Int, meters: Int) {
 
   expect reply.status() == 200
   @places[place].meters = meters
+  for at in 0..@work.size {
+    if @work[at].place == place and not @has_ended(@work[at]) { @work[at].meters = meters }
+  }
 }
 
 // Puts one place just where another is and then back, so that they don't all end up together.
@@ -234,12 +238,15 @@ fn Model.claim_pitch(edit self, person: Int, place: Int, shift: Int) {
     id: reply.text_at("id"),
     person,
     place,
+    meters: @places[place].meters,
     day: @today(),
     shift,
     is_exploratory: @is_untried(place),
     rate: @rate,
     guarantee: @guarantee,
   })
+
+  expect reply.json_at("latitude") == "{latitude_of(@places[place].meters)}"
 }
 
 fn Model.cancel(edit self, at: Int, is_by_office: Bool) {
@@ -342,6 +349,15 @@ fn Model.pay_out(edit self, person: Int) {
 
 fn column(reply: Reply, list: Str, field: Str) -> List<Text> {
   List.filled_by(reply.int_at("{list}.size"), at => reply.text_at("{list}.{at}.{field}"))
+}
+
+// Positions are kept to six places.
+fn latitude_of(meters: Int) -> F64 { (latitude_at(meters) * 1e6).round() / 1e6 }
+
+fn expect_positions(reply: Reply, listed: [Work]) {
+  for at, work in listed {
+    expect reply.json_at("items.{at}.latitude") == "{latitude_of(work.meters)}"
+  }
 }
 
 // The estimate only looks at the time between shifts.
@@ -455,6 +471,7 @@ fn Model.check_roster(self, shift: Int) {
   roster = @office.get("/roster?date={date_of(@today())}&shift={shifts[shift]}")
   placed = @work.filter(work => work.day == @today() and work.shift == shift)
   expect column(roster, "items", "id") == placed.map(work => work.id)
+  expect_positions(roster, placed)
 }
 
 fn Model.check_pitch(self, work: Work) {
@@ -464,6 +481,8 @@ fn Model.check_pitch(self, work: Work) {
     .put("promoter_id", person.id)
     .put("spot_id", @places[work.place].id)
     .put("spot_name", @places[work.place].name)
+    .put("latitude", latitude_of(work.meters))
+    .put("longitude", 3.35)
     .put("date", "{date_of(work.day)}")
     .put("shift", shifts[work.shift])
     .put("is_reported", work.is_reported)
@@ -492,6 +511,7 @@ fn Model.check_earnings(self, person: Int) {
   own = @work.filter(work => work.person == person)
   listed = hired.client.get("/promoters/{hired.id}/pitches?limit=1000")
   expect column(listed, "items", "id") == own.map(work => work.id).reversed()
+  expect_positions(listed, own.reversed().first_items(5))
 
   ended = own.filter(work => @has_ended(work))
   (commission, earned, paid) = (

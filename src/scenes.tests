@@ -42,7 +42,7 @@ pub fn log_in(name: Str) -> TestClient {
 pub fn refusal(reply: Reply) -> Text { "{reply.status()} {reply.text_at("error")}" }
 
 // About `meters` north of a place in Lagos.
-fn latitude_at(meters: Int) -> F64 { 6.6 + F64(meters) / 110_600.0 }
+pub fn latitude_at(meters: Int) -> F64 { 6.6 + F64(meters) / 110_600.0 }
 
 // Returns the new spot's id.
 pub fn add_spot(office: TestClient, name: Str, meters: Int, area: Str = "ikeja") -> Text {
