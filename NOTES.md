@@ -26,6 +26,8 @@
     figures.
 13. Correcting a spot never cancels my pitch, or changes its shift, its terms or its pay.
 14. A corrected spot keeps all of its history, and never gets its trials back.
+15. My pitch always shows the position at which I'm kept apart from my colleagues. That follows a
+    correction until its shift ends, and never after.
 
 ## Other rules
 - Nobody can claim a pitch until the office has set its terms.

@@ -46,6 +46,9 @@ boards and later claims go by the new position at once. The spot keeps its id, a
 estimates and used trials. Its pitches whose shifts haven't ended go with it, on the same terms, and
 those that have ended stay as they are.
 
+Every reply that shows a pitch, the roster included, gives its `latitude` and `longitude`. Nobody is
+notified of a correction, so **promoters should open their pitch before they set out.**
+
 **A correction that would put two promoters side by side gets 409 `taken`,** and the PATCH changes
 nothing. That's when the spot has a pitch in a shift that hasn't ended, and another pitch in that
 shift is within 300 m of the new position. The message names the shift, and `GET /roster` lists its
@@ -178,7 +181,7 @@ Check before posting a line as in use, since its commission can't then be taken 
 
 A long list has `items` and `next`, and takes `?from=` (the last `next`) and `?limit=`. A refusal has
 an `error` code and a `message`. A write that repeats an `Idempotency-Key` header within a day isn't
-done twice.
+done twice. It gets the first reply, but a claim's has the pitch's current position.
 
 All rows stay in memory. With 380,000 pitches and 1.1 million lines, we measured 420 MB. With that
 many pitches at 1,000 spots, a shift's board took under 0.5 s, and the day's board 1.2 s.
@@ -190,8 +193,7 @@ The proofs take the store and sign-in on trust.
 **Proved for every route,** and also checked on each change as the server runs. These say what can
 never be saved. That a good claim, report, result or correction is accepted and saved is only tested.
 - No two pitches in one shift are at the same spot, or at neighboring positions, even after a
-  correction. That's about the positions on record. A pitch doesn't show its position, so **the
-  office has to tell a promoter whose spot it corrects.**
+  correction. That's about the positions on record.
 - A pitch is at its spot's position until its shift ends, and never moves after that, so long as the
   clock isn't set back.
 - Nobody gets a pitch when an hour or more of its shift has gone.
@@ -223,6 +225,8 @@ time and parts of the request, and saves or sends their answer, is only tested.
 - The one exception is a reserved shift, in which they may have only an untried spot. There's then
   always one that they may have. That a shift is reserved after four regular ones, and at no other
   time, is only tested.
+- A pitch is shown at the position on its own record, which is the one that's kept apart from
+  colleagues. That a repeated claim shows it too is only tested.
 - A promoter is refused a spot in another area, and a second pitch in one shift.
 - A correction is refused as `taken` only if it would put two promoters side by side in a shift that
   hasn't ended. Which shift the refusal names is only tested.

@@ -146,8 +146,10 @@ test "a pitch stands, and is paid, when its spot is corrected" {
     pitch = claimed.text_at("id")
     wait_until("03-02", "10:00:00")
     expect town.correct_market(6.51, 3.36).status() == 200
-    expect town.ada.client.get("/pitches/{pitch}").body == claimed.body
-    expect town.roster("evening") == "[{claimed.body}]"
+    moved =
+      claimed.body.replace(`"latitude":6.5,"longitude":3.35`, `"latitude":6.51,"longitude":3.36`)
+    expect town.ada.client.get("/pitches/{pitch}").body == moved
+    expect town.roster("evening") == "[{moved}]"
 
     wait_until("03-02", "16:30:00")
     expect town.ada.report(pitch, numbers(0, 2)).int_at("added.size") == 2
@@ -191,7 +193,8 @@ test "a claim that's sent again with its key gets the first reply, but with the 
   with_town(town => {
     keyed = Hired { ..town.ada, client: town.ada.client.with_header("Idempotency-Key", "tuesday") }
     first = keyed.claim_pitch(town.market, "evening")
-    expect keyed.claim_pitch(town.market, "evening").body == first.body
+    unchanged = keyed.claim_pitch(town.market, "evening")
+    expect unchanged.body == first.body and unchanged.contains("x-already-done")
 
     expect town.patch_market(`{"name":"New","latitude":6.4865,"longitude":3.36}`).status() == 200
     again = keyed.claim_pitch(town.market, "evening")

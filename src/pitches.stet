@@ -23,6 +23,8 @@ data PitchView is Json {
   promoter_id: Text,
   spot_id: Text,
   spot_name: Text,
+  latitude: F64,
+  longitude: F64,
   date: Date,
   shift: Shift,
   is_reported: Bool,
@@ -40,6 +42,11 @@ data PitchView is Json {
 }
 
 fn view(state: State, id: Str, pitch: Pitch) -> PitchView {
+  // It shows the position that the stored rules keep clear of colleagues, and not its spot's
+  // latest.
+  claim identical(result.latitude, pitch.position.latitude())
+  claim identical(result.longitude, pitch.position.longitude())
+
   spot = state.spots.get(pitch.spot_id) else panic("a spot is never removed")
   pay = pitch.pay()
   PitchView {
@@ -47,6 +54,8 @@ fn view(state: State, id: Str, pitch: Pitch) -> PitchView {
     promoter_id: pitch.promoter_id,
     spot_id: pitch.spot_id,
     spot_name: spot.name,
+    latitude: pitch.position.latitude(),
+    longitude: pitch.position.longitude(),
     date: pitch.slot.date,
     shift: pitch.slot.shift,
     is_reported: pitch.is_reported,
@@ -67,7 +76,7 @@ fn view(state: State, id: Str, pitch: Pitch) -> PitchView {
 data NewPitch is Json { spot_id: Text, shift: Shift }
 
 fn claim_pitch(caller: SignedIn<Text>, request: Request, new: NewPitch) -> Response {
-  database.write(request, caller, (state, tx) => {
+  response = database.write(request, caller, (state, tx) => {
     promoter = Viewer(tx.user_id, tx.role).as_promoter(state)
     spot = error.found(state.spots.get(new.spot_id))
     slot = Slot { date: calendar.date_at(tx.now), shift: new.shift }
@@ -91,6 +100,23 @@ fn claim_pitch(caller: SignedIn<Text>, request: Request, new: NewPitch) -> Respo
     state.pitches.insert(id, pitch)
     Created(view(state, id, pitch)).respond()
   })
+
+  if not response.is_repeat or response.status != 201 { return response }
+  with_current_position(request, response)
+}
+
+// A claim that's sent again with its idempotency key gets the first reply, but its spot may have
+// been corrected since.
+fn with_current_position(request: Request, repeat: Response) -> Response {
+  var reply = json.decode<json.Tree>(repeat.bytes() else panic("a claim's reply has a body"))
+  id = reply.at("id").text()
+  position = database.read(request, state => state.pitches.get(id)?.position)
+    else return repeat  // It's been canceled.
+  for (name, degrees) in [("latitude", position.latitude()), ("longitude", position.longitude())] {
+    _ = reply.put(name, json.decode<json.Tree>(json.encode(degrees)))
+  }
+
+  http.json(201, reply.json()).as_repeat()
 }
 
 fn show(caller: SignedIn<Text>, request: Request, id: Str) -> PitchView {
