@@ -209,13 +209,12 @@ pub fn estimate(
   var expected_sign_ups = average(fits, weights, fit => fit.expected_sign_ups)
   var fresh_sign_ups = average(fits, weights, fit => fit.fresh_sign_ups)
 
-  (ordinary_reports, market_reports) = reports_in(shift, visits, best)
-  if slump.ceiling(if is_market_day { market_reports } else { ordinary_reports }, starts)
-      is some(most) {
+  found = freshness_through(unrecovered_after(visits, best.recovery_days, starts), best.wear)
+  if slump.ceiling(reports_from(visits, found, shift, is_market_day), starts) is some(most) {
     expected_sign_ups = min(expected_sign_ups, most)
   }
 
-  if slump.ceiling(ordinary_reports, starts) is some(most) {
+  if slump.ceiling(reports_from(visits, found, shift, false), starts) is some(most) {
     fresh_sign_ups = min(fresh_sign_ups, most)
   }
 
@@ -239,24 +238,27 @@ pub fn estimate(
   }
 }
 
-// One shift's reports on ordinary days and on market days, each with the wear that this fit gives
-// it.
-fn reports_in(shift: Shift, visits: [Visit], fit: Fit) -> (List<slump.Report>, List<slump.Report>) {
-  var ordinary = List<slump.Report>(), market = List<slump.Report>()
-  until = visits.last()?.starts else return (ordinary, market)
-  _ = replay(
-    visits,
-    fit.wear,
-    unrecovered_after(visits, fit.recovery_days, until),
-    (visit, freshness) => {
-      if visit.shift == shift and visit.sign_ups is some(count) {
-        edit reports = if visit.is_market_day { market } else { ordinary }
-        reports.push(slump.Report { starts: visit.starts, sign_ups: F64(count), freshness })
-      }
-    },
-  )
+// The reports from one shift on one kind of day, given the freshness that each visit found.
+fn reports_from(
+  visits: [Visit],
+  found: [F64],
+  shift: Shift,
+  is_market_day: Bool,
+) -> List<slump.Report> {
+  var reports = List<slump.Report>()
+  for at, visit in visits {
+    if visit.shift == shift
+        and visit.is_market_day == is_market_day
+        and visit.sign_ups is some(count) {
+      reports.push(slump.Report {
+        starts: visit.starts,
+        sign_ups: F64(count),
+        freshness: found[at],
+      })
+    }
+  }
 
-  (ordinary, market)
+  reports
 }
 
 // Only lines that have a verdict count, so a pending one is neither kept nor lost.
@@ -272,7 +274,7 @@ data Tally { sign_ups: [F64; 3] = [0.0; 3], exposure: [F64; 3] = [0.0; 3] }
 // A spot's history under one guess at its wear and recovery time.
 type Replay {
   wear: F64,
-  freshness: F64 = 1.0,
+  freshness: F64,
   ordinary: Tally = Tally {},
   market: Tally = Tally {},
   log_likelihood: F64 = 0.0,  // the part that depends on nothing but that guess
@@ -288,27 +290,29 @@ fn unrecovered_after(visits: [Visit], days: F64, until: Moment) -> List<F64> {
   })
 }
 
-// Gives `observe` each visit with the share of the crowd that it found, and returns the share
-// that's left after the last one's rest.
-fn replay(visits: [Visit], wear: F64, unrecovered: [F64], observe: fn(Visit, F64)) -> F64 {
-  var freshness = 1.0
-  for at, visit in visits {
-    observe(visit, freshness)
-    used_up = 1.0 - freshness * (1.0 - wear)
-    freshness = 1.0 - used_up * unrecovered[at]
+// The share of the crowd that each visit found, and then the share that's left after the last one's
+// rest.
+fn freshness_through(unrecovered: [F64], wear: F64) -> List<F64> {
+  var found = List.filled(unrecovered.size + 1, 1.0), freshness = 1.0
+  for at, missing in unrecovered {
+    freshness = 1.0 - missing + missing * (1.0 - wear) * freshness
+    found[at + 1] = freshness
   }
 
-  freshness
+  found
 }
 
 // Under steady work, a large crowd that's worn out brings just what a small, fresh one does. Only
 // the reports from when it was rested tell them apart, so old ones count toward this guess for
 // good.
 fn Replay.of(visits: [Visit], wear: F64, unrecovered: [F64]) -> Replay {
-  var replayed = Replay { wear }, old_ordinary = Tally {}, old_market = Tally {}
-  freshness = replay(visits, wear, unrecovered, (visit, found) => {
-    count = (visit.sign_ups else visit.old_sign_ups) else return
-    replayed.log_likelihood += F64(count) * found.ln()
+  found = freshness_through(unrecovered, wear)
+  logs = found.map(share => share.ln())  // These are quicker in a loop of their own.
+  var replayed = Replay { wear, freshness: found[visits.size] }
+  var old_ordinary = Tally {}, old_market = Tally {}
+  for at, visit in visits {
+    count = (visit.sign_ups else visit.old_sign_ups) else continue
+    replayed.log_likelihood += F64(count) * logs[at]
     edit tally = match (visit.sign_ups is none, visit.is_market_day) {
       (false, false) => replayed.ordinary
       (false, true) => replayed.market
@@ -317,12 +321,12 @@ fn Replay.of(visits: [Visit], wear: F64, unrecovered: [F64]) -> Replay {
     }
 
     tally.sign_ups[Int(visit.shift)] += F64(count)
-    tally.exposure[Int(visit.shift)] += found
-  })
+    tally.exposure[Int(visit.shift)] += found[at]
+  }
 
   replayed.log_likelihood += replayed.ordinary.support_from(old_ordinary)
     + replayed.market.support_from(old_market)
-  Replay { ..replayed, freshness }
+  replayed
 }
 
 // What old reports add to the log-likelihood, with each shift at whatever rate suits it best. That
