@@ -15,7 +15,7 @@ data Listing is Json { spot_id: Text, longitude: F64 }
 data Board is Json { spots: List<Listing> }
 data DayBoard is Json { options: List<Listing> }
 data Claim is Json { spot_id: Text }
-data Pitch is Json { sign_ups: Int, pending: Int, earned: Int }
+data Pitch is Json { longitude: F64, sign_ups: Int, pending: Int, earned: Int }
 data Receipt is Json { too_recent: List<Text>, unknown: List<Text> }
 
 fn check(holds: Bool, what: Literal) {
@@ -133,7 +133,10 @@ fn main() {
   check(estimates.spots.size == 1_000, "the spots are kept")
   if worked is some((id, lines)) {
     saved = office.get_json<Pitch>("/pitches/{id}")
-    check(saved == Pitch { sign_ups: lines, pending: lines, earned: 3_000 }, "the pitch is kept")
+    check(
+      saved == Pitch { longitude: 4.0, sign_ups: lines, pending: lines, earned: 3_000 },
+      "the pitch is kept",
+    )
     check(estimates.spots.count(spot => spot.longitude == 4.0) == 1, "the correction is kept")
   } else {
     Log.line("Today's claims have closed in Nigeria, so claiming and reporting weren't tried.")
