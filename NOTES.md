@@ -1,12 +1,5 @@
 # Notes
 
-## Open questions about the spec
-- **What should happen when a correction would put two promoters side by side?** Today's pitches go
-  with a corrected spot, and none may be canceled (rule 13), but that could break rule 1. We kept
-  rule 1, so that PATCH gets 409 `taken` and changes nothing. The office can cancel one of the pitches
-  if its shift hasn't begun, or send the correction again once that shift has ended. Until then the
-  spot keeps its wrong position.
-
 ## Rules that must always hold
 1. I'm never placed at the same spot as another promoter, or at a neighboring one, during the same
    shift.
@@ -28,6 +21,11 @@
 14. A corrected spot keeps all of its history, and never gets its trials back.
 15. My pitch always shows the position at which I'm kept apart from my colleagues. That follows a
     correction until its shift ends, and never after.
+16. A correction that would put two promoters side by side gets 409 `taken`, and changes nothing.
+17. In towns where every spot recovers with rest, the board brings at least 98% of the lasting
+    customers that it did before it allowed for slumps. src/towns.tests has those figures.
+18. With 380,000 pitches at 1,000 spots, a board takes at most half as long again as it did then.
+    That's measured by hand.
 
 ## Other rules
 - Nobody can claim a pitch until the office has set its terms.
@@ -79,7 +77,8 @@
 - Earnings cover the shifts that have ended. A payout is a record, and moves no money.
 - An unreported shift wears its spot, but isn't taken as a shift with no sign-ups. An empty report is.
 - What a spot brings, its retention and its slumps come from its latest 300 shifts, and its wear and
-  recovery time from all of them. So a market whose last market-day report is older has none.
+  recovery time from all of them. A market-day report that's older than those no longer keeps
+  a market from being rated as an untried one on its market days.
 - Estimates include the shifts that a spot is no longer open for, and use its current market days.
   They tell mornings, afternoons and evenings apart, but not promoters.
 - A spot has one crowd, retention, recovery time and market boost. A shift's estimate uses only
@@ -89,5 +88,7 @@
   reports from two dates. Then each kind is rated on what it has brought, however little.
 - In an area's average of sign-ups, a shift on a market day counts as 2.5 ordinary ones, and a busy
   shift as more than a quiet one.
+- A slump lowers only `expected_customers`, and `worth` if it's on ordinary days. It never lowers them
+  below half a sign-up's worth. An unreported shift neither adds to a slump nor ends it.
 - An area's busy shifts are learned only from spots with reports in two or more shifts. Giving a spot
   its first market days, or taking away its last, changes which of the area's spots it leans on.

@@ -35,6 +35,30 @@ The office posts results. This check is too early, so the line is listed as `too
 
     call $office /results --json '{"checked_on":"'$(date -u +%F)'","lapsed":["+2348031234567"]}'
 
+## What to watch for
+
+**Promoters: send an empty report, `{"lines":[]}`, when nobody signs up.** The board learns nothing
+from a shift with no report, and will go on sending you and your colleagues to an empty place. Check
+each number too. It belongs to its first report for good, even if it was mistyped, or lapses and is sold
+again.
+
+**The office:**
+- **A payout takes no amount.** It ignores any that's sent, and records all that's due as paid, for
+  good. Read the promoter's earnings first.
+- **Back up the data.** The service keeps no other copy, and if its log is cut short, it starts without
+  the later records. Stop it, copy the whole `DATA` folder to another machine, and start it again.
+- Check terms and results before you send them. A pitch keeps mistyped terms, and can't be canceled once
+  its shift begins. A line that's posted as in use stays kept. Post the lapsed lines too, or retention
+  looks too good.
+- A false report can't be struck out. It takes those numbers from colleagues, and inflates its spot.
+- A trial that's never reported still pays its guarantee, and uses up one of the spot's three.
+- A mistyped `OFFICE_NAME` makes a new account, and shuts out the old one for good.
+- A place that's added twice gets new trials and guarantees, and looks fresh.
+- New `market_days` apply to past shifts too, so a market that changes its day is misjudged for months.
+- The board is slow to notice that a spot's lines have stopped lasting, and may never notice that a poor
+  spot has improved, or that a market's first market day was rained off.
+- In an area with hundreds of spots, boards can be refused if a hundred promoters open theirs at once.
+
 ## Correcting a spot's position
 
 Send both coordinates, alone or with the spot's other fields, even if it's closed:
@@ -113,6 +137,10 @@ Other days can't say what a market day brings. So until a spot with market days 
 one, it's expected to bring at least as many sign-ups on them, when rested, as an untried market in its
 area. That raises only its `expected_customers`, and earns it no more trials.
 
+A spot's wear and recovery time are learned from all of its reports, so they don't fade with hard work.
+They're chosen from a short list, and for a spot that falls between two choices, `worth` can be out by
+up to a half, and can jump. A lasting fall can also be taken for wear, which overstates it.
+
 | Field | Meaning |
 |-|-|
 | `expected_customers` | Lasting customers from this shift. The board is sorted by it |
@@ -184,7 +212,8 @@ an `error` code and a `message`. A write that repeats an `Idempotency-Key` heade
 done twice. It gets the first reply, but a claim's has the pitch's current position.
 
 All rows stay in memory. With 380,000 pitches and 1.1 million lines, we measured 420 MB. With that
-many pitches at 1,000 spots, a shift's board took under 0.5 s, and the day's board 1.2 s.
+many pitches at 1,000 spots, a shift's board took under 0.5 s, and the day's board 1.2 s. That time
+grows with the area's pitches, since a board reads them all: at 1.1 million, a shift's took about 1 s.
 
 ## What's proved, and what's tested
 
@@ -226,7 +255,7 @@ time and parts of the request, and saves or sends their answer, is only tested.
   always one that they may have. That a shift is reserved after four regular ones, and at no other
   time, is only tested.
 - A pitch is shown at the position on its own record, which is the one that's kept apart from
-  colleagues. That a repeated claim shows it too is only tested.
+  colleagues. Turning that into degrees, and that a repeated claim shows it too, are only tested.
 - A promoter is refused a spot in another area, and a second pitch in one shift.
 - A correction is refused as `taken` only if it would put two promoters side by side in a shift that
   hasn't ended. Which shift the refusal names is only tested.
@@ -260,8 +289,9 @@ time and parts of the request, and saves or sends their answer, is only tested.
 - The estimates, on made-up histories and seasons, and not on real data. In towns whose spots have
   busy and quiet shifts, they bring about 95% of the lasting customers that knowing the truth would.
   Where all shifts are alike, they do about as well as rating a spot alike all day. In those towns a
-  market day is 2.5 times as busy, and every spot recovers with rest.
+  market day is 2.5 times as busy, and every spot recovers with rest. Slumps, markets that are empty on
+  other days, unseen market days and years of hard work are tested one spot at a time.
 - That a new or corrected spot is saved at the position that was sent, and that the lists and boards
   then show it.
-- That data from before spots had shifts opens with all three on each spot, and that a spot saved
-  before corrections can be corrected.
+- That data from before spots had shifts opens with all three on each spot and shows its pitches'
+  positions, and that a spot saved before corrections can be corrected.

@@ -1,5 +1,8 @@
 # Reviews
 
+Bugs 1 to 3 have since been fixed. Questions 1 and 5, and the first half of 11, are settled in README.md.
+On the rest, the owner has chosen to leave the service as it is, and README.md warns of them.
+
 ## 2027-01-09, at 1b31477
 
 I ran the built server over HTTP, with its clock moved by hand. I tried:
