@@ -367,9 +367,9 @@ fn Replay.rhythms(self, prior: Prior, settled: Settled) -> List<Rhythm> {
   var rhythms = market_boosts.map(boost => Rhythm { ordinary: 1.0, market: boost })
   if @own_boost(prior) is some(boost)
       and (if boost > 1.0 { settled.ordinary } else { settled.market }) {
-    // A large boost is taken to mean that the other days are empty. Otherwise, a shift with no
-    // reports would be expected to bring that many times its area's average.
-    market = min(boost, usual_boost)
+    // A boost beyond the list's is taken to mean that the other days are empty. Otherwise, a shift
+    // with no reports would be expected to bring that many times its area's average.
+    market = min(boost, market_boosts[market_boosts.size - 1])
     rhythms.push(Rhythm { ordinary: market / boost, market })
   }
 

@@ -125,6 +125,15 @@ test "whatever each kind of day brings, it's rated near that" (
   expect is_near(corner.expected_sign_ups(days + 1, shift), on_others)
 }
 
+test "a large market whose boost is just over five isn't rated as if it were five" {
+  var corner = Corner { cycle: 2 }
+  for day in 0..17 {
+    corner.work(day, :evening, if day % 2 == 0 { 335 } else { 54 })
+  }
+
+  expect is_near(corner.expected_sign_ups(17, :evening), 54)
+}
+
 test "one rainy day doesn't write off a market's other days, or its own" (
   good: Good,
   is_own: Bool,
