@@ -106,11 +106,12 @@ That makes a new account, and shuts out every earlier one for good: its tokens g
   as `["morning","evening"]`. An empty list, a repeat or an unknown name gets 400. A claim for any
   other shift gets 409 `off_hours`, and that shift's board leaves the spot out, though the office's
   estimates list it. Changing a spot's shifts leaves its pitches standing, and its reports still count.
-- **The day's board.** `GET /board/day` has `date`, `reserved_shifts` and `options`, which are the
+- **The boards** list only what the caller could claim. `GET /board/day` has `date`, `reserved_shifts` and `options`, which are the
   listings from all three shifts' boards, each with its `shift`. The highest `expected_customers`, as
   shown, comes first. Ties go to the earlier shift, and then keep that shift's order.
-- **Reports.** A promoter can report on a pitch until 08:00 on the day after its date, and then gets
-  409 `reports_closed`. The office can report on any begun pitch at any time, as when a phone fails.
+- **Reports.** A promoter can report on a pitch from the start of its shift until 08:00 on the day
+  after, and then gets 409 `reports_closed`. Each report adds to the earlier ones. The office can
+  report on any begun pitch at any time, as when a phone fails.
 - **Results.** A line can be judged 30 days after it's reported. It's `pending` until the office
   posts it as in use (`kept`) or lapsed (`lost`).
 - **Exploring.** A spot is untried for its first three shifts, which are exploratory. After four
@@ -118,7 +119,7 @@ That makes a new account, and shuts out every earlier one for good: its tokens g
   for that shift.
 - **Pay** is in whole naira, on the terms of the time of the claim. Each kept line earns commission,
   and an exploratory shift is topped up to the guarantee. That's due when the shift ends, and later
-  commission adds only what's over it.
+  commission adds only what's over it. A payout is a record, and moves no money.
 - **Market days** are cycles from a known date: every 7 days for a weekly market, or 4, 5 or 8 for
   a traditional one.
 
