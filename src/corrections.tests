@@ -3,17 +3,15 @@ import json
 import tasks
 import server/scenarios { move_clock, Reply, start, TestClient }
 import ./main
-import ./scenes { hire, Hired, log_in, numbers, refusal, wait_until, with_server }
+import ./scenes {
+  add_spot_at, hire, Hired, log_in, numbers, refusal, Village, wait_until, with_server,
+  with_village,
+}
 
 with scenarios
 
 // The kiosk is 100 m from the market, and the stop is over 2 km from both.
 data Town { office: TestClient, ada: Hired, bola: Hired, market: Text, kiosk: Text, stop: Text }
-
-fn add_spot_at(office: TestClient, name: Str, latitude: F64, area: Str = "ikeja") -> Text {
-  spot = json.object().put("name", name).put("area", area).put("latitude", latitude)
-  office.post("/spots", spot.put("longitude", 3.35).finish()).text_at("id")
-}
 
 // Begins at 07:00 on March 2.
 fn with_town(scene: fn(Town)) {
@@ -204,6 +202,23 @@ test "a claim that's sent again with its key gets the first reply, but with the 
     expect town.ada.client.delete("/pitches/{first.text_at("id")}").status() == 204
     expect keyed.claim_pitch(town.market, "evening").body == first.body
     expect town.roster("evening") == "[]"
+  })
+}
+
+test "a claim that's sent again after its shift and a restart shows where the pitch ended" {
+  with_village((Village { office, ada, market, .. }) => {
+    keyed = Hired { ..ada, client: ada.client.with_header("Idempotency-Key", "monday") }
+    wait_until("03-01", "13:30:00")
+    first = keyed.claim_pitch(market, "evening")
+    expect office.patch("/spots/{market}", `{"latitude":6.4865,"longitude":3.35}`).status() == 200
+    wait_until("03-01", "20:30:00")
+    expect office.patch("/spots/{market}", `{"latitude":6.49,"longitude":3.36}`).status() == 200
+    start([])
+
+    again = keyed.claim_pitch(market, "evening")
+    expect again.status() == 201 and position_in(again) == "6.4865 3.35"
+    expect again.body == first.body.replace(`"latitude":6.5,`, `"latitude":6.4865,`)
+    expect ada.client.get("/promoters/{ada.id}/pitches").int_at("items.size") == 1
   })
 }
 

@@ -20,6 +20,17 @@ fn try_login(name: Str) -> Reply {
 
 const new_terms = `{"commission_per_line":9999,"guarantee":1000}`
 
+test "a first start with no name runs with no account, until a later start makes one" {
+  scenarios.run(main.main, () => {
+    expect anonymous().get("/healthz").status() == 200
+    expect try_login("office").status() == 401
+
+    restart_as("office")
+    expect try_login("office").status() == 200
+    expect log_in("office").get("/spots").json_at("items") == "[]"
+  })
+}
+
 test "a new office account shuts out the old one for good" {
   with_server(() => {
     office = log_in("office")

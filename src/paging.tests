@@ -40,3 +40,11 @@ test "a promoter's pitches and payouts come in pages, latest first" {
     expect ids_in_pages(ada.client, "/promoters/{ada.id}/payouts?") == payouts.reversed()
   })
 }
+
+test "a page's limit is from 1 to 1,000" {
+  with_server(() => {
+    office = log_in("office")
+    expect [0, 1, 1_000, 1_001].map(limit => office.get("/spots?limit={limit}").status())
+      == [400, 200, 200, 400]
+  })
+}

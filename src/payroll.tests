@@ -25,6 +25,14 @@ test "nobody is placed until the office has said what it pays" {
   })
 }
 
+test "a guarantee can be up to ten million" {
+  with_server(() => {
+    office = log_in("office")
+    expect office.put("/terms", `{"commission_per_line":200,"guarantee":10000000}`).status() == 200
+    expect office.put("/terms", `{"commission_per_line":200,"guarantee":10000001}`).status() == 400
+  })
+}
+
 test "a spot's first three shifts are topped up, on the terms that they were claimed under" {
   with_server(() => {
     office = log_in("office")

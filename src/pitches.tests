@@ -1,6 +1,9 @@
 import tasks
 import server/scenarios { day, wait }
-import ./scenes { add_spot, hire, log_in, numbers, refusal, set_shifts, wait_until, with_server }
+import ./scenes {
+  add_spot, hire, log_in, numbers, refusal, set_shifts, Village, wait_until, with_server,
+  with_village,
+}
 
 with scenarios
 
@@ -178,5 +181,24 @@ test "canceling frees the place, until the shift begins" {
     placed = office.get("/roster?date=2027-03-01&shift=afternoon")
     expect placed.int_at("items.size") == 1 and placed.text_at("items.0.promoter_id") == bola.id
     expect office.get("/roster?date=2027-03-01&shift=evening").int_at("items.size") == 0
+  })
+}
+
+test "canceled trials come back, and a regular pitch stays regular" {
+  with_village((Village { office, ada, bola, market }) => {
+    expect ada.claim_pitch(market, "morning").status() == 201
+    wait_until("03-02", "07:00:00")
+    claimed = ["morning", "afternoon", "evening"].map(shift => ada.claim_pitch(market, shift))
+    expect claimed.map(pitch => pitch.json_at("is_exploratory")) == ["true", "true", "false"]
+    for trial in claimed[..2] {
+      expect office.delete("/pitches/{trial.text_at("id")}").status() == 204
+    }
+
+    evening = ada.client.get("/pitches/{claimed[2].text_at("id")}")
+    expect evening.json_at("is_exploratory") == "false" and not evening.body.contains("guarantee")
+
+    morning = bola.claim_pitch(market, "morning")
+    expect morning.json_at("is_exploratory") == "true" and morning.int_at("guarantee") == 3_000
+    expect bola.claim_pitch(market, "afternoon").json_at("is_exploratory") == "false"
   })
 }

@@ -1,5 +1,5 @@
 import server/scenarios { anonymous }
-import ./scenes { log_in, refusal, with_server }
+import ./scenes { log_in, refusal, Village, wait_until, with_server, with_village }
 
 with scenarios
 
@@ -34,6 +34,19 @@ test "an inactive promoter is shut out until the office lets them back" {
     expect login_status("ada password") == 403
     expect office.patch("/promoters/{ada.id}", `{"is_active":true}`).status() == 200
     expect login_status("ada password") == 200
+  })
+}
+
+test "a pitch stands, and is paid, when its promoter is moved and shut out" {
+  with_village((Village { office, ada, bola, market }) => {
+    claimed = ada.claim_pitch(market, "evening")
+    expect office.patch("/promoters/{ada.id}", `{"area":"yaba","is_active":false}`).status() == 200
+    expect office.get("/roster?date=2027-03-01&shift=evening").json_at("items")
+      == "[{claimed.body}]"
+    expect refusal(bola.claim_pitch(market, "evening")) == "409 taken"
+
+    wait_until("03-01", "20:00:00")
+    expect office.post("/promoters/{ada.id}/payouts", "").int_at("amount") == 3_000
   })
 }
 

@@ -33,6 +33,16 @@ pub fn with_server(scene: fn()) {
   })
 }
 
+// Begins an hour earlier, at 07:00, and with a guarantee of ₦3,000.
+pub fn with_server_at_dawn(scene: fn()) {
+  with_new_server(() => {
+    move_clock(-1h)
+    terms = `{"commission_per_line":200,"guarantee":3000}`
+    expect log_in("office").put("/terms", terms).status() == 200
+    scene()
+  })
+}
+
 pub fn log_in(name: Str) -> TestClient {
   login = json.object().put("name", name).put("password", "{name} password").finish()
   as_user(name).with_login(anonymous().post("/login", login))
@@ -45,13 +55,13 @@ pub fn refusal(reply: Reply) -> Text { "{reply.status()} {reply.text_at("error")
 pub fn latitude_at(meters: Int) -> F64 { 6.6 + F64(meters) / 110_600.0 }
 
 // Returns the new spot's id.
+pub fn add_spot_at(office: TestClient, name: Str, latitude: F64, area: Str = "ikeja") -> Text {
+  spot = json.object().put("name", name).put("area", area).put("latitude", latitude)
+  office.post("/spots", spot.put("longitude", 3.35).finish()).text_at("id")
+}
+
 pub fn add_spot(office: TestClient, name: Str, meters: Int, area: Str = "ikeja") -> Text {
-  spot = json.object()
-    .put("name", name)
-    .put("area", area)
-    .put("latitude", latitude_at(meters))
-    .put("longitude", 3.35)
-  office.post("/spots", spot.finish()).text_at("id")
+  add_spot_at(office, name, latitude_at(meters), area)
 }
 
 pub fn correct_spot(office: TestClient, spot_id: Str, meters: Int) -> Reply {
@@ -71,6 +81,17 @@ pub fn hire(office: TestClient, name: Str, area: Str = "ikeja") -> Hired {
   promoter = json.object().put("name", name).put("password", "{name} password").put("area", area)
   id = office.post("/promoters", promoter.finish()).text_at("id")
   Hired { id, client: log_in(name) }
+}
+
+// An area whose only spot is the market, at 6.5 and 3.35.
+pub data Village { office: TestClient, ada: Hired, bola: Hired, market: Text }
+
+pub fn with_village(scene: fn(Village)) {
+  with_server_at_dawn(() => {
+    office = log_in("office")
+    (ada, bola) = (hire(office, "ada"), hire(office, "bola"))
+    scene(Village { office, ada, bola, market: add_spot_at(office, "Market", 6.5) })
+  })
 }
 
 pub fn Hired.claim_pitch(self, spot_id: Str, shift: Str) -> Reply {

@@ -1,9 +1,9 @@
 // Seasons on the real server, in which Ada follows her morning board between a market and a stop.
 import json { Json }
 import time { Date }
-import server/scenarios { move_clock, Reply, TestClient, wait }
+import server/scenarios { Reply, TestClient, wait }
 import ./estimate { Estimate }
-import ./scenes { add_spot, hire, Hired, log_in, numbers, post_results, with_new_server }
+import ./scenes { add_spot, hire, Hired, log_in, numbers, post_results, with_server_at_dawn }
 
 with scenarios
 
@@ -21,10 +21,8 @@ type Season {
 
 // Begins at 07:00 on day 0.
 fn with_season(scene: fn(edit Season)) {
-  with_new_server(() => {
-    move_clock(-1h)
+  with_server_at_dawn(() => {
     office = log_in("office")
-    expect office.put("/terms", `{"commission_per_line":200,"guarantee":3000}`).status() == 200
     var season = Season {
       office,
       ada: hire(office, "ada"),

@@ -37,6 +37,27 @@ test "a spot needs a name, a plainly spelled area and a position in Nigeria" {
   })
 }
 
+fn oshodi_with_cycles(count: Int, every_days: Int) -> Text {
+  cycles = List.filled(count, "\{\"every_days\":{every_days},\"from\":\"2027-03-01\"}")
+  oshodi.replace("}", ",\"market_days\":[{cycles.join(",")}]}")
+}
+
+test "a spot's name, area and market days can be at their limits, but not past them" {
+  with_server(() => {
+    office = log_in("office")
+    for (at_limit, past_it) in [
+      (oshodi.replace("Oshodi", "ọ".repeat(120)), oshodi.replace("Oshodi", "ọ".repeat(121))),
+      (oshodi.replace("ikeja", "a".repeat(64)), oshodi.replace("ikeja", "a".repeat(65))),
+      (oshodi_with_cycles(1, every_days: 2), oshodi_with_cycles(1, every_days: 1)),
+      (oshodi_with_cycles(1, every_days: 31), oshodi_with_cycles(1, every_days: 32)),
+      (oshodi_with_cycles(7, every_days: 7), oshodi_with_cycles(8, every_days: 7)),
+    ] {
+      expect office.post("/spots", at_limit).status() == 201
+      expect office.post("/spots", past_it).status() == 400
+    }
+  })
+}
+
 test "a full area takes no more spots, but another area does" {
   with_server(() => {
     office = log_in("office")
