@@ -1,3 +1,6 @@
+import server/scenarios { wait }
+import ./scenes { Hired, log_in, numbers, Village, wait_until, with_village }
+
 fn on_day(day: Int) -> Moment { Moment.epoch() + 24h * day }
 
 // A report on each day from day 0, at a spot that never wears.
@@ -33,4 +36,76 @@ test "a slump lifts after a rest as long as itself, but of one to eight weeks" {
   reports = daily(List.filled(100, 40) + List.filled(lasted + 1, 0))
   expect ceiling(reports, on_day(100 + lasted + rest) - 1s) is not none
   expect ceiling(reports, on_day(100 + lasted + rest)) is none
+}
+
+// ## On the server
+
+// Ada claims the market's morning at 07:00, and reports at 12:30 unless there are no `sign_ups`.
+// It's then 07:00 again. She logs in each day, since a session lasts a month.
+fn Village.work_morning(self, sign_ups: Int?, edit lines: Int) {
+  ada = Hired { ..@ada, client: log_in("ada") }
+  pitch = ada.claim_pitch(@market, "morning").text_at("id")
+  wait(5h + 30m, jumps: 1)
+  if sign_ups is some(count) {
+    expect ada.report(pitch, numbers(lines, lines + count)).status() == 200
+    lines += count
+  }
+
+  wait(18h + 30m, jumps: 1)
+}
+
+// The market's `expected_customers` and `worth`.
+fn figures_in(shift: Str) -> (Text, Text) {
+  shown = log_in("office").get("/estimates?area=ikeja&shift={shift}")
+  (shown.json_at("spots.0.estimate.expected_customers"), shown.json_at("spots.0.estimate.worth"))
+}
+
+test "a slump lowers a spot's worth too, in its own shift alone" with scenarios {
+  with_village(village => {
+    var lines = 0
+    for day in 1..=23 {
+      village.work_morning(if day <= 20 { 30 } else { 0 }, edit lines)
+    }
+
+    expect figures_in("morning") == ("0.25", "0.25")
+    expect figures_in("evening") == ("10.46", "13.73")
+
+    wait_until("03-29", "07:00:00")
+    expect figures_in("morning") == ("0.25", "0.25")
+    wait_until("03-30", "07:00:00")
+    expect figures_in("morning") == ("12.46", "15.27")
+  })
+}
+
+test "an unreported shift neither adds to a slump nor ends it" with scenarios {
+  with_village(village => {
+    var lines = 0
+    for day in 1..=22 {
+      village.work_morning(if day <= 20 { 30 } else { 0 }, edit lines)
+    }
+
+    village.work_morning(none, edit lines)
+    expect figures_in("morning").0 == "12.28"
+    village.work_morning(0, edit lines)
+    expect figures_in("morning").0 == "0.25"
+    village.work_morning(none, edit lines)
+    expect figures_in("morning").0 == "0.25"
+  })
+}
+
+test "a slump on market days leaves the other days alone" with scenarios {
+  with_village(village => {
+    mondays = `{"market_days":[{"every_days":7,"from":"2027-03-01"}]}`
+    expect village.office.patch("/spots/{village.market}", mondays).status() == 200
+
+    // Day 0 is March 1, and the empty Mondays are April 26, May 3 and May 10.
+    var lines = 0
+    for day in 0..=70 {
+      village.work_morning(if day % 7 != 0 { 20 } else if day < 56 { 60 } else { 0 }, edit lines)
+    }
+
+    expect figures_in("morning") == ("9.18", "13.31")
+    wait_until("05-17", "07:00:00")
+    expect figures_in("morning") == ("0.25", "13.31")
+  })
 }
