@@ -5,10 +5,11 @@ import server/http { Request, SignedIn, Staff }
 import server/verbs { Verbs }
 import ./access { Viewer }
 import ./calendar { is_market_day, Shift, Slot }
-import ./estimate { Estimate, Visit }
+import ./estimates/estimate { Estimate }
+import ./estimates/history { history }
 import ./geography { Area }
 import ./placement { Situation }
-import ./state { database, Pitch, Spot, State }
+import ./state { database, Spot, State }
 
 pub fn add_routes(edit router: http.Router<Text>) {
   router.read("GET /board", show_board)
@@ -178,81 +179,4 @@ spec fn is_true_listing(listing: Listing, state: State, area: Str, slot: Slot) -
     and spot.area == area
     and listing.is_untried == state.is_untried(listing.spot_id)
     and listing.is_market_day == is_market_day(spot.market_days, slot.date)
-}
-
-// Places change, so only a spot's latest shifts say what it brings and how many of those last.
-// That's over three months of them even at three a day, which leaves time for results to arrive.
-// Older ones say only how it wears and recovers.
-const remembered_shifts = 300
-
-// Returns a spot's shifts before this slot, oldest first. One that's claimed for earlier today
-// counts as wear, even if it hasn't been worked yet.
-fn history(state: State, spot_id: Str, spot: Spot, slot: Slot, now: Moment) -> List<Visit> {
-  // Each visit is a true account of an earlier shift at this spot.
-  claim every visit in result {
-    any id: Text {
-      state.pitches.row(id) is some(pitch)
-        and pitch.spot_id == spot_id
-        and pitch.slot.starts() < slot.starts()
-        and is_account_of(visit, pitch, spot, now)
-    }
-  }
-
-  claim every at in 1..result.size { result[at - 1].starts <= result[at].starts }
-
-  var visits = List<Visit>()
-  latest = state.pitches.all_with_key(it => it.spot, spot_id).reversed()
-  for newer_claims, row in latest {
-    pitch = row.value()
-    starts = pitch.slot.starts()
-    if starts >= slot.starts() { continue }
-
-    // Until a shift has ended, its report may be only part of the count.
-    is_evidence = pitch.is_reported and now >= pitch.slot.ends()
-    var visit = Visit {
-      starts,
-      shift: pitch.slot.shift,
-      is_market_day: is_market_day(spot.market_days, pitch.slot.date),
-      sign_ups: none,
-    }
-
-    // Claims for later shifts count toward the cut too, so that it's in the same place for all of
-    // today's.
-    if is_evidence and newer_claims >= remembered_shifts {
-      visit.old_sign_ups = u16(pitch.sign_ups)
-    } else if is_evidence {
-      visit = Visit {
-        ..visit,
-        sign_ups: u16(pitch.sign_ups),
-        kept: u16(pitch.kept),
-        lost: u16(pitch.lost),
-      }
-    }
-
-    visits.push(visit)
-  }
-
-  visits.reverse()
-  visits.sort_by(visit => visit.starts)  // A day's shifts may be claimed in any order.
-  visits
-}
-
-// A visit either has no counts, or just those of a shift that's over and reported. So the only
-// lines that it calls lost are those that the office has posted as lapsed.
-spec fn is_account_of(visit: Visit, pitch: Pitch, spot: Spot, now: Moment) -> Bool {
-  visit.starts == pitch.slot.starts()
-    and visit.shift == pitch.slot.shift
-    and visit.is_market_day == is_market_day(spot.market_days, pitch.slot.date)
-    and if visit.sign_ups is some(sign_ups) {
-      pitch.is_reported
-        and now >= pitch.slot.ends()
-        and sign_ups == pitch.sign_ups
-        and visit.kept == pitch.kept
-        and visit.lost == pitch.lost
-    } else {
-      visit.kept == 0 and visit.lost == 0
-    }
-    and if visit.old_sign_ups is some(sign_ups) {
-      pitch.is_reported and now >= pitch.slot.ends() and sign_ups == pitch.sign_ups
-    }
 }

@@ -1,7 +1,7 @@
 // When a spot leads a stop that always brings ten, for drawn spots of every kind. These tests use
 // the estimates alone, and seasons.tests has examples on the server.
 import ./calendar { Shift }
-import ./estimate { Estimate, Prior, Visit }
+import ./estimates/estimate { Estimate, Prior, Visit }
 
 const stop_sign_ups = 10
 const area = Prior { sign_ups: 10.0, retention: 0.5 }

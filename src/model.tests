@@ -6,7 +6,7 @@ import random
 import time { Date }
 import server/scenarios { kill, Reply, start, TestClient, wait }
 import ./calendar { Shift }
-import ./estimate { Estimate, Visit }
+import ./estimates/estimate { Estimate, Visit }
 import ./scenes {
   add_spot, correct_spot, hire, Hired, latitude_at, log_in, numbers, post_report, post_results,
   refusal, set_shifts, with_server,

@@ -2,7 +2,7 @@
 import json { Json }
 import time { Date }
 import server/scenarios { Reply, TestClient, wait }
-import ./estimate { Estimate }
+import ./estimates/estimate { Estimate }
 import ./scenes { add_spot, hire, Hired, log_in, numbers, post_results, with_server_at_dawn }
 
 with scenarios

@@ -2,7 +2,7 @@
 // with the best estimate, and model.tests checks that the board is in that order.
 import random
 import ./calendar { Shift }
-import ./estimate { Visit }
+import ./estimates/estimate { Visit }
 
 // `busyness` multiplies the rate in each shift. A spot that isn't a market has no `cycle`.
 data Corner {

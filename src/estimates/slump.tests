@@ -1,5 +1,5 @@
 import server/scenarios { wait }
-import ./scenes { Hired, log_in, numbers, Village, wait_until, with_village }
+import ../scenes { Hired, log_in, numbers, Village, wait_until, with_village }
 
 fn on_day(day: Int) -> Moment { Moment.epoch() + 24h * day }
 

@@ -9,7 +9,7 @@
 // below, and average their answers by how well each explains the reports. Sign-ups are known the
 // same day, so wear shows weeks before results do. The share of lines that last is estimated
 // separately. A spot may also stop behaving as it did, so a slump puts a ceiling on the answer.
-import ./calendar { Shift }
+import ../calendar { Shift }
 import ./slump
 
 const wear_per_shift = [0.02, 0.1, 0.2, 0.35, 0.5]
