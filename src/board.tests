@@ -1,5 +1,5 @@
 import server/scenarios { anonymous, day, Reply, wait }
-import ./estimates/samples { pitch_in, slot_on, stop }
+import ./estimates/samples { is_within_a_quarter, pitch_in, slot_on, stop }
 import ./scenes {
   add_spot, hire, Hired, log_in, numbers, post_results, refusal, set_shifts, wait_until,
   with_new_server, with_server,
@@ -232,8 +232,6 @@ fn estimate_on_board(ada: Hired, shift: Int, name: Str) -> Estimate {
   at = names_on(board).find_where(listed => listed == name) else panic("that spot is listed")
   json.decode<Listing>(board.json_at("spots.{at}")).estimate
 }
-
-fn is_within_a_quarter(shown: F64, truth: F64) -> Bool { (shown - truth).abs() <= truth / 4.0 }
 
 test "a market leads in the morning, and a stop in the evening" with scenarios {
   with_server(() => {

@@ -1,12 +1,12 @@
 // When a spot leads a stop that always brings ten, for drawn spots of every kind. These tests use
 // the estimates alone, and seasons.tests has examples on the server.
 import ./calendar { Shift }
-import ./estimates/estimate { Estimate, Prior, Visit }
+import ./estimates/estimate { Estimate, Prior }
+import ./estimates/samples { start_of, visit_in }
+import ./estimates/visits { Visit }
 
 const stop_sign_ups = 10
 const area = Prior { sign_ups: 10.0, retention: 0.5 }
-
-fn start_of(day: Int, shift: Shift) -> Moment { Moment.epoch() + 24h * day + 4h * Int(shift) }
 
 // Its market, if it has one, meets on the days that `cycle` divides.
 type Corner { cycle: Int? = none, visits: List<Visit> = [] }
@@ -14,12 +14,7 @@ type Corner { cycle: Int? = none, visits: List<Visit> = [] }
 fn Corner.has_market(self, day: Int) -> Bool { @cycle is some(days) and day % days == 0 }
 
 fn Corner.work(edit self, day: Int, shift: Shift, sign_ups: Int) {
-  @visits.push(Visit {
-    starts: start_of(day, shift),
-    shift,
-    is_market_day: @has_market(day),
-    sign_ups: u16(sign_ups),
-  })
+  @visits.push(visit_in(shift, day, u16(sign_ups), @has_market(day)))
 }
 
 fn Corner.estimate(self, day: Int, shift: Shift) -> Estimate {

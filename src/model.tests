@@ -6,7 +6,8 @@ import random
 import time { Date }
 import server/scenarios { kill, Reply, start, TestClient, wait }
 import ./calendar { Shift }
-import ./estimates/estimate { Estimate, Visit }
+import ./estimates/estimate { Estimate }
+import ./estimates/visits { Counts, Visit }
 import ./scenes {
   add_spot, correct_spot, hire, Hired, latitude_at, log_in, numbers, post_report, post_results,
   refusal, set_shifts, with_server,
@@ -367,19 +368,17 @@ fn start_of(day: Int, shift: Int) -> Moment { Moment.epoch() + 1h * first_hour(d
 fn Model.visits(self, place: Int, shift: Int) -> List<Visit> {
   earlier = @work.filter(work => work.place == place and (work.day, work.shift) < (@today(), shift))
   earlier.sorted_by(work => (work.day, work.shift)).map(work => {
-    wear = Visit {
-      starts: start_of(work.day, work.shift),
-      shift: Shift.all[work.shift],
-      is_market_day: @places[place].has_market(work.day),
-      sign_ups: none,
-    }
-
-    if not work.is_reported or not @has_ended(work) { return wear }
-    Visit {
-      ..wear,
+    counts = Counts {
       sign_ups: u16(@lines_of(work)),
       kept: u16(@count(work, "kept")),
       lost: u16(@count(work, "lost")),
+    }
+
+    Visit {
+      starts: start_of(work.day, work.shift),
+      shift: Shift.all[work.shift],
+      is_market_day: @places[place].has_market(work.day),
+      evidence: if work.is_reported and @has_ended(work) { :recent(counts) } else { :nothing },
     }
   })
 }

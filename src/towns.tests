@@ -2,7 +2,9 @@
 // with the best estimate, and model.tests checks that the board is in that order.
 import random
 import ./calendar { Shift }
-import ./estimates/estimate { Visit }
+import ./estimates/estimate
+import ./estimates/samples { sign_ups_of, start_of }
+import ./estimates/visits { Counts, Visit }
 
 // `busyness` multiplies the rate in each shift. A spot that isn't a market has no `cycle`.
 data Corner {
@@ -57,13 +59,11 @@ fn count_of(edit rng: random.Rng, tries: Int, chance: F64) -> u16 {
   count
 }
 
-fn start_of(day: Int, shift: Shift) -> Moment { Moment.epoch() + 24h * day + 4h * Int(shift) }
-
 // Pitches are claimed at dawn, before any of that day's reports. Verdicts arrive five weeks late.
 fn known_on(day: Int, past: Visit) -> Visit {
   if past.starts < start_of(day - 34, :morning) { return past }
-  is_reported = past.starts < start_of(day, :morning)
-  Visit { ..past, sign_ups: if is_reported { past.sign_ups } else { none }, kept: 0, lost: 0 }
+  if past.starts >= start_of(day, :morning) { return Visit { ..past, evidence: :nothing } }
+  Visit { ..past, evidence: :recent(Counts { sign_ups: sign_ups_of(past) }) }
 }
 
 // Taking every shift for a morning gives the estimates of a board that rates a spot alike all day.
@@ -117,9 +117,7 @@ fn run_season(town: Int, are_shifts_alike: Bool, strategy: Strategy) -> Int {
           starts: start_of(day, shift),
           shift: if strategy == :by_shift { shift } else { :morning },
           is_market_day: corner.has_market(day),
-          sign_ups,
-          kept,
-          lost: sign_ups - kept,
+          evidence: :recent(Counts { sign_ups, kept, lost: sign_ups - kept }),
         })
 
         corner.crowd *= 0.75

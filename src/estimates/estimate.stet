@@ -11,6 +11,7 @@
 // separately. A spot may also stop behaving as it did, so a slump puts a ceiling on the answer.
 import ../calendar { Shift }
 import ./slump
+import ./visits { Visit }
 
 const wear_per_shift = [0.02, 0.1, 0.2, 0.35, 0.5]
 
@@ -38,26 +39,9 @@ const usual_boost = market_boosts.sum() / F64(market_boosts.size)
 const prior_sign_ups = 2.0
 const prior_judged_lines = 10.0
 
-// A shift at a spot. One with no `sign_ups` wears the spot, but says nothing about its worth.
-pub data Visit {
-  starts: Moment,
-  shift: Shift,
-  is_market_day: Bool,
-  sign_ups: u16?,
-  kept: u16 = 0,
-  lost: u16 = 0,
-  // The count of a shift that's too old to say what the spot brings now. It still shows how it
-  // wears.
-  old_sign_ups: u16? = none,
-}
-
 // A shift on a market day counts as several ordinary ones, since an estimate adds the boost back.
-fn Visit.ordinary_shifts(self) -> F64 {
-  if @is_market_day { usual_boost } else { 1.0 }
-}
-
-fn Visit.is_report_from(self, is_market_day: Bool) -> Bool {
-  @sign_ups is not none and @is_market_day == is_market_day
+fn ordinary_shifts_in(visit: Visit) -> F64 {
+  if visit.is_market_day { usual_boost } else { 1.0 }
 }
 
 // What to expect of a spot that has no history, on an ordinary day. `busyness` multiplies
@@ -110,9 +94,9 @@ fn usual_busyness(histories: [List<Visit>], is_included: fn(Int) -> Bool) -> [F6
 fn shift_averages(visits: [Visit]) -> List<(Shift, F64)> {
   var sign_ups = [0.0; 3], shifts = [0.0; 3]
   for visit in visits {
-    if visit.sign_ups is some(count) {
-      sign_ups[Int(visit.shift)] += F64(count)
-      shifts[Int(visit.shift)] += visit.ordinary_shifts()
+    if visit.evidence is :recent(counts) {
+      sign_ups[Int(visit.shift)] += F64(counts.sign_ups)
+      shifts[Int(visit.shift)] += ordinary_shifts_in(visit)
     }
   }
 
@@ -139,11 +123,11 @@ fn Prior.of(histories: [List<Visit>], busyness: [[F64; 3]]) -> Prior {
       invariant kept == 1 + histories[..done].sum(past => kept_in(past)) + kept_in(visits[..at])
       invariant lost == 1 + histories[..done].sum(past => lost_in(past)) + lost_in(visits[..at])
 
-      kept += visit.kept
-      lost += visit.lost
-      if visit.sign_ups is some(count) {
-        shifts += visit.ordinary_shifts() * busyness[done][Int(visit.shift)]
-        sign_ups += count
+      if visit.evidence is :recent(counts) {
+        shifts += ordinary_shifts_in(visit) * busyness[done][Int(visit.shift)]
+        sign_ups += counts.sign_ups
+        kept += counts.kept
+        lost += counts.lost
       }
     }
   }
@@ -221,7 +205,7 @@ pub fn estimate(
   // Other days can't say what a market day brings, so until one is reported it's at least as good
   // as an untried market's.
   freshness = average(fits, weights, fit => fit.freshness)
-  if is_market_day and not visits.any(visit => visit.is_report_from(is_market_day)) {
+  if is_market_day and not visits.any(visit => visit.is_recent_report_from(is_market_day)) {
     untried = prior.sign_ups * prior.busyness[Int(shift)] * usual_boost
     expected_sign_ups = max(expected_sign_ups, untried * freshness)
   }
@@ -249,10 +233,10 @@ fn reports_from(
   for at, visit in visits {
     if visit.shift == shift
         and visit.is_market_day == is_market_day
-        and visit.sign_ups is some(count) {
+        and visit.evidence is :recent(counts) {
       reports.push(slump.Report {
         starts: visit.starts,
-        sign_ups: F64(count),
+        sign_ups: F64(counts.sign_ups),
         freshness: found[at],
       })
     }
@@ -263,21 +247,28 @@ fn reports_from(
 
 // Only lines that have a verdict count, so a pending one is neither kept nor lost.
 fn retention_of(visits: [Visit], prior: Prior) -> F64 {
-  kept = visits.sum(visit => Int(visit.kept))
-  lost = visits.sum(visit => Int(visit.lost))
+  kept = visits.sum(visit => Int(visit.recent_counts()?.kept else 0))
+  lost = visits.sum(visit => Int(visit.recent_counts()?.lost else 0))
   (F64(kept) + prior.retention * prior_judged_lines) / (F64(kept + lost) + prior_judged_lines)
 }
 
 // Reports from one kind of day, by shift. An exposure is the sum of the freshness that they found.
 data Tally { sign_ups: [F64; 3] = [0.0; 3], exposure: [F64; 3] = [0.0; 3] }
 
+data Tallies { ordinary: Tally = Tally {}, market: Tally = Tally {} }
+
+fn Tallies.add(edit self, visit: Visit, sign_ups: u16, freshness: F64) {
+  edit tally = if visit.is_market_day { @market } else { @ordinary }
+  tally.sign_ups[Int(visit.shift)] += F64(sign_ups)
+  tally.exposure[Int(visit.shift)] += freshness
+}
+
 // A spot's history under one guess at its wear and recovery time.
 type Replay {
   wear: F64,
   freshness: F64,
-  ordinary: Tally = Tally {},
-  market: Tally = Tally {},
-  log_likelihood: F64 = 0.0,  // the part that depends on nothing but that guess
+  recent: Tallies,
+  log_likelihood: F64,  // the part that depends on nothing but that guess
 }
 
 // For each visit, the share of what's been used up that's still missing after the rest that
@@ -308,25 +299,24 @@ fn freshness_through(unrecovered: [F64], wear: F64) -> List<F64> {
 fn Replay.of(visits: [Visit], wear: F64, unrecovered: [F64]) -> Replay {
   found = freshness_through(unrecovered, wear)
   logs = found.map(share => share.ln())  // These are quicker in a loop of their own.
-  var replayed = Replay { wear, freshness: found[visits.size] }
-  var old_ordinary = Tally {}, old_market = Tally {}
+  var recent = Tallies {}, older = Tallies {}, log_likelihood = 0.0
   for at, visit in visits {
-    count = (visit.sign_ups else visit.old_sign_ups) else continue
-    replayed.log_likelihood += F64(count) * logs[at]
-    edit tally = match (visit.sign_ups is none, visit.is_market_day) {
-      (false, false) => replayed.ordinary
-      (false, true) => replayed.market
-      (true, false) => old_ordinary
-      (true, true) => old_market
+    match visit.evidence {
+      :nothing => {}
+      :old(sign_ups) => {
+        older.add(visit, sign_ups, found[at])
+        log_likelihood += F64(sign_ups) * logs[at]
+      }
+      :recent(counts) => {
+        recent.add(visit, counts.sign_ups, found[at])
+        log_likelihood += F64(counts.sign_ups) * logs[at]
+      }
     }
-
-    tally.sign_ups[Int(visit.shift)] += F64(count)
-    tally.exposure[Int(visit.shift)] += found[at]
   }
 
-  replayed.log_likelihood += replayed.ordinary.support_from(old_ordinary)
-    + replayed.market.support_from(old_market)
-  replayed
+  log_likelihood += recent.ordinary.support_from(older.ordinary)
+    + recent.market.support_from(older.market)
+  Replay { wear, freshness: found[visits.size], recent, log_likelihood }
 }
 
 // What old reports add to the log-likelihood, with each shift at whatever rate suits it best. That
@@ -356,10 +346,10 @@ fn Settled.of(visits: [Visit]) -> Settled {
 }
 
 fn spans_dates(visits: [Visit], is_market_day: Bool) -> Bool {
-  first = visits.first_where(visit => visit.is_report_from(is_market_day)) else return false
+  first = visits.first_where(visit => visit.is_recent_report_from(is_market_day)) else return false
   date = calendar.date_at(first.starts)
   visits.any(
-    visit => visit.is_report_from(is_market_day) and calendar.date_at(visit.starts) != date
+    visit => visit.is_recent_report_from(is_market_day) and calendar.date_at(visit.starts) != date
   )
 }
 
@@ -381,12 +371,13 @@ fn Replay.rhythms(self, prior: Prior, settled: Settled) -> List<Rhythm> {
 fn Replay.own_boost(self, prior: Prior) -> F64? {
   var ordinary = 0.0, market = 0.0
   for at, busyness in prior.busyness {
-    ordinary += busyness * @ordinary.exposure[at]
-    market += busyness * @market.exposure[at]
+    ordinary += busyness * @recent.ordinary.exposure[at]
+    market += busyness * @recent.market.exposure[at]
   }
 
   if ordinary == 0.0 or market == 0.0 { return none }
-  ((@market.sign_ups.sum() + 1.0) / market) / ((@ordinary.sign_ups.sum() + 1.0) / ordinary)
+  ((@recent.market.sign_ups.sum() + 1.0) / market)
+    / ((@recent.ordinary.sign_ups.sum() + 1.0) / ordinary)
 }
 
 // Shifts that share a rate. That has a gamma prior, so it needn't be searched for. These are the
@@ -400,8 +391,12 @@ data Group {
 }
 
 fn Group.of(shifts: List<Shift>, visits: [Visit], prior: Prior) -> Group {
-  sign_ups =
-    visits.sum(visit => if shifts.has(visit.shift) { Int(visit.sign_ups else 0) } else { 0 })
+  sign_ups = visits.sum(visit => if shifts.has(visit.shift) {
+    Int(visit.recent_counts()?.sign_ups else 0)
+  } else {
+    0
+  })
+
   shape = prior_sign_ups + F64(sign_ups)
   prior_exposure = prior_sign_ups / prior.sign_ups
   log_scale = shape.ln_gamma() - prior_sign_ups.ln_gamma() + prior_sign_ups * prior_exposure.ln()
@@ -431,14 +426,16 @@ fn Replay.fit(
   boost = rhythm.market / rhythm.ordinary
   var fresh_sign_ups = 0.0
   var log_likelihood = @log_likelihood
-    + @ordinary.sign_ups.sum() * rhythm.ordinary.ln()
-    + @market.sign_ups.sum() * rhythm.market.ln()
+    + @recent.ordinary.sign_ups.sum() * rhythm.ordinary.ln()
+    + @recent.market.sign_ups.sum() * rhythm.market.ln()
   for group in groups {
     var exposure = group.prior_exposure
     for shift in group.shifts {
       at = Int(shift)
-      exposure += group.busyness[at]
-        * (rhythm.ordinary * @ordinary.exposure[at] + rhythm.market * @market.exposure[at])
+      exposure += group.busyness[at] * (
+        rhythm.ordinary * @recent.ordinary.exposure[at]
+          + rhythm.market * @recent.market.exposure[at]
+      )
     }
 
     log_likelihood += group.log_scale - group.shape * exposure.ln()
@@ -471,12 +468,21 @@ fn average(fits: [Fit], weights: [F64], value: fn(Fit) -> F64) -> F64 {
 
 // ## A sign-up that has no verdict never counts as lost
 
-spec fn kept_in(visits: [Visit]) -> Int { visits.sum(visit => Int(visit.kept)) }
-spec fn lost_in(visits: [Visit]) -> Int { visits.sum(visit => Int(visit.lost)) }
+spec fn kept_by(visit: Visit) -> u16 {
+  if visit.evidence is :recent(counts) { counts.kept } else { 0 }
+}
+
+spec fn lost_by(visit: Visit) -> u16 {
+  if visit.evidence is :recent(counts) { counts.lost } else { 0 }
+}
+
+spec fn kept_in(visits: [Visit]) -> Int { visits.sum(visit => Int(kept_by(visit))) }
+spec fn lost_in(visits: [Visit]) -> Int { visits.sum(visit => Int(lost_by(visit))) }
 
 spec fn have_same_verdicts(a: [Visit], b: [Visit]) -> Bool {
-  a.size == b.size
-    and every at in 0..a.size { a[at].kept == b[at].kept and a[at].lost == b[at].lost }
+  a.size == b.size and every at in 0..a.size {
+    kept_by(a[at]) == kept_by(b[at]) and lost_by(a[at]) == lost_by(b[at])
+  }
 }
 
 // However many lines are pending, and whichever shift is asked about, a spot's retention is the

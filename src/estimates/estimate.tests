@@ -1,12 +1,8 @@
 import random
+import ./samples { is_within_a_quarter, sign_ups_of, start_of, visit, visit_in }
+import ./visits { Counts }
 
 const usual = Prior { sign_ups: 10.0, retention: 0.5 }
-
-fn on_day(day: Int) -> Moment { Moment.epoch() + 24h * day }
-
-fn visit(day: Int, sign_ups: u16?, is_market_day: Bool = false) -> Visit {
-  Visit { starts: on_day(day), shift: :morning, is_market_day, sign_ups }
-}
 
 // The prior for a new spot, in an area whose spots are all of its kind.
 fn prior_beside(histories: List<List<Visit>>) -> Prior {
@@ -33,13 +29,13 @@ fn worked_in_bursts(regained_nightly: F64) -> List<Visit> {
 }
 
 test "a spot with no history is fresh, and worth its area's average" {
-  shown = estimate([], usual, on_day(0), :morning, false)
+  shown = estimate([], usual, start_of(0), :morning, false)
   expect (shown.worth - 5.0).abs() < 1e-9 and (shown.freshness - 1.0).abs() < 1e-9
 }
 
 test "it finds a spot's worth and recovery time, for a quick spot and a slow one" {
   (nightly, true_days) = each((0.4, 4.5), (0.2, 10.3), (0.08, 27.6))
-  shown = estimate(worked_in_bursts(nightly), usual, on_day(200), :morning, false)
+  shown = estimate(worked_in_bursts(nightly), usual, start_of(200), :morning, false)
   expect 17.0 < shown.worth < 23.0
   expect true_days / 1.5 < shown.recovery_days < true_days * 1.5
 }
@@ -47,9 +43,9 @@ test "it finds a spot's worth and recovery time, for a quick spot and a slow one
 test "a spot that's worked daily fades, and rest brings it back" {
   visits = worked_in_bursts(0.08)
   last_day = 68
-  expect visits.last()?.starts == on_day(last_day)
+  expect visits.last()?.starts == start_of(last_day)
   [tired, resting, rested] = [1, 10, 60].map(
-    days => estimate(visits, usual, on_day(last_day + days), :morning, false)
+    days => estimate(visits, usual, start_of(last_day + days), :morning, false)
   ) else panic("there are three")
   expect tired.expected_customers < 0.4 * tired.worth
   expect tired.expected_customers < resting.expected_customers < rested.expected_customers
@@ -59,15 +55,15 @@ test "a spot that's worked daily fades, and rest brings it back" {
 test "market days are expected to be busy, and don't inflate ordinary ones" {
   visits =
     List.filled_by(40, i => if i % 4 == 0 { visit(10 * i, 30, true) } else { visit(10 * i, 10) })
-  expect 14.0 < estimate(visits, usual, on_day(500), :morning, true).expected_customers < 16.5
-  expect 4.5 < estimate(visits, usual, on_day(500), :morning, false).expected_customers < 5.5
+  expect 14.0 < estimate(visits, usual, start_of(500), :morning, true).expected_customers < 16.5
+  expect 4.5 < estimate(visits, usual, start_of(500), :morning, false).expected_customers < 5.5
 }
 
 test "it finds how much busier a market day is, and expects that much more of the next" {
   busy = each(10, 20, 50)
   visits =
     List.filled_by(40, i => visit(100 * i, if i % 4 == 0 { u16(busy) } else { 10 }, i % 4 == 0))
-  shown = estimate(visits, usual, on_day(5_000), :morning, true)
+  shown = estimate(visits, usual, start_of(5_000), :morning, true)
   expect (shown.market_boost - F64(busy) / 10.0).abs() < 0.1
   expect (shown.expected_customers - shown.worth * shown.market_boost).abs() < 0.1
 }
@@ -75,54 +71,55 @@ test "it finds how much busier a market day is, and expects that much more of th
 test "a new market isn't expected to outdo the known ones, nor a new stop to match them" {
   markets = List.filled(5, List.filled_by(12, i => visit(28 * i, 30, true)))
   prior = prior_beside(markets)
-  known = estimate(markets[0], prior, on_day(336), :morning, true).expected_customers
+  known = estimate(markets[0], prior, start_of(336), :morning, true).expected_customers
   expect 14.0 < known < 16.0
-  expect estimate([], prior, on_day(336), :morning, true).expected_customers < 1.1 * known
-  expect estimate([], prior, on_day(336), :morning, false).expected_customers < 0.5 * known
+  expect estimate([], prior, start_of(336), :morning, true).expected_customers < 1.1 * known
+  expect estimate([], prior, start_of(336), :morning, false).expected_customers < 0.5 * known
 }
 
 test "a rest of the recovery time brings back nine tenths of what was used up" {
   visits = [visit(0, none)]
-  expect (Replay.of(visits, 0.5, unrecovered_after(visits, 7.0, on_day(7))).freshness - 0.95).abs()
-    < 1e-9
+  expect (
+    Replay.of(visits, 0.5, unrecovered_after(visits, 7.0, start_of(7))).freshness - 0.95
+  ).abs() < 1e-9
 }
 
 test "with no history, the recovery time is in the middle of the candidates" {
-  expect 7.0 < estimate([], usual, on_day(0), :morning, false).recovery_days < 14.0
+  expect 7.0 < estimate([], usual, start_of(0), :morning, false).recovery_days < 14.0
 }
 
 test "fewer lines that last beat more that lapse" {
-  loyal = List.filled_by(5, i => Visit { ..visit(10 * i, 10), kept: 9, lost: 1 })
-  fickle = List.filled_by(5, i => Visit { ..visit(10 * i, 30), kept: 3, lost: 27 })
-  expect estimate(loyal, usual, on_day(90), :morning, false).worth
-    > 2.0 * estimate(fickle, usual, on_day(90), :morning, false).worth
+  loyal = List.filled_by(5, i => visit(10 * i, 10, kept: 9, lost: 1))
+  fickle = List.filled_by(5, i => visit(10 * i, 30, kept: 3, lost: 27))
+  expect estimate(loyal, usual, start_of(90), :morning, false).worth
+    > 2.0 * estimate(fickle, usual, start_of(90), :morning, false).worth
 }
 
 test "an unreported shift wears a spot, but doesn't count as a bad day" {
-  shown = estimate([visit(0, none)], usual, on_day(1), :morning, false)
+  shown = estimate([visit(0, none)], usual, start_of(1), :morning, false)
   expect shown.freshness < 0.9 and (shown.worth - 5.0).abs() < 1e-9
-  expect estimate([visit(0, 0)], usual, on_day(1), :morning, false).worth < 1.0
+  expect estimate([visit(0, 0)], usual, start_of(1), :morning, false).worth < 1.0
 }
 
 test "old reports don't say what a spot brings now, or its area" {
   recent = List.filled_by(300, i => visit(28 * (100 + i), 20))
-  older = List.filled_by(100, i => Visit { ..visit(28 * i, none), old_sign_ups: 40 })
+  older = List.filled_by(100, i => Visit { ..visit(28 * i, none), evidence: :old(40) })
   expect prior_beside([older + recent]) == prior_beside([recent])
-  expect 9.5 < estimate(older + recent, usual, on_day(28 * 400), :morning, false).worth < 12.5
+  expect 9.5 < estimate(older + recent, usual, start_of(28 * 400), :morning, false).worth < 12.5
 }
 
 test "an area's averages count its reported shifts and its judged lines" {
   expect prior_beside([]) == usual
   histories: List<List<Visit>> = [
-    [Visit { ..visit(0, 30), kept: 10, lost: 2 }, visit(1, none)],
-    [visit(0, 0), Visit { ..visit(1, 20), kept: 1, lost: 1 }],
+    [visit(0, 30, kept: 10, lost: 2), visit(1, none)],
+    [visit(0, 0), visit(1, 20, kept: 1, lost: 1)],
   ]
   expect prior_beside(histories) == Prior { sign_ups: 15.0, retention: 0.75 }
 }
 
 test "a spot's retention counts its area's as ten judged lines" {
-  visits = [Visit { ..visit(0, 100), kept: 25, lost: 5 }]
-  expect estimate(visits, usual, on_day(50), :morning, false).retention == 0.75
+  visits = [visit(0, 100, kept: 25, lost: 5)]
+  expect estimate(visits, usual, start_of(50), :morning, false).retention == 0.75
 }
 
 test "each figure is rounded to two places, and keeps its name" {
@@ -165,9 +162,7 @@ fn history(steps: [Step], has_pending: Bool) -> List<Visit> {
       starts,
       shift: step.shift,
       is_market_day: step.is_market_day,
-      sign_ups,
-      kept: step.kept,
-      lost: step.lost,
+      evidence: :recent(Counts { sign_ups, kept: step.kept, lost: step.lost }),
     })
   }
 
@@ -214,16 +209,13 @@ test "whatever its other days bring, a rested market is as good as a new one unt
   neighbors: List<Step>,
   shift: Shift,
 ) {
-  visits = history(steps, true).map(past => if past.is_market_day {
-    Visit { ..past, sign_ups: none, kept: 0, lost: 0 }
-  } else {
-    past
-  })
+  visits = history(steps, true)
+    .map(past => if past.is_market_day { Visit { ..past, evidence: :nothing } } else { past })
 
   prior = priors_of([copy visits, history(neighbors, true)], [true, true])[0]
   (own, untried) = (
-    estimate(visits, prior, on_day(50_000), shift, true),
-    estimate([], prior, on_day(50_000), shift, true),
+    estimate(visits, prior, start_of(50_000), shift, true),
+    estimate([], prior, start_of(50_000), shift, true),
   )
   expect own.expected_customers / own.retention
     > untried.expected_customers / untried.retention - 1e-9
@@ -231,12 +223,12 @@ test "whatever its other days bring, a rested market is as good as a new one unt
 
 test "a market that's yet to be seen on its day can still be worn, and one report from it counts" {
   empty = [visit(0, 0), visit(1, 0), visit(2, 0)]
-  expect estimate(empty, usual, on_day(3), :morning, true).expected_customers < 12.0
-  expect estimate(empty, usual, on_day(500), :morning, false).expected_customers < 1.0
+  expect estimate(empty, usual, start_of(3), :morning, true).expected_customers < 12.0
+  expect estimate(empty, usual, start_of(500), :morning, false).expected_customers < 1.0
   expect estimate(
     empty + [visit(5, 0, true)],
     usual,
-    on_day(500),
+    start_of(500),
     each(Shift.all),
     true,
   ).expected_customers < 12.0
@@ -253,7 +245,7 @@ test "in the shifts that its area was worked, new spots are expected to bring wh
     for past in visits {
       shown = estimate([], priors[at], past.starts, past.shift, past.is_market_day)
       expected += shown.expected_customers / shown.retention
-      brought += F64(past.sign_ups else panic("each step is reported"))
+      brought += F64(sign_ups_of(past))
     }
   }
 
@@ -262,15 +254,9 @@ test "in the shifts that its area was worked, new spots are expected to bring wh
 
 // ## A spot's shifts
 
-fn visit_in(shift: Shift, day: Int, sign_ups: u16?, is_market_day: Bool = false) -> Visit {
-  Visit { starts: on_day(day) + 4h * Int(shift), shift, is_market_day, sign_ups }
-}
-
 fn rested(visits: List<Visit>, shift: Shift) -> Estimate {
-  estimate(visits, usual, on_day(5_000), shift, false)
+  estimate(visits, usual, start_of(5_000), shift, false)
 }
-
-fn is_within_a_quarter(shown: F64, truth: F64) -> Bool { (shown - truth).abs() <= truth / 4.0 }
 
 test "it finds each shift's worth, whichever are the busy ones" {
   rates: [u16; 3] = [each(5, 30), each(5, 30), each(5, 30)]
@@ -296,8 +282,8 @@ test "a new spot is expected to be busy when its area's spots of the same kind a
     + List.filled(5, worked_all_day([30, 20, 5]))
     + List.filled(5, worked_all_day([5, 10, 30]))
   priors = priors_of(histories, [true, false] + List.filled(5, true) + List.filled(5, false))
-  market = Shift.all.map(shift => estimate([], priors[0], on_day(500), shift, false).worth)
-  stop = Shift.all.map(shift => estimate([], priors[1], on_day(500), shift, false).worth)
+  market = Shift.all.map(shift => estimate([], priors[0], start_of(500), shift, false).worth)
+  stop = Shift.all.map(shift => estimate([], priors[1], start_of(500), shift, false).worth)
   expect market[0] > market[1] > market[2] > 2.5 and 2.5 < stop[0] < stop[1] < stop[2]
 }
 
@@ -305,15 +291,15 @@ test "a spot's own reports outweigh its area's busy shifts" {
   own = worked_all_day([5, 20, 30])
   prior = prior_beside([own] + List.filled(20, worked_all_day([30, 20, 5])))
   for (shift, truth) in [(Shift.morning, 2.5), (Shift.afternoon, 10.0), (Shift.evening, 15.0)] {
-    expect is_within_a_quarter(estimate(own, prior, on_day(500), shift, false).worth, truth)
+    expect is_within_a_quarter(estimate(own, prior, start_of(500), shift, false).worth, truth)
   }
 }
 
 test "a night market isn't written off, however many others are dead at night" {
   own = worked_all_day([5, 5, 30])
   prior = prior_beside([own] + List.filled(999, worked_all_day([30, 20, 0])))
-  expect is_within_a_quarter(estimate(own, prior, on_day(500), :evening, false).worth, 15.0)
-  expect estimate([], prior, on_day(500), :evening, false).worth > 1.0
+  expect is_within_a_quarter(estimate(own, prior, start_of(500), :evening, false).worth, 15.0)
+  expect estimate([], prior, start_of(500), :evening, false).worth > 1.0
 }
 
 test "a shift doesn't look busy just because it's when the best spot is worked" {
@@ -331,7 +317,7 @@ test "a quiet shift isn't mistaken for wear" {
     visits.push(visit_in(:morning, 7 * week + 1, 30))
   }
 
-  next_morning = estimate(visits, usual, on_day(51), :morning, false)
+  next_morning = estimate(visits, usual, start_of(51), :morning, false)
   expect next_morning.freshness > 0.9 and next_morning.expected_customers > 13.0
   expect is_within_a_quarter(rested(visits, :evening).worth, 2.5)
 }
@@ -349,7 +335,7 @@ test "wear isn't mistaken for a quiet shift" {
     crowd += (40.0 - crowd) * 0.3
   }
 
-  shown = estimate(visits, prior_beside([visits]), on_day(500), each(Shift.all), false)
+  shown = estimate(visits, prior_beside([visits]), start_of(500), each(Shift.all), false)
   expect is_within_a_quarter(shown.worth, 20.0)
 }
 
@@ -369,7 +355,7 @@ test "a market day isn't mistaken for a busy shift" {
 }
 
 test "a morning's work wears the evening" {
-  evening = on_day(0) + 8h
+  evening = start_of(0) + 8h
   expect estimate([visit_in(:morning, 0, none)], usual, evening, :evening, false).expected_customers
     < 0.9 * estimate([], usual, evening, :evening, false).expected_customers
 }
@@ -392,10 +378,10 @@ fn count_of(edit rng: random.Rng, tries: Int, chance: F64) -> u16 {
 
 // What the office knows on a day: verdicts arrive five weeks late.
 fn known_on(day: Int, visits: List<Visit>) -> List<Visit> {
-  visits.map(past => if past.starts <= on_day(day - 35) {
+  visits.map(past => if past.starts <= start_of(day - 35) {
     past
   } else {
-    Visit { ..past, kept: 0, lost: 0 }
+    Visit { ..past, evidence: :recent(Counts { sign_ups: sign_ups_of(past) }) }
   })
 }
 
@@ -427,23 +413,19 @@ fn run_season(seed: u64, strategy: Strategy) -> Int {
       :by_estimate => estimate(
         known[at],
         prior,
-        on_day(day),
+        start_of(day),
         :morning,
         corners[at].has_market(day),
       ).expected_customers
       :knowing_the_truth => corners[at].sign_ups_on(day) * corners[at].retention
-      else => F64(known[at].sum(past => Int(past.sign_ups else 0))) / F64(known[at].size)
+      else => F64(known[at].sum(past => Int(sign_ups_of(past)))) / F64(known[at].size)
     })
 
     for at in List.filled_by(corners.size, i => i).sorted_by(i => -scores[i]).first_items(3) {
       edit corner = corners[at]
       sign_ups = count_of(edit rng, 300, corner.sign_ups_on(day) / 300.0)
       kept = count_of(edit rng, sign_ups, corner.retention)
-      histories[at].push(Visit {
-        ..visit(day, sign_ups, corner.has_market(day)),
-        kept,
-        lost: sign_ups - kept,
-      })
+      histories[at].push(visit(day, sign_ups, corner.has_market(day), kept, lost: sign_ups - kept))
 
       corner.crowd *= 0.7
       customers += kept

@@ -1,7 +1,7 @@
 // Reads a spot's stored pitches as the visits that its estimates are made from.
 import ../calendar { is_market_day, Slot }
 import ../state { Pitch, Spot, State }
-import ./estimate { Visit }
+import ./visits { Counts, Evidence, Visit }
 
 // Places change, so only a spot's latest shifts say what it brings and how many of those last.
 // That's over three months of them even at three a day, which leaves time for results to arrive.
@@ -10,13 +10,7 @@ const remembered_shifts = 300
 
 // Returns a spot's shifts before this slot, oldest first. One that's claimed for earlier today
 // counts as wear, even if it hasn't been worked yet.
-pub fn history(
-  state: state.State,
-  spot_id: Str,
-  spot: state.Spot,
-  slot: calendar.Slot,
-  now: Moment,
-) -> List<estimate.Visit> {
+pub fn history(state: State, spot_id: Str, spot: Spot, slot: Slot, now: Moment) -> List<Visit> {
   // Each visit is a true account of an earlier shift at this spot.
   claim every visit in result {
     any id: Text {
@@ -29,36 +23,19 @@ pub fn history(
 
   claim every at in 1..result.size { result[at - 1].starts <= result[at].starts }
 
-  var visits = List<estimate.Visit>()
+  var visits = List<Visit>()
   latest = state.pitches.all_with_key(it => it.spot, spot_id).reversed()
   for newer_claims, row in latest {
     pitch = row.value()
     starts = pitch.slot.starts()
     if starts >= slot.starts() { continue }
 
-    // Until a shift has ended, its report may be only part of the count.
-    is_evidence = pitch.is_reported and now >= pitch.slot.ends()
-    var visit = estimate.Visit {
+    visits.push(Visit {
       starts,
       shift: pitch.slot.shift,
-      is_market_day: calendar.is_market_day(spot.market_days, pitch.slot.date),
-      sign_ups: none,
-    }
-
-    // Claims for later shifts count toward the cut too, so that it's in the same place for all of
-    // today's.
-    if is_evidence and newer_claims >= remembered_shifts {
-      visit.old_sign_ups = u16(pitch.sign_ups)
-    } else if is_evidence {
-      visit = estimate.Visit {
-        ..visit,
-        sign_ups: u16(pitch.sign_ups),
-        kept: u16(pitch.kept),
-        lost: u16(pitch.lost),
-      }
-    }
-
-    visits.push(visit)
+      is_market_day: is_market_day(spot.market_days, pitch.slot.date),
+      evidence: evidence_from(pitch, newer_claims, now),
+    })
   }
 
   visits.reverse()
@@ -66,27 +43,29 @@ pub fn history(
   visits
 }
 
+// `newer_claims` includes those for later shifts, so that the same reports are old for all of
+// today's.
+fn evidence_from(pitch: Pitch, newer_claims: Int, now: Moment) -> Evidence {
+  // Until a shift has ended, its report may be only part of the count.
+  if not pitch.is_reported or now < pitch.slot.ends() { return :nothing }
+  if newer_claims >= remembered_shifts { return :old(u16(pitch.sign_ups)) }
+  :recent(Counts { sign_ups: u16(pitch.sign_ups), kept: u16(pitch.kept), lost: u16(pitch.lost) })
+}
+
 // A visit either has no counts, or just those of a shift that's over and reported. So the only
 // lines that it calls lost are those that the office has posted as lapsed.
-spec fn is_account_of(
-  visit: estimate.Visit,
-  pitch: state.Pitch,
-  spot: state.Spot,
-  now: Moment,
-) -> Bool {
+spec fn is_account_of(visit: Visit, pitch: Pitch, spot: Spot, now: Moment) -> Bool {
   visit.starts == pitch.slot.starts()
     and visit.shift == pitch.slot.shift
-    and visit.is_market_day == calendar.is_market_day(spot.market_days, pitch.slot.date)
-    and if visit.sign_ups is some(sign_ups) {
-      pitch.is_reported
+    and visit.is_market_day == is_market_day(spot.market_days, pitch.slot.date)
+    and match visit.evidence {
+      :nothing => true
+      :old(sign_ups) =>
+        pitch.is_reported and now >= pitch.slot.ends() and sign_ups == pitch.sign_ups
+      :recent(counts) => pitch.is_reported
         and now >= pitch.slot.ends()
-        and sign_ups == pitch.sign_ups
-        and visit.kept == pitch.kept
-        and visit.lost == pitch.lost
-    } else {
-      visit.kept == 0 and visit.lost == 0
-    }
-    and if visit.old_sign_ups is some(sign_ups) {
-      pitch.is_reported and now >= pitch.slot.ends() and sign_ups == pitch.sign_ups
+        and counts.sign_ups == pitch.sign_ups
+        and counts.kept == pitch.kept
+        and counts.lost == pitch.lost
     }
 }

@@ -12,9 +12,9 @@ test "only the latest 300 shifts say what a spot brings, and one under way isn't
   pitches = List.filled_by(500, day_number => pitch_in(slot_on(day_number), 5))
   visits = history_after(pitches, slot_on(500), now: slot_on(499).starts())
   expect visits.size == 500 and visits[0].starts == slot_on(0).starts()
-  expect visits[..200].all(visit => visit.sign_ups is none and visit.old_sign_ups == 5)
-  expect visits[200..499].all(visit => visit.sign_ups == 5 and visit.old_sign_ups is none)
-  expect visits[499].sign_ups is none and visits[499].old_sign_ups is none
+  expect visits[..200].all(visit => visit.evidence == :old(5))
+  expect visits[200..499].all(visit => visit.evidence == :recent(Counts { sign_ups: 5 }))
+  expect visits[499].evidence is :nothing
 }
 
 test "each of today's shifts has the same evidence, whichever of them are claimed" {
@@ -22,7 +22,7 @@ test "each of today's shifts has the same evidence, whichever of them are claime
   pitches = earlier + [pitch_in(slot_on(500, each(Shift.all)), none)]
   [morning, afternoon, evening] = Shift.all.map(shift => {
     history_after(pitches, slot_on(500, shift), now: slot_on(500).starts())
-      .filter(visit => visit.sign_ups is not none)
+      .filter(visit => visit.evidence is :recent(_))
   }) else panic("there are three")
 
   expect morning.size == 299 and afternoon == morning and evening == morning
@@ -35,9 +35,7 @@ test "a partly judged pitch's pending lines aren't lost" {
       starts: slot_on(1).starts(),
       shift: :morning,
       is_market_day: false,
-      sign_ups: 10,
-      kept: u16(kept),
-      lost: u16(lost),
+      evidence: :recent(Counts { sign_ups: 10, kept: u16(kept), lost: u16(lost) }),
     },
   ]
 }
@@ -45,8 +43,9 @@ test "a partly judged pitch's pending lines aren't lost" {
 test "an empty report is evidence from the end of its shift, and a missing one never is" {
   pitches = [pitch_in(slot_on(1), none), pitch_in(slot_on(2), 0)]
   ends = slot_on(2).ends()
-  expect history_after(pitches, slot_on(3), ends).map(visit => visit.sign_ups) == [none, 0]
-  expect history_after(pitches, slot_on(3), ends - 1ms).all(visit => visit.sign_ups is none)
+  expect history_after(pitches, slot_on(3), ends).map(visit => visit.evidence)
+    == [:nothing, :recent(Counts { sign_ups: 0 })]
+  expect history_after(pitches, slot_on(3), ends - 1ms).all(visit => visit.evidence is :nothing)
 }
 
 test "a past shift has the market day of its own date" {

@@ -4,6 +4,53 @@ import ../calendar { Cycle, Shift, Slot }
 import ../geography { Position }
 import ../pay { Terms }
 import ../state { Pitch, Spot }
+import ./visits { Counts, Visit }
+
+pub fn start_of(day: Int, shift: Shift = :morning) -> Moment {
+  Moment.epoch() + 24h * day + 4h * Int(shift)
+}
+
+pub fn is_within_a_quarter(shown: F64, truth: F64) -> Bool { (shown - truth).abs() <= truth / 4.0 }
+
+// ## Visits
+
+// A recent visit. With no `sign_ups`, it wasn't reported.
+pub fn visit_in(
+  shift: Shift,
+  day: Int,
+  sign_ups: u16?,
+  is_market_day: Bool = false,
+  kept: u16 = 0,
+  lost: u16 = 0,
+) -> Visit {
+  Visit {
+    starts: start_of(day, shift),
+    shift,
+    is_market_day,
+    evidence: if sign_ups is some(count) {
+      :recent(Counts { sign_ups: count, kept, lost })
+    } else {
+      :nothing
+    },
+  }
+}
+
+// The same, in the morning.
+pub fn visit(
+  day: Int,
+  sign_ups: u16?,
+  is_market_day: Bool = false,
+  kept: u16 = 0,
+  lost: u16 = 0,
+) -> Visit {
+  visit_in(:morning, day, sign_ups, is_market_day, kept, lost)
+}
+
+pub fn sign_ups_of(reported: Visit) -> u16 {
+  reported.recent_counts()?.sign_ups else panic("that visit has a recent report")
+}
+
+// ## Pitches
 
 pub fn slot_on(day_number: Int, shift: Shift = :morning) -> Slot {
   Slot { date: Date.from_day_number(day_number), shift }

@@ -1,18 +1,17 @@
 import server/scenarios { wait }
 import ../scenes { Hired, log_in, numbers, Village, wait_until, with_village }
-
-fn on_day(day: Int) -> Moment { Moment.epoch() + 24h * day }
+import ./samples { start_of }
 
 // A report on each day from day 0, at a spot that never wears.
 fn daily(counts: List<Int>) -> List<Report> {
   List.filled_by(counts.size, day => Report {
-    starts: on_day(day),
+    starts: start_of(day),
     sign_ups: F64(counts[day]),
     freshness: 1.0,
   })
 }
 
-fn next_ceiling(counts: List<Int>) -> F64? { ceiling(daily(counts), on_day(counts.size)) }
+fn next_ceiling(counts: List<Int>) -> F64? { ceiling(daily(counts), start_of(counts.size)) }
 
 test "three poor reports in a row hold a spot to the better of the last two" {
   expect next_ceiling([]) is none and next_ceiling([0, 0, 0, 0]) is none
@@ -28,14 +27,14 @@ test "a report is poor when it's more than one short of three quarters, and any 
 
 test "a fall that wear explains isn't a slump" {
   worn = daily([80, 40, 20, 10]).map(it => Report { ..it, freshness: it.sign_ups / 80.0 })
-  expect ceiling(worn, on_day(4)) is none
+  expect ceiling(worn, start_of(4)) is none
 }
 
 test "a slump lifts after a rest as long as itself, but of one to eight weeks" {
   (lasted, rest) = each((2, 7), (7, 7), (20, 20), (56, 56), (90, 56))
   reports = daily(List.filled(100, 40) + List.filled(lasted + 1, 0))
-  expect ceiling(reports, on_day(100 + lasted + rest) - 1s) is not none
-  expect ceiling(reports, on_day(100 + lasted + rest)) is none
+  expect ceiling(reports, start_of(100 + lasted + rest) - 1s) is not none
+  expect ceiling(reports, start_of(100 + lasted + rest)) is none
 }
 
 // ## On the server
