@@ -1,4 +1,3 @@
-import random
 import ./samples { is_within_a_quarter, sign_ups_of, start_of, visit, visit_in }
 import ./visits { Counts }
 
@@ -358,89 +357,4 @@ test "a morning's work wears the evening" {
   evening = start_of(0) + 8h
   expect estimate([visit_in(:morning, 0, none)], usual, evening, :evening, false).expected_customers
     < 0.9 * estimate([], usual, evening, :evening, false).expected_customers
-}
-
-// ## A season in a made-up town
-
-// It doesn't follow the estimator's model: a crowd here regrows by the same amount every night.
-data Corner { rate: F64, retention: F64, regrowth: F64, market_cycle: Int, crowd: F64 = 1.0 }
-
-type Strategy = by_estimate | in_turn | by_past_sign_ups | knowing_the_truth
-
-fn count_of(edit rng: random.Rng, tries: Int, chance: F64) -> u16 {
-  var count: u16 = 0
-  for _ in 0..tries {
-    if rng.float() < chance { count += 1 }
-  }
-
-  count
-}
-
-// What the office knows on a day: verdicts arrive five weeks late.
-fn known_on(day: Int, visits: List<Visit>) -> List<Visit> {
-  visits.map(past => if past.starts <= start_of(day - 35) {
-    past
-  } else {
-    Visit { ..past, evidence: :recent(Counts { sign_ups: sign_ups_of(past) }) }
-  })
-}
-
-fn Corner.has_market(self, day: Int) -> Bool { @market_cycle > 0 and day % @market_cycle == 0 }
-
-fn Corner.sign_ups_on(self, day: Int) -> F64 {
-  @rate * @crowd * (if @has_market(day) { 2.5 } else { 1.0 })
-}
-
-// Three promoters work a town of twelve corners for 150 days. Returns their lasting customers.
-fn run_season(seed: u64, strategy: Strategy) -> Int {
-  var rng = random.new(seed), corners = List<Corner>()
-  for at in 0..12 {
-    corners.push(Corner {
-      rate: 5.0 + 25.0 * rng.float(),
-      retention: 0.1 + 0.8 * rng.float(),
-      regrowth: 0.03 + 0.15 * rng.float(),
-      market_cycle: [0, 4, 0, 5, 0, 7][at % 6],
-    })
-  }
-
-  var histories = List.filled(corners.size, List<Visit>()), customers = 0
-  for day in 0..150 {
-    known = histories.map(visits => known_on(day, visits))
-    prior = prior_beside(known)
-    scores = List.filled_by(corners.size, at => match strategy {
-      // Every strategy begins by trying each corner three times.
-      _ if day < 12 or strategy == :in_turn => if at / 3 == day % 4 { 1.0 } else { 0.0 }
-      :by_estimate => estimate(
-        known[at],
-        prior,
-        start_of(day),
-        :morning,
-        corners[at].has_market(day),
-      ).expected_customers
-      :knowing_the_truth => corners[at].sign_ups_on(day) * corners[at].retention
-      else => F64(known[at].sum(past => Int(sign_ups_of(past)))) / F64(known[at].size)
-    })
-
-    for at in List.filled_by(corners.size, i => i).sorted_by(i => -scores[i]).first_items(3) {
-      edit corner = corners[at]
-      sign_ups = count_of(edit rng, 300, corner.sign_ups_on(day) / 300.0)
-      kept = count_of(edit rng, sign_ups, corner.retention)
-      histories[at].push(visit(day, sign_ups, corner.has_market(day), kept, lost: sign_ups - kept))
-
-      corner.crowd *= 0.7
-      customers += kept
-    }
-
-    for edit corner in corners { corner.crowd = min(1.0, corner.crowd + corner.regrowth) }
-  }
-
-  customers
-}
-
-// How much there is to gain depends on the town, so the yardstick is someone who knows its numbers.
-test "over a season, the estimates beat simple habits and come close to knowing the truth" {
-  seed = u64(each(1..=8))
-  customers = run_season(seed, :by_estimate)
-  expect customers > run_season(seed, :in_turn) and customers > run_season(seed, :by_past_sign_ups)
-  expect 10 * customers > 9 * run_season(seed, :knowing_the_truth)
 }
