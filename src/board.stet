@@ -7,6 +7,7 @@ import ./access { Viewer }
 import ./calendar { is_market_day, Shift, Slot }
 import ./estimates/estimate { Estimate }
 import ./estimates/history { history }
+import ./estimates/priors { priors_of }
 import ./geography { Area }
 import ./placement { Situation }
 import ./state { database, Spot, State }
@@ -144,7 +145,7 @@ fn rank(
 
   spots = state.spots.all_with_key(it => it.area, area).to_list()
   histories = spots.map(((id, spot)) => history(state, id, spot, slot, now))
-  priors = estimate.priors_of(histories, spots.map(((_, spot)) => not spot.market_days.is_empty()))
+  priors = priors_of(histories, spots.map(((_, spot)) => not spot.market_days.is_empty()))
 
   var listings = List<Listing>()
   for at, (id, spot) in spots {

@@ -1,12 +1,11 @@
 // When a spot leads a stop that always brings ten, for drawn spots of every kind. These tests use
 // the estimates alone, and seasons.tests has examples on the server.
 import ./calendar { Shift }
-import ./estimates/estimate { Estimate, Prior }
-import ./estimates/samples { start_of, visit_in }
+import ./estimates/estimate { Estimate }
+import ./estimates/samples { start_of, usual, visit_in }
 import ./estimates/visits { Visit }
 
 const stop_sign_ups = 10
-const area = Prior { sign_ups: 10.0, retention: 0.5 }
 
 // Its market, if it has one, meets on the days that `cycle` divides.
 type Corner { cycle: Int? = none, visits: List<Visit> = [] }
@@ -18,7 +17,7 @@ fn Corner.work(edit self, day: Int, shift: Shift, sign_ups: Int) {
 }
 
 fn Corner.estimate(self, day: Int, shift: Shift) -> Estimate {
-  estimate.estimate(@visits, area, start_of(day, shift), shift, @has_market(day))
+  estimate.estimate(@visits, usual, start_of(day, shift), shift, @has_market(day))
 }
 
 fn Corner.expected_sign_ups(self, day: Int, shift: Shift) -> F64 {

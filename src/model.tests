@@ -7,6 +7,7 @@ import time { Date }
 import server/scenarios { kill, Reply, start, TestClient, wait }
 import ./calendar { Shift }
 import ./estimates/estimate { Estimate }
+import ./estimates/priors { priors_of }
 import ./estimates/visits { Counts, Visit }
 import ./scenes {
   add_spot, correct_spot, hire, Hired, latitude_at, log_in, numbers, post_report, post_results,
@@ -390,7 +391,7 @@ data Listings is Json { spots: List<Listing> }
 fn Model.ranking(self, area: Str, shift: Int) -> List<(Int, Listing)> {
   places = @place_numbers().filter(place => @places[place].area == area)
   histories = places.map(place => @visits(place, shift))
-  priors = estimate.priors_of(histories, places.map(place => @places[place].cycle is not none))
+  priors = priors_of(histories, places.map(place => @places[place].cycle is not none))
   listings = List.filled_by(places.size, at => {
     place = places[at]
     is_market_day = @places[place].has_market(@today())

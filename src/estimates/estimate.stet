@@ -10,6 +10,9 @@
 // same day, so wear shows weeks before results do. The share of lines that last is estimated
 // separately. A spot may also stop behaving as it did, so a slump puts a ceiling on the answer.
 import ../calendar { Shift }
+import ./pooling { Group, groupings_of }
+import ./priors { Prior }
+import ./retention { kept_in, lost_in, prior_judged_lines, retention_of }
 import ./slump
 import ./visits { Visit }
 
@@ -21,119 +24,8 @@ const recovery_days = [2.0, 4.0, 7.0, 14.0, 28.0, 56.0]
 // These are tried at every spot, along with whatever boost its own reports show.
 const market_boosts = [1.0, 1.5, 2.0, 3.0, 5.0]
 
-// The shifts in a group share a rate, which each multiplies by its usual busyness. So those that
-// look alike pool their reports, and one with no reports leans partly on the spot's other shifts,
-// and partly on its area.
-const groupings: List<List<List<Shift>>> = [
-  [[:morning, :afternoon, :evening]],
-  [[:morning], [:afternoon, :evening]],
-  [[:afternoon], [:morning, :evening]],
-  [[:evening], [:morning, :afternoon]],
-  [[:morning], [:afternoon], [:evening]],
-]
-
 // What a market is expected to have until its own shifts say otherwise.
-const usual_boost = market_boosts.sum() / F64(market_boosts.size)
-
-// How much evidence the area's averages count as, beside a spot's own.
-const prior_sign_ups = 2.0
-const prior_judged_lines = 10.0
-
-// A shift on a market day counts as several ordinary ones, since an estimate adds the boost back.
-fn ordinary_shifts_in(visit: Visit) -> F64 {
-  if visit.is_market_day { usual_boost } else { 1.0 }
-}
-
-// What to expect of a spot that has no history, on an ordinary day. `busyness` multiplies
-// `sign_ups` in each shift.
-pub data Prior { sign_ups: F64, retention: F64, busyness: [F64; 3] = [1.0; 3] }
-
-// Returns a prior for each of an area's spots. Those that have market days tend to be busy at other
-// hours than those that don't, so each kind has its own busyness.
-pub fn priors_of(histories: [List<Visit>], are_markets: [Bool]) -> List<Prior> {
-  require are_markets.size == histories.size
-
-  at_markets = usual_busyness(histories, at => are_markets[at])
-  elsewhere = usual_busyness(histories, at => not are_markets[at])
-  patterns = are_markets.map(is_market => if is_market { at_markets } else { elsewhere })
-  area = Prior.of(histories, patterns)
-  patterns.map(busyness => Prior { ..area, busyness })
-}
-
-// Each shift begins as if it had brought this many, and so had the day's average shift.
-const even_sign_ups = 10.0
-
-// This much of a day is always taken to be even. So even if a shift is dead at a thousand spots, a
-// few reports can show that it's busy at one.
-const even_share = 0.2
-
-// A spot's shifts are compared only with each other, and each spot counts once however often it's
-// worked. Otherwise a shift would look busy just because it's the one that a good spot is worked
-// in.
-fn usual_busyness(histories: [List<Visit>], is_included: fn(Int) -> Bool) -> [F64; 3] {
-  var brought = [even_sign_ups; 3], if_alike = [even_sign_ups; 3]
-  for at, visits in histories {
-    if not is_included(at) { continue }
-    averages = shift_averages(visits)
-    if averages.size < 2 { continue }
-    for (shift, sign_ups) in averages {
-      brought[Int(shift)] += sign_ups
-      if_alike[Int(shift)] += averages.sum(((_, other)) => other) / F64(averages.size)
-    }
-  }
-
-  var busyness = [even_share; 3]
-  for shift in 0..3 {
-    busyness[shift] += (1.0 - even_share) * brought[shift] / if_alike[shift]
-  }
-
-  busyness
-}
-
-// A spot's sign-ups on an ordinary day, in each shift that has reports.
-fn shift_averages(visits: [Visit]) -> List<(Shift, F64)> {
-  var sign_ups = [0.0; 3], shifts = [0.0; 3]
-  for visit in visits {
-    if visit.evidence is :recent(counts) {
-      sign_ups[Int(visit.shift)] += F64(counts.sign_ups)
-      shifts[Int(visit.shift)] += ordinary_shifts_in(visit)
-    }
-  }
-
-  Shift.all
-    .filter(shift => shifts[Int(shift)] > 0.0)
-    .map(shift => (shift, sign_ups[Int(shift)] / shifts[Int(shift)]))
-}
-
-// Returns an area's averages, which begin at ten sign-ups a shift, half of which last. Each spot's
-// busyness is taken out, since an estimate adds that back too.
-fn Prior.of(histories: [List<Visit>], busyness: [[F64; 3]]) -> Prior {
-  // Retention is the share of judged lines that were kept.
-  spec all_kept = 1 + histories.sum(visits => kept_in(visits))
-  spec all_lost = 1 + histories.sum(visits => lost_in(visits))
-  claim identical(result.retention, F64(all_kept) / F64(all_kept + all_lost))
-
-  var shifts = 1.0, sign_ups = 10, kept = 1, lost = 1
-  for done, visits in histories {
-    // Both counts are the starting line plus those of the spots so far.
-    invariant kept == 1 + histories[..done].sum(past => kept_in(past))
-    invariant lost == 1 + histories[..done].sum(past => lost_in(past))
-
-    for at, visit in visits {
-      invariant kept == 1 + histories[..done].sum(past => kept_in(past)) + kept_in(visits[..at])
-      invariant lost == 1 + histories[..done].sum(past => lost_in(past)) + lost_in(visits[..at])
-
-      if visit.evidence is :recent(counts) {
-        shifts += ordinary_shifts_in(visit) * busyness[done][Int(visit.shift)]
-        sign_ups += counts.sign_ups
-        kept += counts.kept
-        lost += counts.lost
-      }
-    }
-  }
-
-  Prior { sign_ups: F64(sign_ups) / shifts, retention: F64(kept) / F64(kept + lost) }
-}
+internal const usual_boost = market_boosts.sum() / F64(market_boosts.size)
 
 pub data Estimate {
   expected_customers: F64,  // lasting customers from the shift that was asked about
@@ -173,7 +65,7 @@ pub fn estimate(
       / (F64(kept_in(visits) + lost_in(visits)) + prior_judged_lines),
   )
 
-  candidates = groupings.map(grouping => grouping.map(shifts => Group.of(shifts, visits, prior)))
+  candidates = groupings_of(visits, prior)
   settled = Settled.of(visits)
   var fits = List<Fit>()
   for days in recovery_days {
@@ -243,13 +135,6 @@ fn reports_from(
   }
 
   reports
-}
-
-// Only lines that have a verdict count, so a pending one is neither kept nor lost.
-fn retention_of(visits: [Visit], prior: Prior) -> F64 {
-  kept = visits.sum(visit => Int(visit.recent_counts()?.kept else 0))
-  lost = visits.sum(visit => Int(visit.recent_counts()?.lost else 0))
-  (F64(kept) + prior.retention * prior_judged_lines) / (F64(kept + lost) + prior_judged_lines)
 }
 
 // Reports from one kind of day, by shift. An exposure is the sum of the freshness that they found.
@@ -380,29 +265,6 @@ fn Replay.own_boost(self, prior: Prior) -> F64? {
     / ((@recent.ordinary.sign_ups.sum() + 1.0) / ordinary)
 }
 
-// Shifts that share a rate. That has a gamma prior, so it needn't be searched for. These are the
-// parts of its posterior that don't depend on wear or market days.
-data Group {
-  shifts: List<Shift>,
-  busyness: [F64; 3],
-  shape: F64,
-  prior_exposure: F64,
-  log_scale: F64,
-}
-
-fn Group.of(shifts: List<Shift>, visits: [Visit], prior: Prior) -> Group {
-  sign_ups = visits.sum(visit => if shifts.has(visit.shift) {
-    Int(visit.recent_counts()?.sign_ups else 0)
-  } else {
-    0
-  })
-
-  shape = prior_sign_ups + F64(sign_ups)
-  prior_exposure = prior_sign_ups / prior.sign_ups
-  log_scale = shape.ln_gamma() - prior_sign_ups.ln_gamma() + prior_sign_ups * prior_exposure.ln()
-  Group { shifts, busyness: prior.busyness, shape, prior_exposure, log_scale }
-}
-
 // What one combination predicts, and how well it explains the reports.
 data Fit {
   log_likelihood: F64,
@@ -464,51 +326,4 @@ fn average(fits: [Fit], weights: [F64], value: fn(Fit) -> F64) -> F64 {
   var total = 0.0
   for at, fit in fits { total += weights[at] * value(fit) }
   total / weights.sum()
-}
-
-// ## A sign-up that has no verdict never counts as lost
-
-spec fn kept_by(visit: Visit) -> u16 {
-  if visit.evidence is :recent(counts) { counts.kept } else { 0 }
-}
-
-spec fn lost_by(visit: Visit) -> u16 {
-  if visit.evidence is :recent(counts) { counts.lost } else { 0 }
-}
-
-spec fn kept_in(visits: [Visit]) -> Int { visits.sum(visit => Int(kept_by(visit))) }
-spec fn lost_in(visits: [Visit]) -> Int { visits.sum(visit => Int(lost_by(visit))) }
-
-spec fn have_same_verdicts(a: [Visit], b: [Visit]) -> Bool {
-  a.size == b.size and every at in 0..a.size {
-    kept_by(a[at]) == kept_by(b[at]) and lost_by(a[at]) == lost_by(b[at])
-  }
-}
-
-// However many lines are pending, and whichever shift is asked about, a spot's retention is the
-// same.
-pub proof fn retention_ignores_pending(
-  a: [Visit],
-  b: [Visit],
-  prior: Prior,
-  starts: Moment,
-  shift: Shift,
-  other_shift: Shift,
-  is_market_day: Bool,
-) {
-  require have_same_verdicts(a, b)
-  claim if estimate(a, prior, starts, shift, is_market_day) returns one {
-    if estimate(b, prior, starts, other_shift, is_market_day) returns other {
-      identical(one.retention, other.retention)
-    }
-  }
-}
-
-// So is its area's.
-pub proof fn prior_ignores_pending(a: [List<Visit>], b: [List<Visit>], are_markets: [Bool]) {
-  require a.size == b.size == are_markets.size,
-    every at in 0..a.size { have_same_verdicts(a[at], b[at]) }
-  claim every at in 0..a.size {
-    identical(priors_of(a, are_markets)[at].retention, priors_of(b, are_markets)[at].retention)
-  }
 }

@@ -4,6 +4,8 @@ import ../calendar { Cycle, Shift, Slot }
 import ../geography { Position }
 import ../pay { Terms }
 import ../state { Pitch, Spot }
+import ./estimate { estimate, Estimate }
+import ./priors { Prior, priors_of }
 import ./visits { Counts, Visit }
 
 pub fn start_of(day: Int, shift: Shift = :morning) -> Moment {
@@ -48,6 +50,54 @@ pub fn visit(
 
 pub fn sign_ups_of(reported: Visit) -> u16 {
   reported.recent_counts()?.sign_ups else panic("that visit has a recent report")
+}
+
+// ## Areas
+
+pub const usual = Prior { sign_ups: 10.0, retention: 0.5 }
+
+// The prior for a new spot, in an area whose spots are all of its kind.
+pub fn prior_beside(histories: List<List<Visit>>) -> Prior {
+  priors_of([List<Visit>()] + histories, List.filled(1 + histories.size, false))[0]
+}
+
+// ## Generated histories
+
+pub type Count = u16 where it <= 1_000
+
+pub data Step {
+  rest_in_shifts: u8,
+  shift: Shift,
+  is_market_day: Bool,
+  kept: Count,
+  lost: Count,
+  pending: Count,
+}
+
+pub fn visits_of(steps: [Step], has_pending: Bool) -> List<Visit> {
+  var starts = Moment.epoch(), visits = List<Visit>()
+  for step in steps {
+    starts = starts + 4h * (1 + Int(step.rest_in_shifts))
+    sign_ups = step.kept + step.lost + (if has_pending { step.pending } else { 0 })
+    visits.push(Visit {
+      starts,
+      shift: step.shift,
+      is_market_day: step.is_market_day,
+      evidence: :recent(Counts { sign_ups, kept: step.kept, lost: step.lost }),
+    })
+  }
+
+  visits
+}
+
+pub fn estimate_next(visits: List<Visit>, shift: Shift = :morning) -> Estimate {
+  estimate(
+    visits,
+    prior_beside([visits]),
+    (visits.last()?.starts else Moment.epoch()) + 4h,
+    shift,
+    true,
+  )
 }
 
 // ## Pitches

@@ -3,6 +3,7 @@
 import random
 import ../calendar { Shift }
 import ./estimate
+import ./priors { priors_of }
 import ./samples { sign_ups_of, start_of }
 import ./visits { Counts, Visit }
 
@@ -151,7 +152,7 @@ fn Town.scores(
     :knowing_the_truth => @corners.map(corner => corner.sign_ups_in(day, shift) * corner.retention)
     :by_estimate | :alike_all_day => {
       known = histories.map(visits => visits.map(past => known_on(day, past)))
-      priors = estimate.priors_of(known, @corners.map(corner => corner.cycle is not none))
+      priors = priors_of(known, @corners.map(corner => corner.cycle is not none))
       (starts, asked) = (start_of(day, shift), strategy.sees(shift))
       List.filled_by(@corners.size, at => {
         has_market = @corners[at].has_market(day)

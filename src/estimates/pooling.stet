@@ -1,0 +1,47 @@
+// Which of a spot's shifts pool their reports.
+//
+// The shifts in a group share a rate, which each multiplies by its usual busyness. So those that
+// look alike pool their reports, and one with no reports leans partly on the spot's other shifts,
+// and partly on its area.
+import ../calendar { Shift }
+import ./priors { Prior }
+import ./visits { Visit }
+
+const groupings: List<List<List<Shift>>> = [
+  [[:morning, :afternoon, :evening]],
+  [[:morning], [:afternoon, :evening]],
+  [[:afternoon], [:morning, :evening]],
+  [[:evening], [:morning, :afternoon]],
+  [[:morning], [:afternoon], [:evening]],
+]
+
+// How much evidence the area's rate counts as, beside a group's own.
+const prior_sign_ups = 2.0
+
+// Returns the groups of each grouping.
+internal fn groupings_of(visits: [Visit], prior: Prior) -> List<List<Group>> {
+  groupings.map(grouping => grouping.map(shifts => Group.of(shifts, visits, prior)))
+}
+
+// Shifts that share a rate. That has a gamma prior, so it needn't be searched for. These are the
+// parts of its posterior that don't depend on wear or market days.
+internal data Group {
+  shifts: List<Shift>,
+  busyness: [F64; 3],
+  shape: F64,
+  prior_exposure: F64,
+  log_scale: F64,
+}
+
+fn Group.of(shifts: List<Shift>, visits: [Visit], prior: Prior) -> Group {
+  sign_ups = visits.sum(visit => if shifts.has(visit.shift) {
+    Int(visit.recent_counts()?.sign_ups else 0)
+  } else {
+    0
+  })
+
+  shape = prior_sign_ups + F64(sign_ups)
+  prior_exposure = prior_sign_ups / prior.sign_ups
+  log_scale = shape.ln_gamma() - prior_sign_ups.ln_gamma() + prior_sign_ups * prior_exposure.ln()
+  Group { shifts, busyness: prior.busyness, shape, prior_exposure, log_scale }
+}
