@@ -1,6 +1,6 @@
 // An area's averages, which a spot leans on until it has a history of its own.
 import ../calendar { Shift }
-import ./estimate { usual_boost }
+import ./markets { ordinary_shifts_in }
 import ./retention { kept_in, lost_in }
 import ./visits { Visit }
 
@@ -93,9 +93,4 @@ fn Prior.of(histories: [List<Visit>], busyness: [[F64; 3]]) -> Prior {
   }
 
   Prior { sign_ups: F64(sign_ups) / shifts, retention: F64(kept) / F64(kept + lost) }
-}
-
-// A shift on a market day counts as several ordinary ones, since an estimate adds the boost back.
-fn ordinary_shifts_in(visit: Visit) -> F64 {
-  if visit.is_market_day { usual_boost } else { 1.0 }
 }
