@@ -1,14 +1,14 @@
 // How much busier a spot is on its market days.
 import ../calendar
 import ./priors { Prior }
-import ./visits { Visit }
+import ./visits { Occasion, Visit }
 import ./wear { Tallies }
 
 // These are tried at every spot, along with whatever boost its own reports show.
 const market_boosts = [1.0, 1.5, 2.0, 3.0, 5.0]
 
 // What a market is expected to have until its own shifts say otherwise.
-internal const usual_boost = market_boosts.sum() / F64(market_boosts.size)
+const usual_boost = market_boosts.sum() / F64(market_boosts.size)
 
 // In an area's averages, a shift on a market day counts as several ordinary ones, since an estimate
 // adds the boost back.
@@ -67,4 +67,19 @@ fn own_boost(reports: Tallies, prior: Prior) -> F64? {
   if ordinary == 0.0 or market == 0.0 { return none }
   ((reports.market.sign_ups.sum() + 1.0) / market)
     / ((reports.ordinary.sign_ups.sum() + 1.0) / ordinary)
+}
+
+// Other days can't say what a market day brings, so until one is reported, it's expected to bring
+// at least what an untried market would at that freshness.
+internal fn floor_unseen_market_day(
+  sign_ups: F64,
+  freshness: F64,
+  visits: [Visit],
+  prior: Prior,
+  asked: Occasion,
+) -> F64 {
+  if not asked.is_market_day { return sign_ups }
+  if visits.any(visit => visit.is_recent_report_from(is_market_day: true)) { return sign_ups }
+  untried = prior.sign_ups * prior.busyness[Int(asked.shift)] * usual_boost
+  max(sign_ups, untried * freshness)
 }

@@ -4,8 +4,10 @@
 // look alike pool their reports, and one with no reports leans partly on the spot's other shifts,
 // and partly on its area.
 import ../calendar { Shift }
+import ./markets { DayFactors }
 import ./priors { Prior }
 import ./visits { Visit }
+import ./wear { Tallies }
 
 const groupings: List<List<List<Shift>>> = [
   [[:morning, :afternoon, :evening]],
@@ -44,4 +46,19 @@ fn Group.of(shifts: List<Shift>, visits: [Visit], prior: Prior) -> Group {
   prior_exposure = prior_sign_ups / prior.sign_ups
   log_scale = shape.ln_gamma() - prior_sign_ups.ln_gamma() + prior_sign_ups * prior_exposure.ln()
   Group { shifts, busyness: prior.busyness, shape, prior_exposure, log_scale }
+}
+
+// How many fresh, ordinary shifts the group's reports and its prior amount to. Its rate is its
+// `shape` over this.
+internal fn Group.exposure(self, reports: Tallies, factors: DayFactors) -> F64 {
+  var exposure = @prior_exposure
+  for shift in @shifts {
+    at = Int(shift)
+    exposure += @busyness[at] * (
+      factors.ordinary * reports.ordinary.exposure[at]
+        + factors.market * reports.market.exposure[at]
+    )
+  }
+
+  exposure
 }

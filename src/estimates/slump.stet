@@ -1,9 +1,10 @@
 // A slump is a run of poor reports that wear doesn't explain, as when a spot dries up, shuts for a
 // while, or was only ever good on a festival day. Reports can't say whether it will end, so it's
 // believed for a time, and then the spot gets another look.
+import ./visits { Occasion, Visit }
 
 // `freshness` is the share of the spot's crowd that wear had left for that shift.
-pub data Report { starts: Moment, sign_ups: F64, freshness: F64 }
+data Report { starts: Moment, sign_ups: F64, freshness: F64 }
 
 // A poor report is under this share of what the earlier ones promised, by more than one sign-up.
 const poor_share = 0.75
@@ -18,10 +19,34 @@ const longest_rest = 56 * 24h
 // Empty reports don't show that nobody will ever come.
 const fewest_sign_ups = 0.5
 
+// Lowers `sign_ups` to the ceiling of any slump that holds the spot down on that occasion. `found`
+// is the freshness that each visit found.
+internal fn cap_by_slump(sign_ups: F64, visits: [Visit], found: [F64], asked: Occasion) -> F64 {
+  most = ceiling(reports_like(asked, visits, found), asked.starts) else return sign_ups
+  min(sign_ups, most)
+}
+
+// Only the same shift on the same kind of day counts, since the others may be doing well.
+fn reports_like(asked: Occasion, visits: [Visit], found: [F64]) -> List<Report> {
+  var reports = List<Report>()
+  for at, visit in visits {
+    if visit.shift == asked.shift
+        and visit.is_market_day == asked.is_market_day
+        and visit.evidence is :recent(counts) {
+      reports.push(Report {
+        starts: visit.starts,
+        sign_ups: F64(counts.sign_ups),
+        freshness: found[at],
+      })
+    }
+  }
+
+  reports
+}
+
 // The most sign-ups to expect at `starts`, or none if no slump holds the spot down then. The
-// reports are oldest first, and all from one shift and one kind of day, since the others may be
-// doing well.
-pub fn ceiling(reports: [Report], starts: Moment) -> F64? {
+// reports are oldest first.
+fn ceiling(reports: [Report], starts: Moment) -> F64? {
   run = poor_run(reports)
   if run.size < poor_reports_in_a_slump { return none }
 

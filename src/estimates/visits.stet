@@ -1,4 +1,4 @@
-// The past shifts that an estimate is made from.
+// The past shifts that an estimate is made from, and the one that it's for.
 import ../calendar { Shift }
 
 // A shift at a spot. It wears the spot, whatever its evidence.
@@ -19,3 +19,6 @@ internal fn Visit.recent_counts(self) -> Counts? {
 internal fn Visit.is_recent_report_from(self, is_market_day: Bool) -> Bool {
   @evidence is :recent(_) and @is_market_day == is_market_day
 }
+
+// The shift that an estimate is for.
+internal data Occasion { starts: Moment, shift: Shift, is_market_day: Bool }
