@@ -1,8 +1,8 @@
 import server/scenarios { anonymous, day, Reply, wait }
 import ./estimates/samples { is_within_a_quarter, pitch_in, slot_on, stop }
 import ./scenes {
-  add_spot, hire, Hired, log_in, numbers, post_results, refusal, set_shifts, wait_until,
-  with_new_server, with_server,
+  add_spot, hire, Hired, log_in, numbers, post_results, refusal, set_shifts, shift_names,
+  wait_until, with_new_server, with_server,
 }
 import ./state { Pitch }
 
@@ -207,11 +207,9 @@ test "the day's board names the reserved shifts, and has only untried spots in t
 
 // ## Each spot's busy shifts
 
-const shifts = ["morning", "afternoon", "evening"]
-
 // Ada works a shift, and reports this many new lines, if any. It takes from 07:00 to 07:00.
 fn work(ada: Hired, spot: Str, shift: Int, sign_ups: Int?, edit lines: Int) {
-  pitch = ada.claim_pitch(spot, shifts[shift]).text_at("id")
+  pitch = ada.claim_pitch(spot, shift_names[shift]).text_at("id")
   wait(13h, jumps: 1)
   if sign_ups is some(count) {
     expect ada.report(pitch, numbers(lines, lines + count)).status() == 200
@@ -228,7 +226,7 @@ fn after_days(days: Int, ada: Hired) -> Hired {
 }
 
 fn estimate_on_board(ada: Hired, shift: Int, name: Str) -> Estimate {
-  board = ada.client.get("/board?shift={shifts[shift]}")
+  board = ada.client.get("/board?shift={shift_names[shift]}")
   at = names_on(board).find_where(listed => listed == name) else panic("that spot is listed")
   json.decode<Listing>(board.json_at("spots.{at}")).estimate
 }
@@ -256,7 +254,7 @@ test "a market leads in the morning, and a stop in the evening" with scenarios {
       }
     }
 
-    expect shifts.map(shift => names_on(ada.client.get("/board?shift={shift}"))[0])
+    expect shift_names.map(shift => names_on(ada.client.get("/board?shift={shift}"))[0])
       == ["Market", "Market", "Stop"]
 
     options = options_of(ada)
@@ -306,9 +304,10 @@ test "a market's busy days are told apart from its busy shifts" with scenarios {
 
     // Those reports still count once the market stops opening in the evening.
     later = log_in("office")
-    estimates = shifts.map(shift => later.get("/estimates?area=ikeja&shift={shift}").body)
+    estimates = shift_names.map(shift => later.get("/estimates?area=ikeja&shift={shift}").body)
     set_shifts(later, market, ["morning"])
-    expect shifts.map(shift => later.get("/estimates?area=ikeja&shift={shift}").body) == estimates
+    expect shift_names.map(shift => later.get("/estimates?area=ikeja&shift={shift}").body)
+      == estimates
   })
 }
 

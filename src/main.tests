@@ -3,7 +3,7 @@ import server/access_test { Customer }
 import server/request_search
 import server/scenarios { day, wait }
 import ./scenes {
-  add_spot, correct_spot, hire, log_in, numbers, post_results, set_shifts, with_server,
+  add_spot, correct_spot, hire, log_in, numbers, post_results, set_shifts, shift_names, with_server,
 }
 
 with scenarios
@@ -25,7 +25,7 @@ fn set_up_customer(name: Str) -> Customer {
   office = log_in("office")
   place = office.get("/spots").int_at("items.size")
   spot = add_spot(office, "{name} market", 1_000 * place, area: name)
-  set_shifts(office, spot, ["morning", "afternoon", "evening"])
+  set_shifts(office, spot, shift_names)
   stop = `{"name":"Stop","area":"yaba","latitude":7,"longitude":4,"shifts":["morning","evening"]}`
   expect office.post("/spots", stop).status() == 201
   promoter = hire(office, name, area: name)

@@ -1,6 +1,6 @@
 // Sends the server weeks of random work, and compares what it says with a plain model of README.md
 // and NOTES.md. The model keeps lists and counts whole hours. All that it shares with the routes is
-// the estimate's arithmetic, which estimate.tests covers.
+// the estimate's arithmetic, which the tests in estimates/ cover.
 import json { Json }
 import random
 import time { Date }
@@ -8,10 +8,11 @@ import server/scenarios { kill, Reply, start, TestClient, wait }
 import ./calendar { Shift }
 import ./estimates/estimate { Estimate }
 import ./estimates/priors { priors_of }
+import ./estimates/samples { start_of }
 import ./estimates/visits { Counts, Visit }
 import ./scenes {
   add_spot, correct_spot, hire, Hired, latitude_at, log_in, numbers, post_report, post_results,
-  refusal, set_shifts, with_server,
+  refusal, set_shifts, shift_names, with_server,
 }
 
 with scenarios
@@ -61,8 +62,6 @@ type Model {
   next_number: Int = 0,
   refusals_met: Set<Text> = Set(),
 }
-
-const shifts = ["morning", "afternoon", "evening"]
 
 fn date_of(day: Int) -> Date {
   Date { year: 2027, month: 3, day: 1 }.plus_days(day) else panic("that's a date")
@@ -178,7 +177,7 @@ fn Model.set_open(edit self, place: Int, is_open: Bool) {
 }
 
 fn Model.set_open_shifts(edit self, place: Int, open_shifts: List<Int>) {
-  set_shifts(@office, @places[place].id, open_shifts.map(shift => "{shifts[shift]}"))
+  set_shifts(@office, @places[place].id, open_shifts.map(shift => "{shift_names[shift]}"))
   @places[place].open_shifts = open_shifts
 }
 
@@ -228,7 +227,7 @@ fn Model.pass_time(edit self, hours: Int) {
 }
 
 fn Model.claim_pitch(edit self, person: Int, place: Int, shift: Int) {
-  reply = @people[person].hired.claim_pitch(@places[place].id, shifts[shift])
+  reply = @people[person].hired.claim_pitch(@places[place].id, shift_names[shift])
   if @refusal(person, place, shift) is some(code) {
     expect refusal(reply) == "409 {code}"
     @refusals_met.add(code)
@@ -362,10 +361,8 @@ fn expect_positions(reply: Reply, listed: [Work]) {
   }
 }
 
-// The estimate only looks at the time between shifts.
-fn start_of(day: Int, shift: Int) -> Moment { Moment.epoch() + 1h * first_hour(day, shift) }
-
-// The shifts at a place before this one of today's.
+// The shifts at a place before this one of today's. The estimate only looks at the time between
+// them.
 fn Model.visits(self, place: Int, shift: Int) -> List<Visit> {
   earlier = @work.filter(work => work.place == place and (work.day, work.shift) < (@today(), shift))
   earlier.sorted_by(work => (work.day, work.shift)).map(work => {
@@ -376,7 +373,7 @@ fn Model.visits(self, place: Int, shift: Int) -> List<Visit> {
     }
 
     Visit {
-      starts: start_of(work.day, work.shift),
+      starts: start_of(work.day, Shift.all[work.shift]),
       shift: Shift.all[work.shift],
       is_market_day: @places[place].has_market(work.day),
       evidence: if work.is_reported and @has_ended(work) { :recent(counts) } else { :nothing },
@@ -398,7 +395,7 @@ fn Model.ranking(self, area: Str, shift: Int) -> List<(Int, Listing)> {
     exact = estimate.estimate(
       histories[at],
       priors[at],
-      start_of(@today(), shift),
+      start_of(@today(), Shift.all[shift]),
       Shift.all[shift],
       is_market_day,
     )
@@ -425,10 +422,10 @@ fn listings_in(reply: Reply) -> List<Listing> {
 fn Model.check_board(self, person: Int, shift: Int) {
   area = @people[person].area
   ranking = @ranking(area, shift)
-  expect listings_in(@office.get("/estimates?area={area}&shift={shifts[shift]}"))
+  expect listings_in(@office.get("/estimates?area={area}&shift={shift_names[shift]}"))
     == ranking.map(((_, listing)) => listing)
 
-  board = @people[person].hired.client.get("/board?shift={shifts[shift]}")
+  board = @people[person].hired.client.get("/board?shift={shift_names[shift]}")
   expect board.json_at("is_reserved") == "{@is_reserved(person, shift)}"
   offered = ranking.filter(((place, _)) => @refusal(person, place, shift) is none)
   expect listings_in(board) == offered.map(((_, listing)) => listing)
@@ -447,11 +444,11 @@ data Choices is Json { date: Date, reserved_shifts: List<Text>, options: List<Ch
 fn Model.check_day_board(self, person: Int) {
   var ranked = List<((F64, Int, Int), Choice)>(), reserved_shifts = List<Text>()
   for shift in 0..3 {
-    if @is_reserved(person, shift) { reserved_shifts.push(shifts[shift]) }
+    if @is_reserved(person, shift) { reserved_shifts.push(shift_names[shift]) }
     for rank, (place, listing) in @ranking(@people[person].area, shift) {
       if @refusal(person, place, shift) is not none { continue }
       choice = Choice {
-        shift: shifts[shift],
+        shift: shift_names[shift],
         spot_id: listing.spot_id,
         is_untried: listing.is_untried,
         is_market_day: listing.is_market_day,
@@ -468,7 +465,7 @@ fn Model.check_day_board(self, person: Int) {
 }
 
 fn Model.check_roster(self, shift: Int) {
-  roster = @office.get("/roster?date={date_of(@today())}&shift={shifts[shift]}")
+  roster = @office.get("/roster?date={date_of(@today())}&shift={shift_names[shift]}")
   placed = @work.filter(work => work.day == @today() and work.shift == shift)
   expect column(roster, "items", "id") == placed.map(work => work.id)
   expect_positions(roster, placed)
@@ -484,7 +481,7 @@ fn Model.check_pitch(self, work: Work) {
     .put("latitude", latitude_of(work.meters))
     .put("longitude", 3.35)
     .put("date", "{date_of(work.day)}")
-    .put("shift", shifts[work.shift])
+    .put("shift", shift_names[work.shift])
     .put("is_reported", work.is_reported)
     .put("sign_ups", @lines_of(work))
     .put("kept", @count(work, "kept"))

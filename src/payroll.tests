@@ -1,7 +1,8 @@
 import tasks
 import server/scenarios { day, move_clock, TestClient, wait }
 import ./scenes {
-  add_spot, hire, log_in, numbers, post_results, refusal, wait_until, with_new_server, with_server,
+  add_spot, hire, log_in, numbers, post_results, refusal, shift_names, wait_until, with_new_server,
+  with_server,
 }
 
 with scenarios
@@ -37,8 +38,7 @@ test "a spot's first three shifts are topped up, on the terms that they were cla
   with_server(() => {
     office = log_in("office")
     (ada, market) = (hire(office, "ada"), add_spot(office, "Market", 0))
-    trials =
-      ["morning", "afternoon", "evening"].map(shift => ada.claim_pitch(market, shift).text_at("id"))
+    trials = shift_names.map(shift => ada.claim_pitch(market, shift).text_at("id"))
     wait_until("03-01", "20:00:00")
     _ = ada.report(trials[0], numbers(0, 10))
     _ = ada.report(trials[1], numbers(10, 20))

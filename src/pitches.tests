@@ -1,8 +1,8 @@
 import tasks
 import server/scenarios { day, wait }
 import ./scenes {
-  add_spot, hire, log_in, numbers, refusal, set_shifts, Village, wait_until, with_server,
-  with_village,
+  add_spot, hire, log_in, numbers, refusal, set_shifts, shift_names, Village, wait_until,
+  with_server, with_village,
 }
 
 with scenarios
@@ -54,7 +54,7 @@ test "a claim in time earns the guarantee and counts as a trial, even with no re
     expect ada.client.get("/promoters/{ada.id}/earnings").int_at("earned") == 1_000
 
     wait_until("03-08", "08:00:00")
-    later = ["morning", "afternoon", "evening"].map(shift => ada.claim_pitch(market, shift))
+    later = shift_names.map(shift => ada.claim_pitch(market, shift))
     expect later.map(pitch => pitch.json_at("is_exploratory")) == ["true", "true", "false"]
   })
 }
@@ -188,7 +188,7 @@ test "canceled trials come back, and a regular pitch stays regular" {
   with_village((Village { office, ada, bola, market }) => {
     expect ada.claim_pitch(market, "morning").status() == 201
     wait_until("03-02", "07:00:00")
-    claimed = ["morning", "afternoon", "evening"].map(shift => ada.claim_pitch(market, shift))
+    claimed = shift_names.map(shift => ada.claim_pitch(market, shift))
     expect claimed.map(pitch => pitch.json_at("is_exploratory")) == ["true", "true", "false"]
     for trial in claimed[..2] {
       expect office.delete("/pitches/{trial.text_at("id")}").status() == 204

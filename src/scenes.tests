@@ -7,6 +7,8 @@ import server/scenarios {
 }
 import ./main
 
+pub const shift_names: List<Text> = ["morning", "afternoon", "evening"]
+
 pub fn with_new_server(scene: fn()) {
   settings = ["OFFICE_NAME=office", "OFFICE_PASSWORD=office password"]
   scenarios.run(main.main, autostart: false, settings: settings, () => {
@@ -101,9 +103,7 @@ pub fn Hired.claim_pitch(self, spot_id: Str, shift: Str) -> Reply {
 // Adds a spot, and has a new promoter take all three of today's shifts there, which are its trials.
 pub fn add_tried_spot(office: TestClient, name: Str, meters: Int) -> Text {
   (scout, spot) = (hire(office, "scout{meters}"), add_spot(office, name, meters))
-  for shift in ["morning", "afternoon", "evening"] {
-    expect scout.claim_pitch(spot, shift).status() == 201
-  }
+  for shift in shift_names { expect scout.claim_pitch(spot, shift).status() == 201 }
 
   spot
 }

@@ -1,7 +1,7 @@
 import ../calendar { Shift }
 import ./estimate { estimate }
 import ./priors { priors_of }
-import ./samples { start_of, Step, usual, visit, visits_of }
+import ./samples { Good, LoneSpot, start_of, Step, usual, visit, visits_of }
 
 test "market days are expected to be busy, and don't inflate ordinary ones" {
   visits =
@@ -49,4 +49,60 @@ test "a market that's yet to be seen on its day can still be worn, and one repor
     each(Shift.all),
     true,
   ).expected_customers < 12.0
+}
+
+// ## Drawn markets
+
+type Count = Int where 0 <= it <= 500
+type Cycle = Int where 2 <= it <= 31
+
+fn is_near(shown: F64, truth: Int) -> Bool { (shown - F64(truth)).abs() <= 0.15 * F64(truth) + 2.0 }
+
+test "whatever each kind of day brings, it's rated near that" (
+  on_market_days: Count,
+  on_others: Count,
+  cycle: Cycle,
+  shift: Shift,
+) {
+  var spot = LoneSpot { cycle }
+  days = 8 * cycle
+  for day in 0..days {
+    spot.work(day, shift, if spot.has_market(day) { on_market_days } else { on_others })
+  }
+
+  expect is_near(spot.expected_sign_ups(days, shift), on_market_days)
+  spot.work(days, shift, on_market_days)
+  expect is_near(spot.expected_sign_ups(days + 1, shift), on_others)
+}
+
+test "a large market whose boost is just over five isn't rated as if it were five" {
+  var spot = LoneSpot { cycle: 2 }
+  for day in 0..17 {
+    spot.work(day, :evening, if day % 2 == 0 { 335 } else { 54 })
+  }
+
+  expect is_near(spot.expected_sign_ups(17, :evening), 54)
+}
+
+test "one rainy day doesn't write off a market's other days, or its own" (
+  good: Good,
+  is_own: Bool,
+) {
+  var spot = LoneSpot { cycle: 2 }
+  for week in 0..8 {
+    spot.work(14 * week + (if is_own { 1 } else { 0 }), :morning, 3 * good)
+  }
+
+  rainy_day = if is_own { 120 } else { 121 }
+  for shift in Shift.all { spot.work(rainy_day, shift, 0) }
+  expect spot.leads(rainy_day + 28, :morning)
+}
+
+test "a market's empty days don't make its unworked shifts look huge" (good: Good, cycle: Cycle) {
+  var spot = LoneSpot { cycle }
+  for day in 0..8 * cycle {
+    spot.work(day, :morning, if day % cycle == 0 { good } else { 0 })
+  }
+
+  expect spot.expected_sign_ups(8 * cycle, :evening) <= F64(max(good, 50))
 }

@@ -100,6 +100,31 @@ pub fn estimate_next(visits: List<Visit>, shift: Shift = :morning) -> Estimate {
   )
 }
 
+// ## One spot, beside a stop that always brings ten
+
+pub const stop_sign_ups = 10
+
+// Sign-ups that are well over the stop's.
+pub type Good = Int where 25 <= it <= 500
+
+// Its market, if it has one, meets on the days that `cycle` divides.
+pub data LoneSpot { cycle: Int? = none, visits: List<Visit> = [] }
+
+pub fn LoneSpot.has_market(self, day: Int) -> Bool { @cycle is some(days) and day % days == 0 }
+
+pub fn LoneSpot.work(edit self, day: Int, shift: Shift, sign_ups: Int) {
+  @visits.push(visit_in(shift, day, u16(sign_ups), @has_market(day)))
+}
+
+pub fn LoneSpot.expected_sign_ups(self, day: Int, shift: Shift) -> F64 {
+  shown = estimate(@visits, usual, start_of(day, shift), shift, @has_market(day))
+  shown.expected_customers / shown.retention
+}
+
+pub fn LoneSpot.leads(self, day: Int, shift: Shift) -> Bool {
+  @expected_sign_ups(day, shift) > F64(stop_sign_ups)
+}
+
 // ## Pitches
 
 pub fn slot_on(day_number: Int, shift: Shift = :morning) -> Slot {

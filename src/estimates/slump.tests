@@ -1,6 +1,7 @@
 import server/scenarios { wait }
+import ../calendar { Shift }
 import ../scenes { Hired, log_in, numbers, Village, wait_until, with_village }
-import ./samples { start_of }
+import ./samples { Good, LoneSpot, start_of, stop_sign_ups }
 
 // A report on each day from day 0, at a spot that never wears.
 fn daily(counts: List<Int>) -> List<Report> {
@@ -35,6 +36,71 @@ test "a slump lifts after a rest as long as itself, but of one to eight weeks" {
   reports = daily(List.filled(100, 40) + List.filled(lasted + 1, 0))
   expect ceiling(reports, start_of(100 + lasted + rest) - 1s) is not none
   expect ceiling(reports, start_of(100 + lasted + rest)) is none
+}
+
+// ## When a drawn spot leads the stop
+
+fn rounded(sign_ups: F64) -> Int { sign_ups.round().to_int() else panic("that's a count") }
+
+type Poor = Int where 0 <= it <= stop_sign_ups / 2
+type GoodDays = Int where 1 <= it <= 60
+type PercentLeft = Int where 0 <= it <= 90
+
+// With one good day it's a festival, and with nothing left after a shift, a sudden end.
+test "however a spot falls for good, few shifts are wasted on it" (
+  good: Good,
+  good_days: GoodDays,
+  left: PercentLeft,
+  poor: Poor,
+  shift: Shift,
+) {
+  var spot = LoneSpot {}, crowd = F64(good), wasted = 0
+  for day in 0..good_days { spot.work(day, shift, good) }
+  for day in good_days..good_days + 120 {
+    if not spot.leads(day, shift) { continue }
+    crowd *= F64(left) / 100.0
+    sign_ups = max(rounded(crowd), poor)
+    spot.work(day, shift, sign_ups)
+    if sign_ups <= stop_sign_ups / 2 { wasted += 1 }
+  }
+
+  expect wasted <= 10
+}
+
+type KnownDays = Int where 10 <= it <= 60
+type ShutDays = Int where 1 <= it <= 120
+
+test "however long a good spot shuts, it leads again within eight weeks of opening" (
+  good: Good,
+  known_days: KnownDays,
+  shut_days: ShutDays,
+  shift: Shift,
+) {
+  var spot = LoneSpot {}
+  for day in 0..known_days { spot.work(day, shift, good) }
+  opens = known_days + shut_days
+  for day in known_days..opens + 70 {
+    if spot.leads(day, shift) {
+      spot.work(day, shift, if day < opens { 0 } else { good })
+    } else {
+      expect day < opens + 56
+    }
+  }
+}
+
+test "one rainy day doesn't cost a good spot the lead, even if it's worked in every shift" (
+  good: Good,
+  known_days: KnownDays,
+  shift: Shift,
+) {
+  var spot = LoneSpot {}
+  for day in 0..=known_days {
+    for worked in Shift.all {
+      spot.work(day, worked, if day < known_days { good } else { 0 })
+    }
+  }
+
+  expect spot.leads(known_days + 1, shift)
 }
 
 // ## On the server

@@ -2,8 +2,10 @@
 import json { Json }
 import time { Date }
 import server/scenarios { Reply, TestClient, wait }
-import ./estimates/estimate { Estimate }
-import ./scenes { add_spot, hire, Hired, log_in, numbers, post_results, with_server_at_dawn }
+import ./estimate { Estimate }
+import ../scenes {
+  add_spot, hire, Hired, log_in, numbers, post_results, shift_names, with_server_at_dawn,
+}
 
 with scenarios
 
@@ -186,8 +188,6 @@ fn Crowd.work(edit self, day: Int, shift: Int) -> Int {
   (100.0 * found).round().to_int() else panic("it's at most 100")
 }
 
-const all_shifts = ["morning", "afternoon", "evening"]
-
 test "a hard-worked spot keeps its figures past 300 shifts, and leads again after a rest" {
   set_time_limit(5m)
   days = each(110, 200)
@@ -201,8 +201,8 @@ test "a hard-worked spot keeps its figures past 300 shifts, and leads again afte
       }
 
       if day % 20 == 0 { bola.client = log_in("bola") }
-      at_market = all_shifts.map(shift => season.ada.claim_pitch(season.market, shift))
-      at_stop = all_shifts.first_items(if day == 0 { 3 } else { 1 })
+      at_market = shift_names.map(shift => season.ada.claim_pitch(season.market, shift))
+      at_stop = shift_names.first_items(if day == 0 { 3 } else { 1 })
         .map(shift => bola.claim_pitch(season.stop, shift))
       wait(13h + 30m, jumps: 1)
       for shift, pitch in at_market {
