@@ -18,7 +18,7 @@ pub fn add_routes(edit router: http.Router<Text>) {
   router.read("GET /estimates", show_estimates)
 }
 
-data Listing is Json {
+internal data Listing is Json {
   spot_id: Text,
   name: Text,
   latitude: F64,
@@ -134,7 +134,7 @@ fn show_estimates(_: Staff<Text>, request: Request, wanted: EstimatesWanted) -> 
 }
 
 // The spot that's expected to bring the most lasting customers comes first.
-fn rank(
+internal fn rank(
   state: State,
   area: Str,
   slot: Slot,

@@ -1,13 +1,7 @@
 import server/scenarios { anonymous, day, Reply, wait }
-import ./estimates/samples { is_within_a_quarter, pitch_in, slot_on, stop }
 import ./scenes {
-  add_spot, hire, Hired, log_in, numbers, post_results, refusal, set_shifts, shift_names,
+  add_spot, hire, Hired, log_in, names_on, numbers, options_of, post_results, refusal, set_shifts,
   wait_until, with_new_server, with_server,
-}
-import ./state { Pitch }
-
-fn names_on(board: Reply) -> List<Text> {
-  List.filled_by(board.int_at("spots.size"), i => board.text_at("spots.{i}.name"))
 }
 
 // Returns a field of the first two spots, as JSON.
@@ -126,14 +120,6 @@ test "the board marks untried spots and market days, and shows each figure under
 
 // ## The day's board
 
-// Each is like "Market morning".
-fn options_of(promoter: Hired) -> List<Text> {
-  board = promoter.client.get("/board/day")
-  List.filled_by(board.int_at("options.size"), at => {
-    "{board.text_at("options.{at}.name")} {board.text_at("options.{at}.shift")}"
-  })
-}
-
 fn reserved_shifts_of(promoter: Hired) -> Text {
   promoter.client.get("/board/day").json_at("reserved_shifts")
 }
@@ -203,197 +189,4 @@ test "the day's board names the reserved shifts, and has only untried spots in t
     expect ada.claim_pitch(untried, "evening").json_at("is_exploratory") == "true"
     expect reserved_shifts_of(ada) == "[]" and options_of(ada) == ["Old afternoon"]
   })
-}
-
-// ## Each spot's busy shifts
-
-// Ada works a shift, and reports this many new lines, if any. It takes from 07:00 to 07:00.
-fn work(ada: Hired, spot: Str, shift: Int, sign_ups: Int?, edit lines: Int) {
-  pitch = ada.claim_pitch(spot, shift_names[shift]).text_at("id")
-  wait(13h, jumps: 1)
-  if sign_ups is some(count) {
-    expect ada.report(pitch, numbers(lines, lines + count)).status() == 200
-    lines += count
-  }
-
-  wait(11h, jumps: 1)
-}
-
-// Ada logs in again, since her session may have run out.
-fn after_days(days: Int, ada: Hired) -> Hired {
-  wait(days * day, jumps: 1)
-  Hired { ..ada, client: log_in("ada") }
-}
-
-fn estimate_on_board(ada: Hired, shift: Int, name: Str) -> Estimate {
-  board = ada.client.get("/board?shift={shift_names[shift]}")
-  at = names_on(board).find_where(listed => listed == name) else panic("that spot is listed")
-  json.decode<Listing>(board.json_at("spots.{at}")).estimate
-}
-
-test "a market leads in the morning, and a stop in the evening" with scenarios {
-  with_server(() => {
-    office = log_in("office")
-    (market, stop) = (add_spot(office, "Market", 0), add_spot(office, "Stop", 1_000))
-    var ada = hire(office, "ada"), lines = 0
-    wait_until("03-02", "07:00:00")
-    for round in 0..18 {
-      shift = round % 3
-      work(ada, market, shift, [30, 20, 5][shift], edit lines)
-      work(ada, stop, shift, [5, 10, 30][shift], edit lines)
-      ada = after_days(if round < 17 { 26 } else { 199 }, ada)
-    }
-
-    for (name, worths) in [("Market", [15.0, 10.0, 2.5]), ("Stop", [2.5, 5.0, 15.0])] {
-      morning = estimate_on_board(ada, 0, name)
-      for shift in 0..3 {
-        shown = estimate_on_board(ada, shift, name)
-        expect is_within_a_quarter(shown.worth, worths[shift])
-        expect (shown.retention, shown.recovery_days, shown.market_boost)
-          == (0.5, morning.recovery_days, morning.market_boost)
-      }
-    }
-
-    expect shift_names.map(shift => names_on(ada.client.get("/board?shift={shift}"))[0])
-      == ["Market", "Market", "Stop"]
-
-    options = options_of(ada)
-    expect options.size == 6 and options[2] == "Market afternoon"
-    expect options[..2].sorted() == ["Market morning", "Stop evening"]
-  })
-}
-
-test "evenings aren't written off until they're reported empty" with scenarios {
-  (evenings, is_reported) = each((0, false), (3, false), (3, true))
-  with_server(() => {
-    office = log_in("office")
-    market = add_spot(office, "Market", 0)
-    var ada = hire(office, "ada"), lines = 0
-    wait_until("03-02", "07:00:00")
-    for round in 0..6 + evenings {
-      if round < 6 {
-        work(ada, market, 0, 20, edit lines)
-      } else {
-        work(ada, market, 2, if is_reported { 0 } else { none }, edit lines)
-      }
-
-      ada = after_days(if round < 5 + evenings { 27 } else { 199 }, ada)
-    }
-
-    expect is_within_a_quarter(estimate_on_board(ada, 0, "Market").worth, 10.0)
-    evening = estimate_on_board(ada, 2, "Market").worth
-    expect if is_reported { evening < 2.5 } else { evening >= 5.0 }
-  })
-}
-
-test "a market's busy days are told apart from its busy shifts" with scenarios {
-  with_server(() => {
-    office = log_in("office")
-    market = add_spot(office, "Market", 0)
-    _ = office.patch("/spots/{market}", `{"market_days":[{"every_days":8,"from":"2027-03-02"}]}`)
-    var ada = hire(office, "ada"), lines = 0
-    wait_until("03-02", "07:00:00")
-    for round in 0..24 {
-      work(ada, market, [0, 0, 2, 2][round % 4], [45, 15, 15, 5][round % 4], edit lines)
-      ada = after_days(if round < 23 { 27 } else { 199 }, ada)
-    }
-
-    (morning, evening) = (estimate_on_board(ada, 0, "Market"), estimate_on_board(ada, 2, "Market"))
-    expect 2.5 < morning.market_boost < 3.5
-    expect is_within_a_quarter(morning.worth, 7.5) and is_within_a_quarter(evening.worth, 2.5)
-
-    // Those reports still count once the market stops opening in the evening.
-    later = log_in("office")
-    estimates = shift_names.map(shift => later.get("/estimates?area=ikeja&shift={shift}").body)
-    set_shifts(later, market, ["morning"])
-    expect shift_names.map(shift => later.get("/estimates?area=ikeja&shift={shift}").body)
-      == estimates
-  })
-}
-
-// ## A spot that's worked for years
-
-type Rate = Int where 40 <= it <= 300
-type WearPercent = Int where 10 <= it <= 35
-type RecoveryDays = Int where 7 <= it <= 56
-type GentleWeeks = Int where 0 <= it <= 100
-type ShiftsADay = Int where 1 <= it <= 3
-type DaysAWeek = Int where 5 <= it <= 7
-
-// It's worked just once in each of its first, gentle weeks.
-data Habit {
-  rate: Rate,
-  wear_percent: WearPercent,
-  recovery_days: RecoveryDays,
-  gentle_weeks: GentleWeeks,
-  shifts_a_day: ShiftsADay,
-  days_a_week: DaysAWeek,
-}
-
-// The figures on the morning after these many weeks, at a spot that never changes.
-fn Habit.estimate_after(self, weeks: Int) -> Estimate {
-  var pitches = List<Pitch>(), used_up = 0.0
-  for day_number in 0..7 * weeks {
-    (days, shifts_worked) = if day_number < 7 * @gentle_weeks {
-      (1, 1)
-    } else {
-      (@days_a_week, @shifts_a_day)
-    }
-
-    for shift in Shift.all {
-      if day_number % 7 < days and Int(shift) < shifts_worked {
-        sign_ups = (F64(@rate) * (1.0 - used_up)).round().to_int() else panic("that's a count")
-        pitches.push(pitch_in(slot_on(day_number, shift), sign_ups))
-        used_up += (1.0 - used_up) * F64(@wear_percent) / 100.0
-      }
-
-      hours = if shift == :evening { 16.0 } else { 4.0 }
-      used_up *= F64(0.1).pow(hours / (24.0 * F64(@recovery_days)))
-    }
-  }
-
-  var state = State {}
-  state.spots.insert("stop", Spot { ..stop(), market_days: [] })
-  for at, pitch in pitches { state.pitches.insert(at.zero_pad(4), pitch) }
-  slot = slot_on(7 * weeks)
-  rank(state, "ikeja", slot, slot.starts(), (_, _) => true)[0].estimate
-}
-
-fn Habit.weeks_in_300_shifts(self) -> Int {
-  @gentle_weeks + (300 - @gentle_weeks) / (@shifts_a_day * @days_a_week)
-}
-
-type WeeksMore = Int where 1 <= it <= 150
-
-// The estimates try only a few wears and recovery times, so at any age, a spot that's between two
-// of them can be rated by either. That puts its worth out by up to a half.
-test "however long a spot goes on behaving the same, its worth stays near the truth" (
-  habit: Habit,
-  weeks_more: WeeksMore,
-) {
-  truth = F64(habit.rate) / 2.0
-  expect 0.5 * truth
-    < habit.estimate_after(habit.weeks_in_300_shifts() + weeks_more).worth
-    < 1.6 * truth
-}
-
-test "a spot keeps about the same figures as its rested shifts grow old" {
-  (wear_percent, recovery_days) = each((10, 56), (20, 28), (35, 14))
-  habit = Habit {
-    rate: 100,
-    wear_percent,
-    recovery_days,
-    gentle_weeks: each(0, 90),
-    shifts_a_day: each(1, 3),
-    days_a_week: each(6, 7),
-  }
-
-  weeks = habit.weeks_in_300_shifts()
-  before = habit.estimate_after(weeks)
-  for weeks_more in [1, 2, 4, 8, 16, 150] {
-    after = habit.estimate_after(weeks + weeks_more)
-    expect is_within_a_quarter(after.worth, before.worth)
-    expect is_within_a_quarter(after.freshness, before.freshness)
-    expect is_within_a_quarter(after.recovery_days, before.recovery_days)
-  }
 }

@@ -117,6 +117,20 @@ pub fn Hired.report(self, pitch_id: Str, lines: List<Text>) -> Reply {
   post_report(@client, pitch_id, lines)
 }
 
+// Takes from 07:00 to 07:00. She claims a shift, and half an hour after it reports that many new
+// lines, unless there are no `sign_ups`. `lines` counts those that have been used.
+pub fn Hired.work(self, spot_id: Str, shift: Int, sign_ups: Int?, edit lines: Int) {
+  pitch = @claim_pitch(spot_id, shift_names[shift]).text_at("id")
+  until_report = 5h + 30m + 4h * shift
+  wait(until_report, jumps: 1)
+  if sign_ups is some(count) {
+    expect @report(pitch, numbers(lines, lines + count)).status() == 200
+    lines += count
+  }
+
+  wait(24h - until_report, jumps: 1)
+}
+
 pub fn post_report(client: TestClient, pitch_id: Str, lines: List<Text>) -> Reply {
   client.post("/pitches/{pitch_id}/sign-ups", json.object().put("lines", lines).finish())
 }
@@ -129,4 +143,16 @@ pub fn post_results(
 ) -> Reply {
   results = json.object().put("checked_on", checked_on).put("in_use", in_use).put("lapsed", lapsed)
   office.post("/results", results.finish())
+}
+
+pub fn names_on(board: Reply) -> List<Text> {
+  List.filled_by(board.int_at("spots.size"), i => board.text_at("spots.{i}.name"))
+}
+
+// The day's board, in which each option is like "Market morning".
+pub fn options_of(promoter: Hired) -> List<Text> {
+  board = promoter.client.get("/board/day")
+  List.filled_by(board.int_at("options.size"), at => {
+    "{board.text_at("options.{at}.name")} {board.text_at("options.{at}.shift")}"
+  })
 }

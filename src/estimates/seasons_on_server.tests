@@ -1,18 +1,20 @@
-// Seasons on the real server, in which Ada follows her morning board between a market and a stop.
+// Whole seasons on the real server, at a market and a stop. In most, Ada follows her morning board.
 import json { Json }
 import time { Date }
 import server/scenarios { Reply, TestClient, wait }
-import ./estimate { Estimate }
 import ../scenes {
-  add_spot, hire, Hired, log_in, numbers, post_results, shift_names, with_server_at_dawn,
+  add_spot, hire, Hired, log_in, names_on, numbers, options_of, post_results, set_shifts,
+  shift_names, wait_until, with_server, with_server_at_dawn,
 }
+import ./estimate { Estimate }
+import ./samples { is_within_a_quarter }
 
 with scenarios
 
 // A run of `numbers`. Day 0 is Monday, March 1.
 data Report { day: Int, first: Int, end: Int }
 
-type Season {
+pub data Season {
   office: TestClient,
   ada: Hired,
   market: Text,
@@ -22,7 +24,7 @@ type Season {
 }
 
 // Begins at 07:00 on day 0.
-fn with_season(scene: fn(edit Season)) {
+pub fn with_season(scene: fn(edit Season)) {
   with_server_at_dawn(() => {
     office = log_in("office")
     var season = Season {
@@ -36,7 +38,7 @@ fn with_season(scene: fn(edit Season)) {
   })
 }
 
-fn Season.report(edit self, promoter: Hired, pitch: Reply, sign_ups: Int) {
+pub fn Season.report(edit self, promoter: Hired, pitch: Reply, sign_ups: Int) {
   first = @reports.last()?.end else 0
   end = first + sign_ups
   expect promoter.report(pitch.text_at("id"), numbers(first, end)).status() == 200
@@ -44,7 +46,7 @@ fn Season.report(edit self, promoter: Hired, pitch: Reply, sign_ups: Int) {
 }
 
 // After 31 days, the office posts every other line of each report as in use.
-fn Season.end_day(edit self, night: Duration) {
+pub fn Season.end_day(edit self, night: Duration) {
   var in_use = List<Text>(), lapsed = List<Text>()
   for report in @reports.filter(report => report.day == @day - 31) {
     for at, number in numbers(report.first, report.end) {
@@ -65,7 +67,7 @@ fn Season.end_day(edit self, night: Duration) {
 data Listing is Json { spot_id: Text, estimate: Estimate }
 data Listings is Json { spots: List<Listing> }
 
-fn Season.market_estimate(self) -> Estimate {
+pub fn Season.market_estimate(self) -> Estimate {
   listed = json.decode<Listings>(@office.get("/estimates?area=ikeja&shift=morning").body).spots
   listed.first_where(it => it.spot_id == @market)?.estimate else panic("every spot is listed")
 }
@@ -78,7 +80,7 @@ fn Season.set_market_days(self, market_days: Str) {
 data Lead { day: Int, sign_ups: Int, is_exploratory: Bool }
 
 // `market` is given the day and how many shifts Ada has worked there in this call.
-fn Season.follow_board(
+pub fn Season.follow_board(
   edit self,
   days: Int,
   market: fn(Int, Int) -> Int,
@@ -176,43 +178,96 @@ test "a market whose trials miss its market day still leads on that day" {
   })
 }
 
-// ## Hard work
+// ## Each spot's busy shifts
 
-// It brings 100 when fresh. A shift uses up a fifth, and nine tenths of that is back in 28 days.
-type Crowd { freshness: F64 = 1.0, hour: Int = 0 }
-
-fn Crowd.work(edit self, day: Int, shift: Int) -> Int {
-  hour = 24 * day + 4 * shift
-  found = 1.0 - (1.0 - @freshness) * F64(0.1).pow(F64(hour - @hour) / (24.0 * 28.0))
-  self = Crowd { freshness: 0.8 * found, hour }
-  (100.0 * found).round().to_int() else panic("it's at most 100")
+// Ada logs in again, since her session may have run out.
+fn after_days(days: Int, ada: Hired) -> Hired {
+  wait(days * 24h, jumps: 1)
+  Hired { ..ada, client: log_in("ada") }
 }
 
-test "a hard-worked spot keeps its figures past 300 shifts, and leads again after a rest" {
-  set_time_limit(5m)
-  days = each(110, 200)
-  with_season(season => {
-    var bola = hire(season.office, "bola"), crowd = Crowd {}
-    for day in 0..days {
-      if day >= days - 20 {
-        shown = season.market_estimate()
-        expect 40.0 <= shown.worth <= 65.0 and 0.1 <= shown.freshness <= 0.2
-        expect 14.0 <= shown.recovery_days <= 56.0
-      }
+fn estimate_on_board(ada: Hired, shift: Int, name: Str) -> Estimate {
+  board = ada.client.get("/board?shift={shift_names[shift]}")
+  at = names_on(board).find_where(listed => listed == name) else panic("that spot is listed")
+  json.decode<Listing>(board.json_at("spots.{at}")).estimate
+}
 
-      if day % 20 == 0 { bola.client = log_in("bola") }
-      at_market = shift_names.map(shift => season.ada.claim_pitch(season.market, shift))
-      at_stop = shift_names.first_items(if day == 0 { 3 } else { 1 })
-        .map(shift => bola.claim_pitch(season.stop, shift))
-      wait(13h + 30m, jumps: 1)
-      for shift, pitch in at_market {
-        season.report(copy season.ada, pitch, crowd.work(day, shift))
-      }
-
-      for pitch in at_stop { season.report(bola, pitch, 30) }
-      season.end_day(10h + 30m)
+test "a market leads in the morning, and a stop in the evening" {
+  with_server(() => {
+    office = log_in("office")
+    (market, stop) = (add_spot(office, "Market", 0), add_spot(office, "Stop", 1_000))
+    var ada = hire(office, "ada"), lines = 0
+    wait_until("03-02", "07:00:00")
+    for round in 0..18 {
+      shift = round % 3
+      ada.work(market, shift, [30, 20, 5][shift], edit lines)
+      ada.work(stop, shift, [5, 10, 30][shift], edit lines)
+      ada = after_days(if round < 17 { 26 } else { 199 }, ada)
     }
 
-    expect not season.follow_board(7, (day, _) => crowd.work(day, 0), stop: 30).is_empty()
+    for (name, worths) in [("Market", [15.0, 10.0, 2.5]), ("Stop", [2.5, 5.0, 15.0])] {
+      morning = estimate_on_board(ada, 0, name)
+      for shift in 0..3 {
+        shown = estimate_on_board(ada, shift, name)
+        expect is_within_a_quarter(shown.worth, worths[shift])
+        expect (shown.retention, shown.recovery_days, shown.market_boost)
+          == (0.5, morning.recovery_days, morning.market_boost)
+      }
+    }
+
+    expect shift_names.map(shift => names_on(ada.client.get("/board?shift={shift}"))[0])
+      == ["Market", "Market", "Stop"]
+
+    options = options_of(ada)
+    expect options.size == 6 and options[2] == "Market afternoon"
+    expect options[..2].sorted() == ["Market morning", "Stop evening"]
+  })
+}
+
+test "evenings aren't written off until they're reported empty" {
+  (evenings, is_reported) = each((0, false), (3, false), (3, true))
+  with_server(() => {
+    office = log_in("office")
+    market = add_spot(office, "Market", 0)
+    var ada = hire(office, "ada"), lines = 0
+    wait_until("03-02", "07:00:00")
+    for round in 0..6 + evenings {
+      if round < 6 {
+        ada.work(market, 0, 20, edit lines)
+      } else {
+        ada.work(market, 2, if is_reported { 0 } else { none }, edit lines)
+      }
+
+      ada = after_days(if round < 5 + evenings { 27 } else { 199 }, ada)
+    }
+
+    expect is_within_a_quarter(estimate_on_board(ada, 0, "Market").worth, 10.0)
+    evening = estimate_on_board(ada, 2, "Market").worth
+    expect if is_reported { evening < 2.5 } else { evening >= 5.0 }
+  })
+}
+
+test "a market's busy days are told apart from its busy shifts" {
+  with_server(() => {
+    office = log_in("office")
+    market = add_spot(office, "Market", 0)
+    _ = office.patch("/spots/{market}", `{"market_days":[{"every_days":8,"from":"2027-03-02"}]}`)
+    var ada = hire(office, "ada"), lines = 0
+    wait_until("03-02", "07:00:00")
+    for round in 0..24 {
+      ada.work(market, [0, 0, 2, 2][round % 4], [45, 15, 15, 5][round % 4], edit lines)
+      ada = after_days(if round < 23 { 27 } else { 199 }, ada)
+    }
+
+    (morning, evening) = (estimate_on_board(ada, 0, "Market"), estimate_on_board(ada, 2, "Market"))
+    expect 2.5 < morning.market_boost < 3.5
+    expect is_within_a_quarter(morning.worth, 7.5) and is_within_a_quarter(evening.worth, 2.5)
+
+    // Those reports still count once the market stops opening in the evening.
+    later = log_in("office")
+    estimates = shift_names.map(shift => later.get("/estimates?area=ikeja&shift={shift}").body)
+    set_shifts(later, market, ["morning"])
+    expect shift_names.map(shift => later.get("/estimates?area=ikeja&shift={shift}").body)
+      == estimates
   })
 }

@@ -1,6 +1,6 @@
-import server/scenarios { wait }
+import server/scenarios
 import ../calendar { Shift }
-import ../scenes { Hired, log_in, numbers, Village, wait_until, with_village }
+import ../scenes { Hired, log_in, Village, wait_until, with_village }
 import ./samples { Good, LoneSpot, start_of, stop_sign_ups }
 
 // A report on each day from day 0, at a spot that never wears.
@@ -105,18 +105,9 @@ test "one rainy day doesn't cost a good spot the lead, even if it's worked in ev
 
 // ## On the server
 
-// Ada claims the market's morning at 07:00, and reports at 12:30 unless there are no `sign_ups`.
-// It's then 07:00 again. She logs in each day, since a session lasts a month.
+// Ada logs in each day, since a session lasts a month.
 fn Village.work_morning(self, sign_ups: Int?, edit lines: Int) {
-  ada = Hired { ..@ada, client: log_in("ada") }
-  pitch = ada.claim_pitch(@market, "morning").text_at("id")
-  wait(5h + 30m, jumps: 1)
-  if sign_ups is some(count) {
-    expect ada.report(pitch, numbers(lines, lines + count)).status() == 200
-    lines += count
-  }
-
-  wait(18h + 30m, jumps: 1)
+  Hired { ..@ada, client: log_in("ada") }.work(@market, 0, sign_ups, edit lines)
 }
 
 // The market's `expected_customers` and `worth`.
