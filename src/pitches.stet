@@ -106,16 +106,15 @@ fn claim_pitch(caller: SignedIn<Text>, request: Request, new: NewPitch) -> Respo
 }
 
 // A claim that's sent again with its idempotency key gets the first reply, but its spot may have
-// been corrected since.
+// been corrected since. The reply is edited as a tree and not read as a `PitchView`, since one that
+// was saved by an older release may have no position.
 fn with_current_position(request: Request, repeat: Response) -> Response {
   var reply = json.decode<json.Tree>(repeat.bytes() else panic("a claim's reply has a body"))
   id = reply.at("id").text()
   position = database.read(request, state => state.pitches.get(id)?.position)
     else return repeat  // It's been canceled.
-  for (name, degrees) in [("latitude", position.latitude()), ("longitude", position.longitude())] {
-    _ = reply.put(name, json.decode<json.Tree>(json.encode(degrees)))
-  }
-
+  _ = reply.put("latitude", json.from_float(position.latitude()))
+  _ = reply.put("longitude", json.from_float(position.longitude()))
   http.json(201, reply.json()).as_repeat()
 }
 

@@ -4,10 +4,10 @@ import json { Json }
 import server/http { Created, Reply, Request, Response, Staff }
 import server/verbs { Verbs }
 import ./calendar { Cycle, MarketDays, OpenShifts, Shift }
+import ./corrections { take_pitches_along }
 import ./geography { Area, Latitude, Longitude, Position }
 import ./paging { Page, Wanted }
-import ./placement
-import ./state { database, Spot, SpotName, State }
+import ./state { database, Spot, SpotName }
 
 pub fn add_routes(edit router: http.Router<Text>) {
   router.write("POST /spots", add)
@@ -110,15 +110,4 @@ fn amend(office: Staff<Text>, request: Request, id: Str, amendment: Amendment) -
     prove identical(state.payouts, at_first.payouts)
     http.json_of(200, view(id, spot))
   })
-}
-
-fn take_pitches_along(edit state: State, spot_id: Str, position: Position, now: Moment) {
-  if placement.crowded_shift(state, spot_id, position, now) is some(shift) {
-    fail error.conflict(
-      "That would put two promoters side by side in the {shift} shift.",
-      code: "taken",
-    )
-  }
-
-  placement.move_pitches(edit state, spot_id, position, now)
 }
