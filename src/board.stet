@@ -1,4 +1,5 @@
 // The routes that rank spots: a promoter's boards, and the office's view of a whole area.
+import format { Flat }
 import json { Json }
 import time { Date }
 import server/http { Request, SignedIn, Staff }
@@ -53,22 +54,8 @@ fn board_for(state: State, promoter_id: Str, area: Area, shift: Shift, now: Mome
   Board { date: slot.date, shift, is_reserved: situation.is_reserved, spots }
 }
 
-// A listing, with the shift whose board it's from.
-data DayListing is Json {
-  shift: Shift,
-  spot_id: Text,
-  name: Text,
-  latitude: F64,
-  longitude: F64,
-  is_untried: Bool,
-  is_market_day: Bool,
-  estimate: Estimate,
-}
-
-fn Listing.in_shift(self, shift: Shift) -> DayListing {
-  Listing { spot_id, name, latitude, longitude, is_untried, is_market_day, estimate } = self
-  DayListing { shift, spot_id, name, latitude, longitude, is_untried, is_market_day, estimate }
-}
+// A listing's own fields, after the shift whose board it's from.
+data DayListing is Json { shift: Shift, listing: Flat<Listing> }
 
 data DayBoard is Json { date: Date, reserved_shifts: List<Shift>, options: List<DayListing> }
 
@@ -105,21 +92,17 @@ fn merge(date: Date, boards: [Board]) -> DayBoard {
       == boards.any(board => board.shift == shift and board.is_reserved)
   }
 
-  var options = boards.flat_map(board => board.spots.map(listing => listing.in_shift(board.shift)))
-  options.sort_by(option => -option.estimate.expected_customers)
+  var options = boards.flat_map(board => {
+    board.spots.map(listing => DayListing { shift: board.shift, listing: Flat(listing) })
+  })
+
+  options.sort_by(option => -option.listing.value.estimate.expected_customers)
   reserved_shifts = boards.filter(board => board.is_reserved).map(board => board.shift)
   DayBoard { date, reserved_shifts, options }
 }
 
 spec fn is_same_listing(option: DayListing, listing: Listing, shift: Shift) -> Bool {
-  option.shift == shift
-    and option.spot_id == listing.spot_id
-    and option.name == listing.name
-    and identical(option.latitude, listing.latitude)
-    and identical(option.longitude, listing.longitude)
-    and option.is_untried == listing.is_untried
-    and option.is_market_day == listing.is_market_day
-    and identical(option.estimate, listing.estimate)
+  option.shift == shift and identical(option.listing.value, listing)
 }
 
 data Estimates is Json { date: Date, shift: Shift, spots: List<Listing> }

@@ -142,8 +142,8 @@ test "the day's board has all that can be claimed, and ties go to the earlier sh
       expect board.json_at("options.{at}.estimate.expected_customers") == "5"
     }
 
-    expect board.json_at("options.3").replace(`"shift":"afternoon",`, "")
-      == ada.client.get("/board?shift=afternoon").json_at("spots.0")
+    listing = ada.client.get("/board?shift=afternoon").json_at("spots.0")
+    expect board.json_at("options.3") == `{"shift":"afternoon",` + listing[1..]
 
     expect bola.claim_pitch(a, "afternoon").status() == 201
     expect options_of(ada) == [
