@@ -79,9 +79,9 @@ fn record_all(
 }
 
 // All that a check may do to a line.
-spec fn is_checked(was: Line?, now: Line?, checked_on: Date) -> Bool {
-  earlier = was else return now is none
-  line = now else return false
+spec fn is_checked(old_line: Line?, new_line: Line?, checked_on: Date) -> Bool {
+  earlier = old_line else return new_line is none
+  line = new_line else return false
   line.pitch_id == earlier.pitch_id
     and line.reported_on == earlier.reported_on
     and (line.verdict == earlier.verdict

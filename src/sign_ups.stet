@@ -54,7 +54,7 @@ fn add_lines(edit state: State, pitch_id: Str, numbers: Set<Number>, today: Date
     invariant every other: Number {
       match ((old state).lines.row(other), state.lines.row(other)) {
         (none, some(line)) => line.verdict is :pending and line.reported_on == today
-        (was, now) => was == now
+        (old_line, new_line) => old_line == new_line
       }
     }
 

@@ -80,7 +80,7 @@ test "a pitch is placed clear of others, and stays there" {
   expect broken_rule("bola", state => place_bola(edit state, each("market", "gate"), :morning))
     .contains("clear")
   expect broken_rule("ada", state => edit_first(edit state, pitch => pitch.slot.shift = :evening))
-    .contains("its place")
+    .contains("its spot and its shift")
 }
 
 test "a pitch stands at its spot, and keeps its spot and its promoter" {
@@ -89,12 +89,12 @@ test "a pitch stands at its spot, and keeps its spot and its promoter" {
   expect broken_rule("bola", state => state.pitches.insert("second", astray)).contains("clear")
 
   first = pitch_at(sample(), "ada", "market", :morning)
-  edited = each(
-    Pitch { ..first, position: far },
-    Pitch { ..first, spot_id: "stop" },
-    Pitch { ..first, promoter_id: "bola" },
+  (edited, rule) = each(
+    (Pitch { ..first, position: far }, "keeps its position"),
+    (Pitch { ..first, spot_id: "stop" }, "its spot and its shift"),
+    (Pitch { ..first, promoter_id: "bola" }, "its promoter"),
   )
-  expect broken_rule("office", state => state.pitches.put("first", edited)).contains("its place")
+  expect broken_rule("office", state => state.pitches.put("first", edited)).contains(rule)
 }
 
 test "nobody gets a pitch once an hour of its shift has gone" {
@@ -144,7 +144,7 @@ test "a corrected spot takes its pitches along until their shifts end, and not a
     .contains("takes along")
   expect broken_rule("office", state => state.spots.put("market", moved), later: ended) == ""
   expect broken_rule("office", state => move_market(edit state, 7_000_000), later: ended)
-    .contains("keeps its place")
+    .contains("keeps its position")
 }
 
 test "a correction can't put a pitch beside another in its shift" {
