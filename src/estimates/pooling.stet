@@ -22,7 +22,12 @@ const prior_sign_ups = 2.0
 
 // Returns the groups of each grouping.
 internal fn groupings_of(visits: [Visit], prior: Prior) -> List<List<Group>> {
-  groupings.map(grouping => grouping.map(shifts => Group.of(shifts, visits, prior)))
+  var sign_ups_by_shift = [0; 3]
+  for visit in visits {
+    if visit.evidence is :recent(counts) { sign_ups_by_shift[Int(visit.shift)] += counts.sign_ups }
+  }
+
+  groupings.map(grouping => grouping.map(shifts => Group.of(shifts, sign_ups_by_shift, prior)))
 }
 
 // Shifts that share a rate. That has a gamma prior, so it needn't be searched for. These are the
@@ -35,13 +40,8 @@ internal data Group {
   log_scale: F64,
 }
 
-fn Group.of(shifts: List<Shift>, visits: [Visit], prior: Prior) -> Group {
-  sign_ups = visits.sum(visit => if shifts.has(visit.shift) {
-    Int(visit.recent_counts()?.sign_ups else 0)
-  } else {
-    0
-  })
-
+fn Group.of(shifts: List<Shift>, sign_ups_by_shift: [Int; 3], prior: Prior) -> Group {
+  sign_ups = shifts.sum(shift => sign_ups_by_shift[Int(shift)])
   shape = prior_sign_ups + F64(sign_ups)
   prior_exposure = prior_sign_ups / prior.sign_ups
   log_scale = shape.ln_gamma() - prior_sign_ups.ln_gamma() + prior_sign_ups * prior_exposure.ln()

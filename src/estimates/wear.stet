@@ -74,6 +74,8 @@ internal fn replays_of(visits: [Visit], until: Moment) -> List<Replay> {
 // the reports from when it was rested tell them apart, so old ones count toward this guess for
 // good.
 fn Replay.of(visits: [Visit], wear: Wear, found: [F64]) -> Replay {
+  require found.size == visits.size + 1
+
   logs = found.map(share => share.ln())  // These are quicker in a loop of their own.
   var recent = Tallies {}, older = Tallies {}, log_likelihood = 0.0
   for at, visit in visits {
